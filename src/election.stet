@@ -1,0 +1,54 @@
+// The election, indexed for lookups. It never changes while the server runs.
+import ./election_file { Candidate, ElectionFile, Id }
+import ./rejection { Rejection }
+import ./votes { Tally, Votes }
+
+pub type Election {
+  pub readonly regions: List<Region> = [],
+  precinct_regions: Map<Id, Size> = Map(),
+}
+
+// A voter chooses either a party's list as a whole, or one of its candidates. `choices` has the
+// position of each on the ballot, where a party is followed by its candidates.
+pub data Region { id: Id, precincts: List<Id>, lists: List<PartyList>, choices: Map<Id, Size> }
+
+pub data PartyList { party: Id, first_choice: Size, candidates: List<Candidate> }
+
+pub fn Election.new(file: ElectionFile) -> Election {
+  var election = Election {}
+  for position, region in file.regions {
+    election.regions.push(Region(region))
+    for precinct in region.precincts { election.precinct_regions[precinct] = position }
+  }
+
+  election
+}
+
+fn Region.new(region: election_file.Region) -> Region {
+  var lists = List<PartyList>(), choices = Map<Id, Size>()
+  for list in region.lists {
+    first_choice = choices.size
+    lists.push(PartyList { party: list.party, first_choice, candidates: list.candidates })
+    choices[list.party] = first_choice
+    for place, candidate in list.candidates { choices[candidate.id] = first_choice + 1 + place }
+  }
+
+  Region { id: region.id, precincts: region.precincts, lists, choices }
+}
+
+pub fn Election.region_of(self, precinct: Id) -> read Region {
+  @regions[@precinct_regions.get(precinct) else fail Rejection.no_such_precinct(precinct)]
+}
+
+pub fn Region.empty_tally(self) -> Tally { List.filled(@choices.size, 0) }
+
+// A choice that isn't named gets no votes.
+pub fn Region.tally_of(self, named_votes: Map<Id, Votes>) -> Tally {
+  var tally = @empty_tally()
+  for choice, count in named_votes {
+    position = @choices.get(choice) else fail Rejection.no_such_choice(choice)
+    tally[position] = count
+  }
+
+  tally
+}

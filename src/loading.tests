@@ -1,0 +1,69 @@
+import tasks
+import server/scenarios { power_loss, start, write_bytes }
+import ./helpers { send, with_server }
+
+with scenarios
+
+test "a higher version replaces a report, and the same one again changes nothing" {
+  with_server(() => {
+    expect send("loader", "REPORT n1 1 heron=5 ada=7") == "OK count=1 report=added"
+    expect send("loader", "REPORT n2 4") == "OK count=2 report=added"
+    expect send("loader", "REPORT n1 1 ada=7 dev=0 heron=5") == "OK count=1 report=repeated"
+    expect send("loader", "REPORT n1 1 heron=5 ada=8") == "ERR conflict"
+    expect send("loader", "REPORT n1 3 ada=8") == "OK count=3 report=replaced"
+    expect send("loader", "REPORT n1 2 ada=9") == "ERR stale 3"
+    expect send("loader", "REPORT n1 1 heron=5 ada=7") == "ERR stale 3"
+  })
+}
+
+test "a bad report is told why, and makes no count" {
+  with_server(() => {
+    for (request, reply) in [
+      ("REPORT n1", "bad-arguments"),
+      ("REPORT n1 0", "bad-arguments"),
+      ("REPORT N1 1", "bad-arguments"),
+      ("REPORT n1 1 ada", "bad-arguments"),
+      ("REPORT n1 1 ada=-1", "bad-arguments"),
+      ("REPORT n1 1 ada=99999999999999999999", "bad-arguments"),
+      ("REPORT n1 1 ada=1000000000 ben=1", "too-many-votes"),
+      ("REPORT n1 1 ada=1 ada=1", "repeated-choice ada"),
+      ("REPORT n9 1 ada=1", "no-such-precinct n9"),
+      ("REPORT s1 1 gus=1 ada=1", "no-such-choice ada"),
+      ("REPORT s1 1 heron=1", "no-such-choice heron"),
+    ] {
+      expect send("loader", request) == "ERR {reply}"
+    }
+
+    expect send("loader", "REPORT n1 1 ada=1000000000") == "OK count=1 report=added"
+  })
+}
+
+test "a line that isn't a command closes the connection, and the lines after it aren't run" {
+  with_server(() => {
+    reply = write_bytes("loader", "HELLO\nREPORT n1 1\n", 1s)
+    expect reply.bytes() == "ERR unknown-command\n"
+    expect reply.is_closed()
+    expect send("other", "REPORT n1 1") == "OK count=1 report=added"
+  })
+}
+
+test "a confirmed report survives a power failure" {
+  with_server(() => {
+    expect send("before", "REPORT n1 1 ada=7") == "OK count=1 report=added"
+    power_loss()
+    start([])
+    expect send("after", "REPORT n1 1 ada=7") == "OK count=1 report=repeated"
+  })
+}
+
+test "when three loaders send one correction at once, it's applied once" {
+  with_server(() => {
+    expect send("loader", "REPORT n1 1 ada=7") == "OK count=1 report=added"
+    replies = simulate(only: [], () => {
+      tasks.map_index(3, i => send("loader-{i}", "REPORT n1 2 ada=9"))
+    })
+
+    expect replies.sorted()
+      == ["OK count=2 report=repeated", "OK count=2 report=repeated", "OK count=2 report=replaced"]
+  })
+}
