@@ -1,9 +1,10 @@
 // The election, indexed for lookups. It never changes while the server runs.
-import ./election_file { Candidate, ElectionFile, Id }
+import ./election_file { Candidate, Id }
 import ./rejection { Rejection }
 import ./votes { Tally, Votes }
 
 pub type Election {
+  pub readonly fingerprint: Text,
   pub readonly regions: List<Region> = [],
   precinct_regions: Map<Id, Size> = Map(),
 }
@@ -14,8 +15,9 @@ pub data Region { id: Id, precincts: List<Id>, lists: List<PartyList>, choices: 
 
 pub data PartyList { party: Id, first_choice: Size, candidates: List<Candidate> }
 
-pub fn Election.new(file: ElectionFile) -> Election {
-  var election = Election {}
+pub fn Election.parse(source: [u8]) -> Election {
+  file = election_file.parse(source)
+  var election = Election { fingerprint: file.fingerprint() }
   for position, region in file.regions {
     election.regions.push(Region(region))
     for precinct in region.precincts { election.precinct_regions[precinct] = position }

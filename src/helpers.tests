@@ -2,13 +2,13 @@
 import server/scenarios { write_bytes }
 import ./main
 
-pub const example_election: [u8] = embed "../example/election.json"
+pub const example_election: Str = embed "../example/election.json"
 
-pub fn with_server(scenario: fn()) {
+pub fn with_server(election: Str = example_election, scenario: fn()) {
   scenarios.run(
     main.main,
     settings: ["--listen", "127.0.0.1:8090", "--election", "election.json"],
-    files: [("election.json", example_election)],
+    files: [("election.json", election)],
     scenario,
   )
 }

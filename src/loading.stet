@@ -19,7 +19,7 @@ pub fn commit(
   region = election.region_of(precinct)
   report = Report { version, tally: region.tally_of(named_votes) }
   outcome = database.change(rules.no_caller(), (state, tx) => {
-    receipt = state.commit(precinct, report) catch reason {
+    receipt = state.commit(election, precinct, report) catch reason {
       tx.rollback()
       return Outcome.rejected(reason)
     }

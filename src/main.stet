@@ -3,7 +3,6 @@
 // An election results server with a line-based protocol. README.md lists the commands.
 import cli
 import io
-import json
 import net
 import system
 import tasks
@@ -12,7 +11,7 @@ import server/listener
 import server/saved_state
 import server/saved_state_disk
 import ./election { Election }
-import ./election_file { ElectionFile }
+import ./election_file
 import ./state { database }
 import ./talk
 
@@ -23,8 +22,8 @@ data Options is cli.Cli {
 }
 
 fn read_election(path: Path) -> Election {
-  Election(json.decode_strict<ElectionFile>(io.read(path))) catch e {
-    fail config.exit_error(2, "can't use the election file: {e}")
+  Election.parse(io.read(path)) catch election_file.Invalid(invalid) {
+    fail config.exit_error(2, "can't use the election file: {invalid.problem}")
   }
 }
 
@@ -40,12 +39,18 @@ fn serve(address: net.Address, election: Election) {
   if not has_listened { tasks.quit(1) }
 }
 
+// The exit code is 2 for a bad setting or election, 3 if the data is in use, 4 if it's damaged, and
+// 1 for any other failure.
 fn main() {
   system.private_file_modes()
   options = cli.read<Options>("seats")
   election = read_election(options.election.path())
   data: Path = options.data?.path() else "data"
   with saved_state.Store = saved_state_disk.open_in(database, data) {
+    if not database.state().suits(election) {
+      fail config.exit_error(2, "the data folder holds the count of a different election file")
+    }
+
     database.upkeep().run(() => serve(options.listen, election))
   }
 }

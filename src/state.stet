@@ -2,6 +2,7 @@
 // from 1. Rows are only ever added, so every earlier count can still be read.
 import server/saved_state
 import server/store
+import ./election { Election }
 import ./election_file { Id }
 import ./rejection { Rejection }
 import ./votes { Tally }
@@ -12,6 +13,8 @@ pub type Version = Int where it >= 1
 pub data Report { version: Version, tally: Tally }
 
 pub type State {
+  // A tally lists votes by position, so it can only be read with the election that it was made for.
+  election_fingerprint: Text? = none,
   pub readonly latest: CountNumber = 0,
   // Each precinct's reports, by the count that they entered.
   reports: store.Table<(Text, Int), Report, store.OnDisk> = store.Table(),
@@ -28,6 +31,11 @@ pub State is saved_state.Stored {
       after.reports.all_old_rows(before.reports, _ => false),
     )
   }
+}
+
+// Until the first report, the store can be used for any election.
+pub fn State.suits(self, election: Election) -> Bool {
+  @election_fingerprint is none or @election_fingerprint == election.fingerprint
 }
 
 // Returns the precinct's report as of this count, and the count that it entered.
@@ -57,11 +65,12 @@ fn effect_of(report: Report, earlier: Report?) -> Effect {
   :repeated
 }
 
-pub fn State.commit(edit self, precinct: Id, report: Report) -> Receipt {
+pub fn State.commit(edit self, election: Election, precinct: Id, report: Report) -> Receipt {
   earlier = @report_at(precinct, @latest)
   effect = effect_of(report, earlier.map(((_, found)) => found))
   if effect is :repeated and earlier is some((count, _)) { return Receipt { effect, count } }
 
+  @election_fingerprint = election.fingerprint
   @latest += 1
   @reports.insert((precinct, @latest), report)
   Receipt { effect, count: @latest }

@@ -1,0 +1,32 @@
+import ./helpers { example_election }
+
+fn problem_with(source: Str) -> Text {
+  _ = parse(source) catch e { return e.problem }
+  "none"
+}
+
+test "a mistake in the file is named" {
+  expect problem_with(example_election) == "none"
+  for (right, wrong, problem) in [
+    (`"gus"`, `"ada"`, "ada appears twice among the parties and candidates"),
+    (`"gus"`, `"wren"`, "wren appears twice among the parties and candidates"),
+    (`"south"`, `"north"`, "north appears twice among the regions"),
+    (`"s2"`, `"n1"`, "n1 appears twice among the precincts"),
+    (`"party": "heron"`, `"party": "wren"`, "wren appears twice among the lists of north"),
+    (`"party": "heron"`, `"party": "newt"`, "newt has a list, but isn't among the parties"),
+    (`"s1", "s2"`, "", "south must have 1 to 500000 precincts"),
+    (`{"id": "ivo", "name": "Ivo Hedge"}`, "", "wren in south must have 1 to 5000 candidates"),
+    (`"ivo"`, `"Ivo"`, "must be 1 to 32 lower-case letters"),
+    ("Ivo Hedge", `Ivo\nHedge`, "no control characters"),
+    (`"precincts"`, `"precinct"`, "precinct"),
+  ] {
+    expect problem_with(example_election.replace(right, wrong)).contains(problem)
+  }
+}
+
+test "the fingerprint ignores the layout, but not the order" {
+  fingerprint = parse(example_election).fingerprint()
+  expect parse(example_election.replace("\n", "")).fingerprint() == fingerprint
+  swapped = example_election.replace(`"s1", "s2"`, `"s2", "s1"`)
+  expect parse(swapped).fingerprint() != fingerprint
+}

@@ -1,0 +1,32 @@
+import server/scenarios { checkpoint, send_sigterm, start }
+import ./helpers { example_election, send, with_server }
+
+with scenarios
+
+fn start_with(file: Str) { start(["--listen", "127.0.0.1:8090", "--election", file]) }
+
+test "the election can be changed only until the first report" {
+  other_election = example_election.replace(`"n1"`, `"n0"`)
+  files = [("first.json", example_election.bytes), ("second.json", other_election.bytes)]
+  scenarios.run(main, autostart: false, files: files, () => {
+    start_with("first.json")
+    start_with("second.json")
+    expect send("loader", "REPORT n0 1 ada=7") == "OK count=1 report=added"
+    send_sigterm()
+
+    since = checkpoint()
+    start_with("first.json")
+    expect since.exit_codes() == [2]
+    expect since.was_logged("a different election file")
+  })
+}
+
+test "a shutdown doesn't wait for an idle client" {
+  with_server(() => {
+    expect send("loader", "REPORT n1 1") == "OK count=1 report=added"
+    since = checkpoint()
+    send_sigterm()
+    expect since.exit_codes() == [0]
+    expect checkpoint().at - since.at < 1000
+  })
+}
