@@ -5,3 +5,5 @@ limits src/main.stet
   may listen on $--listen
   may read $--election, $BACKUP_SENT
   may edit $--data, data
+  // Only a loader's report changes the published count.
+  only src/loading may use saved_state.Database.change

@@ -4,12 +4,19 @@ import ./main
 
 pub const example_election: Str = embed "../example/election.json"
 
+const token = "made-up-token-for-tests"
+pub const loaders_setting = "LOADERS=desk:made-up-token-for-tests"
+
+// Starts the server, and signs in the connection called "loader".
 pub fn with_server(election: Str = example_election, scenario: fn()) {
   scenarios.run(
     main.main,
-    settings: ["--listen", "127.0.0.1:8090", "--election", "election.json"],
+    settings: [loaders_setting, "--listen", "127.0.0.1:8090", "--election", "election.json"],
     files: [("election.json", election)],
-    scenario,
+    () => {
+      sign_in("loader")
+      scenario()
+    },
   )
 }
 
@@ -18,3 +25,5 @@ pub fn with_server(election: Str = example_election, scenario: fn()) {
 pub fn send(connection: Str, request: Str) -> Text {
   write_bytes(connection, "{request}\n", 10s).bytes().utf8_lossy().trim_end()
 }
+
+pub fn sign_in(connection: Str) { expect send(connection, "AUTH {token}") == "OK" }

@@ -1,6 +1,6 @@
 import tasks
 import server/scenarios { power_loss, start, write_bytes }
-import ./helpers { send, with_server }
+import ./helpers { send, sign_in, with_server }
 
 with scenarios
 
@@ -43,15 +43,17 @@ test "a line that isn't a command closes the connection, and the lines after it 
     reply = write_bytes("loader", "HELLO\nREPORT n1 1\n", 1s)
     expect reply.bytes() == "ERR unknown-command\n"
     expect reply.is_closed()
+    sign_in("other")
     expect send("other", "REPORT n1 1") == "OK count=1 report=added"
   })
 }
 
 test "a confirmed report survives a power failure" {
   with_server(() => {
-    expect send("before", "REPORT n1 1 ada=7") == "OK count=1 report=added"
+    expect send("loader", "REPORT n1 1 ada=7") == "OK count=1 report=added"
     power_loss()
     start([])
+    sign_in("after")
     expect send("after", "REPORT n1 1 ada=7") == "OK count=1 report=repeated"
   })
 }
@@ -59,11 +61,22 @@ test "a confirmed report survives a power failure" {
 test "when three loaders send one correction at once, it's applied once" {
   with_server(() => {
     expect send("loader", "REPORT n1 1 ada=7") == "OK count=1 report=added"
+    for i in 0..3 { sign_in("loader-{i}") }
     replies = simulate(only: [], () => {
       tasks.map_index(3, i => send("loader-{i}", "REPORT n1 2 ada=9"))
     })
 
     expect replies.sorted()
       == ["OK count=2 report=repeated", "OK count=2 report=repeated", "OK count=2 report=replaced"]
+  })
+}
+
+test "only a loader can report, and a wrong token closes the connection" {
+  with_server(() => {
+    expect send("stranger", "REPORT n1 1 ada=7") == "ERR not-a-loader"
+    reply = write_bytes("stranger", "AUTH guess\nREPORT n1 1 ada=7\n", 1s)
+    expect reply.bytes() == "ERR bad-token\n"
+    expect reply.is_closed()
+    expect send("loader", "REPORT n1 1 ada=8") == "OK count=1 report=added"
   })
 }

@@ -1,4 +1,4 @@
-// seats --listen HOST:PORT --election FILE [--data FOLDER]
+// LOADERS=NAME:TOKEN,… seats --listen HOST:PORT --election FILE [--data FOLDER]
 //
 // An election results server with a line-based protocol. README.md lists the commands.
 import cli
@@ -27,13 +27,13 @@ fn read_election(path: Path) -> Election {
   }
 }
 
-fn serve(address: net.Address, election: Election) {
+fn serve(address: net.Address, context: talk.Context) {
   has_listened = listener.serve(
     address.host,
     address.port,
     talk.options,
     port => Console.line("listening on {address.line_with_port(port)}"),
-    connection => talk.handle_connection(edit connection, election),
+    connection => talk.handle_connection(edit connection, context),
     talk.send_goodbye,
   )
   if not has_listened { tasks.quit(1) }
@@ -45,12 +45,13 @@ fn main() {
   system.private_file_modes()
   options = cli.read<Options>("seats")
   election = read_election(options.election.path())
+  loader_tokens = config.tokens_from_env("LOADERS")
   data: Path = options.data?.path() else "data"
   with saved_state.Store = saved_state_disk.open_in(database, data) {
     if not database.state().suits(election) {
       fail config.exit_error(2, "the data folder holds the count of a different election file")
     }
 
-    database.upkeep().run(() => serve(options.listen, election))
+    database.upkeep().run(() => serve(options.listen, talk.Context { election, loader_tokens }))
   }
 }

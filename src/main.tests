@@ -1,5 +1,5 @@
 import server/scenarios { checkpoint, send_sigterm, start }
-import ./helpers { example_election, send, with_server }
+import ./helpers { example_election, loaders_setting, send, sign_in, with_server }
 
 with scenarios
 
@@ -8,9 +8,10 @@ fn start_with(file: Str) { start(["--listen", "127.0.0.1:8090", "--election", fi
 test "the election can be changed only until the first report" {
   other_election = example_election.replace(`"n1"`, `"n0"`)
   files = [("first.json", example_election.bytes), ("second.json", other_election.bytes)]
-  scenarios.run(main, autostart: false, files: files, () => {
+  scenarios.run(main, autostart: false, settings: [loaders_setting], files: files, () => {
     start_with("first.json")
     start_with("second.json")
+    sign_in("loader")
     expect send("loader", "REPORT n0 1 ada=7") == "OK count=1 report=added"
     send_sigterm()
 

@@ -4,12 +4,15 @@ import ./rejection { Rejection }
 import ./state { Version }
 import ./votes { Votes }
 
-pub type Request = report(precinct: Id, version: Version, named_votes: Map<Id, Votes>)
+pub type Request =
+  | sign_in(token: Text)
+  | report(precinct: Id, version: Version, named_votes: Map<Id, Votes>)
 
 pub fn parse(line: [u8]) -> Request {
   text = line.utf8() else fail Rejection.unknown_command
   words = text.words().list()
   match words[..] {
+    ["AUTH", token] => :sign_in(token)
     ["REPORT", precinct, version, ..] =>
       :report(parse_id(precinct), parse_version(version), parse_votes(words[3..]))
     [word, ..] if is_command(word) => fail Rejection.bad_arguments
@@ -17,7 +20,7 @@ pub fn parse(line: [u8]) -> Request {
   }
 }
 
-fn is_command(word: Str) -> Bool { word is "REPORT" }
+fn is_command(word: Str) -> Bool { word is "AUTH" | "REPORT" }
 
 // Reads words such as `heron=12 ada=30`.
 fn parse_votes(words: [Str]) -> Map<Id, Votes> {

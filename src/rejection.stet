@@ -4,6 +4,9 @@ import ./election_file { Id }
 pub type Rejection =
   | unknown_command
   | bad_arguments
+  | bad_token
+  | try_later
+  | not_a_loader
   | too_many_votes
   | no_such_precinct(Id)
   | no_such_choice(Id)
@@ -15,6 +18,9 @@ pub fn Rejection.reply(self) -> Text {
   match self {
     :unknown_command => "ERR unknown-command"
     :bad_arguments => "ERR bad-arguments"
+    :bad_token => "ERR bad-token"
+    :try_later => "ERR try-later"
+    :not_a_loader => "ERR not-a-loader"
     :too_many_votes => "ERR too-many-votes"
     :no_such_precinct(id) => "ERR no-such-precinct {id}"
     :no_such_choice(id) => "ERR no-such-choice {id}"
@@ -22,4 +28,10 @@ pub fn Rejection.reply(self) -> Text {
     :stale(current_version) => "ERR stale {current_version}"
     :conflict => "ERR conflict"
   }
+}
+
+// The client may be guessing tokens, or speaking another protocol whose later lines mustn't run as
+// commands.
+pub fn Rejection.closes_connection(self) -> Bool {
+  self is :unknown_command | :bad_token | :try_later
 }

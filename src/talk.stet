@@ -1,9 +1,10 @@
 // Handles one connection: it reads each line, carries out the request, and sends the reply.
 import error
 import net
+import server/config
 import server/listener
 import ./election { Election }
-import ./loading
+import ./loading { Loader }
 import ./protocol { Request }
 import ./rejection { Rejection }
 
@@ -17,14 +18,20 @@ pub const options: listener.Options = listener.Options {
   files_per_connection: 0,
 }
 
-pub fn handle_connection(edit connection: listener.Connection, election: Election) {
+// What all connections share. None of it changes.
+pub data Context { election: Election, loader_tokens: config.Tokens }
+
+// What the server knows of one connection.
+type Session { loader: Loader? = none }
+
+pub fn handle_connection(edit connection: listener.Connection, context: Context) {
+  var session = Session {}
   loop {
     connection.mark_idle()
     line = connection.read_line(max_line_size)
-    reply = respond(election, protocol.parse(line)) catch e {
+    reply = session.respond(context, connection.socket, protocol.parse(line)) catch e {
       match e {
-        // The client may be speaking another protocol, so its later lines mustn't run as commands.
-        Rejection(reason) if reason is :unknown_command =>
+        Rejection(reason) if reason.closes_connection() =>
           return connection.send("{reason.reply()}\n")
         Rejection(reason) => reason.reply()
         error.Error(failure) => {
@@ -38,10 +45,16 @@ pub fn handle_connection(edit connection: listener.Connection, election: Electio
   }
 }
 
-fn respond(election: Election, request: Request) -> Text {
+fn Session.respond(edit self, context: Context, socket: net.Conn, request: Request) -> Text {
+  election = context.election
   match request {
+    :sign_in(token) => {
+      @loader = loading.authenticate(socket, token, context.loader_tokens)
+      "OK"
+    }
     :report(precinct, version, named_votes) => {
-      receipt = loading.commit(election, precinct, version, named_votes)
+      loader = @loader else fail Rejection.not_a_loader
+      receipt = loader.commit(election, precinct, version, named_votes)
       "OK count={receipt.count} report={receipt.effect.name}"
     }
   }
