@@ -32,7 +32,7 @@ pub fn Loader.commit(
   named_votes: Map<Id, Votes>,
 ) -> Receipt {
   region = election.region_of(precinct)
-  report = Report { version, tally: region.tally_of(named_votes) }
+  report = Report { region: region.id, version, tally: region.tally_of(named_votes) }
   outcome = database.change(rules.no_caller(), (state, tx) => {
     receipt = state.commit(election, precinct, report) catch reason {
       tx.rollback()

@@ -10,7 +10,8 @@ import ./votes { Tally }
 pub type CountNumber = Int where it >= 0
 pub type Version = Int where it >= 1
 
-pub data Report { version: Version, tally: Tally }
+pub data Report { region: Id, version: Version, tally: Tally }
+pub data RegionTotal { precincts_reported: Size, tally: Tally }
 
 pub type State {
   // A tally lists votes by position, so it can only be read with the election that it was made for.
@@ -18,6 +19,8 @@ pub type State {
   pub readonly latest: CountNumber = 0,
   // Each precinct's reports, by the count that they entered.
   reports: store.Table<(Text, Int), Report, store.OnDisk> = store.Table(),
+  // Each region's totals, by the count that changed them.
+  totals: store.Table<(Text, Int), RegionTotal, store.OnDisk> = store.Table(),
 }
 
 pub State is store.Tables
@@ -25,25 +28,63 @@ pub State is store.Tables
 pub const database = saved_state.Database<State>.new()
 
 pub State is saved_state.Stored {
+  // This runs after every change, and nothing is saved if a rule is broken.
   fn rules(before: State, after: State, edit tx: saved_state.Tx) {
-    tx.guard_rule(
-      "a report is never changed",
-      after.reports.all_old_rows(before.reports, _ => false),
-    )
+    new_counts = after.latest - before.latest
+    adds_only_a_count = 0 <= new_counts <= 1
+      and after.reports.total_change(before.reports, _ => 1) == new_counts
+      and after.totals.total_change(before.totals, _ => 1) == new_counts
+      and after.reports.all_changes(before.reports, (key, _, _) => key.1 > before.latest)
+      and after.totals.all_changes(before.totals, (key, _, _) => key.1 > before.latest)
+    tx.guard_rule("a count has one new report, and earlier counts never change", adds_only_a_count)
+
+    totals_follow = after.reports.all_changes(before.reports, (key, _, report) => {
+      report is some(later) and is_counted_once(before, after, key.0, later)
+    })
+
+    tx.guard_rule("a report replaces the earlier one in its region's totals", totals_follow)
   }
 }
+
+fn is_counted_once(before: State, after: State, precinct: Str, later: Report) -> Bool {
+  earlier = before.report_at(precinct, before.latest)?.report
+  old_total = before.total_at(later.region, before.latest)
+  new_total = after.totals.get((later.region, after.latest)) else return false
+  newly_reported = if earlier is none { 1 } else { 0 }
+  later.version > (earlier?.version else 0)
+    and new_total.precincts_reported == (old_total?.precincts_reported else 0) + newly_reported
+    and new_total.tally.size == later.tally.size
+    and every i in 0..later.tally.size {
+      new_total.tally[i] - later.tally[i]
+        == (old_total?.tally[i] else 0) - (earlier?.tally[i] else 0)
+    }
+}
+
+// ## Reading
 
 // Until the first report, the store can be used for any election.
 pub fn State.suits(self, election: Election) -> Bool {
   @election_fingerprint is none or @election_fingerprint == election.fingerprint
 }
 
-// Returns the precinct's report as of this count, and the count that it entered.
-pub fn State.report_at(self, precinct: Str, count: Int) -> (Int, Report)? {
+// `count` is the first count that includes the report.
+pub data CountedReport { count: Int, report: Report }
+
+// Returns none if the precinct hadn't reported by that count.
+pub fn State.report_at(self, precinct: Str, count: Int) -> CountedReport? {
   var rows = @reports.all().under(precinct).through((precinct, count)).reversed()
   row = try rows.next()
-  (row.key().1, row.value())
+  CountedReport { count: row.key().1, report: row.value() }
 }
+
+// Returns none if none of the region's precincts had reported by that count.
+pub fn State.total_at(self, region: Str, count: Int) -> RegionTotal? {
+  var rows = @totals.all().under(region).through((region, count)).reversed()
+  row = try rows.next()
+  row.value()
+}
+
+// ## Committing
 
 pub type Effect = added | replaced | repeated
 
@@ -56,7 +97,8 @@ fn effect_of(report: Report, earlier: Report?) -> Effect {
   claim (succeeds and result is not :repeated) == (report.version > (earlier?.version else 0))
 
   // A report that's sent again is confirmed again, but only if every number is the same.
-  claim (succeeds and result is :repeated) == (earlier == report)
+  claim (succeeds and result is :repeated)
+    == (earlier is some(same) and same.version == report.version and same.tally == report.tally)
 
   current = earlier else return :added
   if report.version > current.version { return :replaced }
@@ -67,11 +109,20 @@ fn effect_of(report: Report, earlier: Report?) -> Effect {
 
 pub fn State.commit(edit self, election: Election, precinct: Id, report: Report) -> Receipt {
   earlier = @report_at(precinct, @latest)
-  effect = effect_of(report, earlier.map(((_, found)) => found))
-  if effect is :repeated and earlier is some((count, _)) { return Receipt { effect, count } }
+  effect = effect_of(report, earlier?.report)
+  if effect is :repeated and earlier is some(first) {
+    return Receipt { effect, count: first.count }
+  }
+
+  zeros: Tally = List.filled(report.tally.size, 0)
+  var total = @total_at(report.region, @latest)
+    else RegionTotal { precincts_reported: 0, tally: zeros }
+  total.tally = votes.replaced(total.tally, earlier?.report.tally else zeros, report.tally)
+  if effect is :added { total.precincts_reported += 1 }
 
   @election_fingerprint = election.fingerprint
   @latest += 1
   @reports.insert((precinct, @latest), report)
+  @totals.insert((report.region, @latest), total)
   Receipt { effect, count: @latest }
 }

@@ -1,0 +1,60 @@
+import ./helpers { example_election }
+
+fn commit_south(edit state: State, precinct: Id, version: Version, tally: Tally) {
+  election = Election.parse(example_election)
+  _ = state.commit(election, precinct, Report { region: "south", version, tally })
+}
+
+fn south(precincts_reported: Size, tally: Tally) -> RegionTotal {
+  RegionTotal { precincts_reported, tally }
+}
+
+test "a correction changes its region's totals in the new count alone" {
+  var state = State {}
+  commit_south(edit state, "s1", 1, [1, 2, 3, 4, 5])
+  commit_south(edit state, "s2", 1, [10, 20, 30, 40, 50])
+  commit_south(edit state, "s1", 2, [0, 0, 9, 0, 0])
+
+  expect state.total_at("south", 0) is none
+  expect state.total_at("south", 1) == south(1, [1, 2, 3, 4, 5])
+  expect state.total_at("south", 2) == south(2, [11, 22, 33, 44, 55])
+  expect state.total_at("south", 3) == south(2, [10, 20, 39, 40, 50])
+  expect state.total_at("north", 3) is none
+  expect state.report_at("s1", 2)?.report.version == 1
+  expect state.report_at("s2", 1) is none
+}
+
+// Whether the rules allow this edit, after s1 has reported five votes as its version 2.
+fn is_allowed(make_edit: fn(edit State) fails Rejection) -> Bool {
+  var before = State {}
+  commit_south(edit before, "s1", 2, [5])
+
+  var after = copy before, tx = saved_state.fake_tx("", Moment.epoch())
+  make_edit(edit after)
+  saved_state.run_rules(before, after, edit tx)
+  tx.broken_rule is none
+}
+
+fn correct_by_hand(edit state: State, version: Version, total: RegionTotal) {
+  state.latest = 2
+  state.reports.put(("s1", 2), Report { region: "south", version, tally: [7] })
+  state.totals.put(("south", 2), total)
+}
+
+test "the rules refuse a correction that's counted twice, not counted, or not newer" {
+  expect is_allowed(state => correct_by_hand(edit state, 3, south(1, [7])))
+  expect not is_allowed(state => correct_by_hand(edit state, 3, south(1, [12])))
+  expect not is_allowed(state => correct_by_hand(edit state, 3, south(2, [7])))
+  expect not is_allowed(state => correct_by_hand(edit state, 3, south(1, [5])))
+  expect not is_allowed(state => correct_by_hand(edit state, 2, south(1, [7])))
+}
+
+test "the rules refuse votes with no report, and any edit of an earlier count" {
+  expect not is_allowed(state => state.totals.put(("south", 1), south(1, [6])))
+  expect not is_allowed(state => state.reports.remove(("s1", 1)))
+  expect not is_allowed(state => { state.latest = 0 })
+  expect not is_allowed(state => {
+    state.latest = 2
+    state.totals.put(("south", 2), south(1, [6]))
+  })
+}
