@@ -6,12 +6,19 @@ import ./votes { Tally, Votes }
 pub type Election {
   pub readonly fingerprint: Text,
   pub readonly regions: List<Region> = [],
+  region_positions: Map<Id, Size> = Map(),
   precinct_regions: Map<Id, Size> = Map(),
 }
 
 // A voter chooses either a party's list as a whole, or one of its candidates. `choices` has the
 // position of each on the ballot, where a party is followed by its candidates.
-pub data Region { id: Id, precincts: List<Id>, lists: List<PartyList>, choices: Map<Id, Size> }
+pub data Region {
+  id: Id,
+  position: Size,
+  precincts: List<Id>,
+  lists: List<PartyList>,
+  choices: Map<Id, Size>,
+}
 
 pub data PartyList { party: Id, first_choice: Size, candidates: List<Candidate> }
 
@@ -19,14 +26,15 @@ pub fn Election.parse(source: [u8]) -> Election {
   file = election_file.parse(source)
   var election = Election { fingerprint: file.fingerprint() }
   for position, region in file.regions {
-    election.regions.push(Region(region))
+    election.regions.push(Region(region, position))
+    election.region_positions[region.id] = position
     for precinct in region.precincts { election.precinct_regions[precinct] = position }
   }
 
   election
 }
 
-fn Region.new(region: election_file.Region) -> Region {
+fn Region.new(region: election_file.Region, position: Size) -> Region {
   var lists = List<PartyList>(), choices = Map<Id, Size>()
   for list in region.lists {
     first_choice = choices.size
@@ -35,7 +43,11 @@ fn Region.new(region: election_file.Region) -> Region {
     for place, candidate in list.candidates { choices[candidate.id] = first_choice + 1 + place }
   }
 
-  Region { id: region.id, precincts: region.precincts, lists, choices }
+  Region { id: region.id, position, precincts: region.precincts, lists, choices }
+}
+
+pub fn Election.region(self, id: Id) -> read Region {
+  @regions[@region_positions.get(id) else fail Rejection.no_such_region(id)]
 }
 
 pub fn Election.region_of(self, precinct: Id) -> read Region {

@@ -27,3 +27,14 @@ pub fn send(connection: Str, request: Str) -> Text {
 }
 
 pub fn sign_in(connection: Str) { expect send(connection, "AUTH {token}") == "OK" }
+
+pub fn report(arguments: Str) {
+  expect send("loader", "REPORT {arguments}").starts_with("OK ")
+}
+
+// Returns a listing without its first line.
+pub fn rows(connection: Str, request: Str) -> List<Text> {
+  lines = send(connection, request).lines().map(line => "{line}")
+  expect lines[0].starts_with("OK ")
+  copy lines[1..]
+}

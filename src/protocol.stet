@@ -1,12 +1,18 @@
 // Parses a line into a request. README.md lists the commands.
 import ./election_file { Id }
+import ./paging { Limit, Page }
 import ./rejection { Rejection }
 import ./state { Version }
+import ./views { View }
 import ./votes { Votes }
 
 pub type Request =
   | sign_in(token: Text)
   | report(precinct: Id, version: Version, named_votes: Map<Id, Votes>)
+  | pin(count: Int?)
+  | list(Listing, Page)
+
+pub type Listing = published(View) | precincts(region: Id) | precinct(Id)
 
 pub fn parse(line: [u8]) -> Request {
   text = line.utf8() else fail Rejection.unknown_command
@@ -15,20 +21,56 @@ pub fn parse(line: [u8]) -> Request {
     ["AUTH", token] => :sign_in(token)
     ["REPORT", precinct, version, ..] =>
       :report(parse_id(precinct), parse_version(version), parse_votes(words[3..]))
-    [word, ..] if is_command(word) => fail Rejection.bad_arguments
+    ["PIN"] => :pin(none)
+    ["PIN", count] => :pin(parse_number(count))
+    [word, ..] if is_command(word) => {
+      first_option = words.find_where(each => each.has('=')) else words.size
+      :list(parse_listing(words[..first_option]), parse_page(words[first_option..]))
+    }
     else => fail Rejection.unknown_command
   }
 }
 
-fn is_command(word: Str) -> Bool { word is "AUTH" | "REPORT" }
+fn is_command(word: Str) -> Bool {
+  word is "AUTH" | "REPORT" | "PIN" | "PRECINCTS" | "PRECINCT" | "REGIONS"
+}
+
+fn parse_listing(words: [Str]) -> Listing {
+  match words {
+    ["PRECINCTS", region] => :precincts(parse_id(region))
+    ["PRECINCT", precinct] => :precinct(parse_id(precinct))
+    else => :published(parse_view(words))
+  }
+}
+
+fn parse_view(words: [Str]) -> View {
+  match words {
+    ["REGIONS"] => :regions
+    else => fail Rejection.bad_arguments
+  }
+}
+
+// Reads words such as `skip=200 limit=50`.
+fn parse_page(words: [Str]) -> Page {
+  var page = Page {}
+  for word in words {
+    (name, number) = parse_pair(word)
+    match name {
+      "skip" => page.skip = Size.of(number) else fail Rejection.bad_arguments
+      "limit" => page.limit = Limit.of(number) else fail Rejection.bad_arguments
+      else => fail Rejection.bad_arguments
+    }
+  }
+
+  page
+}
 
 // Reads words such as `heron=12 ada=30`.
 fn parse_votes(words: [Str]) -> Map<Id, Votes> {
   var named_votes = Map<Id, Votes>(), total = 0
   for word in words {
-    (name, number) = word.cut('=')
+    (name, count) = parse_pair(word)
     choice = parse_id(name)
-    count = parse_number(number else fail Rejection.bad_arguments)
     if named_votes.has(choice) { fail Rejection.repeated_choice(choice) }
     if count > votes.max_request_votes - total { fail Rejection.too_many_votes }
     total += count
@@ -36,6 +78,11 @@ fn parse_votes(words: [Str]) -> Map<Id, Votes> {
   }
 
   named_votes
+}
+
+fn parse_pair(word: Str) -> (Str, Int) {
+  (name, number) = word.cut('=')
+  (name, parse_number(number else fail Rejection.bad_arguments))
 }
 
 fn parse_id(word: Str) -> Id { Id.of(word) else fail Rejection.bad_arguments }

@@ -8,6 +8,10 @@ pub type Rejection =
   | try_later
   | not_a_loader
   | too_many_votes
+  | not_pinned
+  | not_reported
+  | no_such_count
+  | no_such_region(Id)
   | no_such_precinct(Id)
   | no_such_choice(Id)
   | repeated_choice(Id)
@@ -22,6 +26,10 @@ pub fn Rejection.reply(self) -> Text {
     :try_later => "ERR try-later"
     :not_a_loader => "ERR not-a-loader"
     :too_many_votes => "ERR too-many-votes"
+    :not_pinned => "ERR not-pinned"
+    :not_reported => "ERR not-reported"
+    :no_such_count => "ERR no-such-count"
+    :no_such_region(id) => "ERR no-such-region {id}"
     :no_such_precinct(id) => "ERR no-such-precinct {id}"
     :no_such_choice(id) => "ERR no-such-choice {id}"
     :repeated_choice(id) => "ERR repeated-choice {id}"

@@ -3,10 +3,13 @@ import error
 import net
 import server/config
 import server/listener
+import ./counts { Count }
 import ./election { Election }
 import ./loading { Loader }
-import ./protocol { Request }
+import ./paging { Page }
+import ./protocol { Listing, Request }
 import ./rejection { Rejection }
+import ./views
 
 // This fits a report that names every choice on the longest ballot.
 const max_line_size = 256 << 10
@@ -22,7 +25,7 @@ pub const options: listener.Options = listener.Options {
 pub data Context { election: Election, loader_tokens: config.Tokens }
 
 // What the server knows of one connection.
-type Session { loader: Loader? = none }
+type Session { loader: Loader? = none, pinned: Count? = none }
 
 pub fn handle_connection(edit connection: listener.Connection, context: Context) {
   var session = Session {}
@@ -57,6 +60,22 @@ fn Session.respond(edit self, context: Context, socket: net.Conn, request: Reque
       receipt = loader.commit(election, precinct, version, named_votes)
       "OK count={receipt.count} report={receipt.effect.name}"
     }
+    :pin(wanted) => {
+      count = counts.pin(election, wanted)
+      reply = "OK count={count.number}"
+      @pinned = count
+      reply
+    }
+    :list(listing, page) => @list(election, listing, page)
+  }
+}
+
+fn Session.list(self, election: Election, listing: Listing, page: Page) -> Text {
+  count = @pinned else fail Rejection.not_pinned
+  match listing {
+    :published(view) => views.render(election, count, view, page)
+    :precincts(region) => count.list_precincts(election, region, page)
+    :precinct(precinct) => count.list_report(election, precinct, page)
   }
 }
 

@@ -1,0 +1,44 @@
+// A published count that a reader has pinned, and the precinct reports behind it.
+import server/store
+import ./election { Election }
+import ./election_file { Id }
+import ./paging { Page }
+import ./rejection { Rejection }
+import ./state { database, RegionTotal }
+
+// `totals` is in the order of the election's regions.
+pub type Count { pub readonly number: Int, pub readonly totals: List<RegionTotal> }
+
+// Pins the latest count, unless it's given a number.
+pub fn pin(election: Election, wanted: Int?) -> Count {
+  snapshot = database.state()
+  number = wanted else snapshot.latest
+  if number > snapshot.latest { fail Rejection.no_such_count }
+
+  totals = store.read_state(snapshot, state => election.regions.map(region => {
+    state.total_at(region.id, number)
+      else RegionTotal { precincts_reported: 0, tally: region.empty_tally() }
+  }))
+
+  Count { number, totals }
+}
+
+pub fn Count.heading(self) -> Text { "count={@number} view=published" }
+
+pub fn Count.list_precincts(self, election: Election, region_id: Id, page: Page) -> Text {
+  region = election.region(region_id)
+  store.read_state(database.state(), state => page.reply(@heading(), region.precincts, precinct => {
+    report = state.report_at(precinct, @number)?.report
+    "precinct={precinct} version={report?.version else 0} votes={report?.tally.sum() else 0}"
+  }))
+}
+
+pub fn Count.list_report(self, election: Election, precinct: Id, page: Page) -> Text {
+  region = election.region_of(precinct)
+  counted = store.read_state(database.state(), state => state.report_at(precinct, @number))
+  report = counted?.report else fail Rejection.not_reported
+  heading = "{@heading()} version={report.version}"
+  page.reply(heading, region.choices.entry_list(), choice => {
+    "choice={choice.key} votes={report.tally[choice.value]}"
+  })
+}

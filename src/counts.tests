@@ -1,0 +1,124 @@
+import tasks
+import server/scenarios { power_loss, start }
+import ./helpers { report, rows, send, sign_in, with_server }
+
+with scenarios
+
+test "a pinned count doesn't move, and anyone can pin it again, even after a restart" {
+  with_server(() => {
+    report("s1 1 otter=5 gus=7")
+    expect send("reader", "PIN") == "OK count=1"
+    report("s1 2 gus=8")
+    report("s2 1 ivo=100")
+    expect_first_count("reader")
+
+    power_loss()
+    start([])
+    expect send("later", "PIN") == "OK count=3"
+    expect rows("later", "REGIONS")[1] == "region=south precincts=2 reported=2 votes=108"
+    expect send("later", "PIN 1") == "OK count=1"
+    expect_first_count("later")
+  })
+}
+
+fn expect_first_count(reader: Str) {
+  expect send(reader, "REGIONS") == """
+    OK count=1 view=published rows=2 of=2 next=none
+    region=north precincts=3 reported=0 votes=0
+    region=south precincts=2 reported=1 votes=12
+    """
+  expect rows(reader, "PRECINCTS south")
+    == ["precinct=s1 version=1 votes=12", "precinct=s2 version=0 votes=0"]
+  expect send(reader, "PRECINCT s1 limit=3") == """
+    OK count=1 view=published version=1 rows=3 of=5 next=3
+    choice=otter votes=5
+    choice=gus votes=7
+    choice=hana votes=0
+    """
+  expect send(reader, "PRECINCT s2") == "ERR not-reported"
+}
+
+test "pages follow one another to the end of a list" {
+  with_server(() => {
+    expect send("reader", "PIN") == "OK count=0"
+    for (options, page) in [
+      ("limit=1", "rows=1 of=3 next=1\nprecinct=n1 version=0 votes=0"),
+      ("limit=1 skip=1", "rows=1 of=3 next=2\nprecinct=n2 version=0 votes=0"),
+      ("skip=2 limit=1000", "rows=1 of=3 next=none\nprecinct=n3 version=0 votes=0"),
+      ("skip=3", "rows=0 of=3 next=none"),
+      ("skip=9999999999", "rows=0 of=3 next=none"),
+    ] {
+      expect send("reader", "PRECINCTS north {options}") == "OK count=0 view=published {page}"
+    }
+  })
+}
+
+test "a bad request is told why, and leaves the pin alone" {
+  with_server(() => {
+    expect send("reader", "REGIONS") == "ERR not-pinned"
+    expect send("reader", "PIN") == "OK count=0"
+    report("n1 1")
+    for (request, reply) in [
+      ("PIN 2", "no-such-count"),
+      ("PIN -1", "bad-arguments"),
+      ("PIN 1 1", "bad-arguments"),
+      ("PRECINCTS", "bad-arguments"),
+      ("PRECINCTS west", "no-such-region west"),
+      ("PRECINCT w1", "no-such-precinct w1"),
+      ("REGIONS north", "bad-arguments"),
+      ("REGIONS limit=0", "bad-arguments"),
+      ("REGIONS limit=1001", "bad-arguments"),
+      ("REGIONS page=2", "bad-arguments"),
+    ] {
+      expect send("reader", request) == "ERR {reply}"
+    }
+
+    expect send("reader", "REGIONS").starts_with("OK count=0 ")
+  })
+}
+
+fn votes_in(row: Str) -> Int {
+  row.cut_last('=').1?.to_int() else panic("no votes in the row")
+}
+
+// Pins the latest count, and checks that the total is the sum of the precincts.
+fn checked_north_total(reader: Str) -> Int {
+  expect send(reader, "PIN").starts_with("OK ")
+  total = votes_in(rows(reader, "REGIONS")[0])
+  expect rows(reader, "PRECINCTS north").sum(row => votes_in(row)) == total
+  total
+}
+
+test "totals match their precincts while loaders race, and the highest version wins" {
+  with_server(() => {
+    reports = ["n1 1 ada=1", "n1 2 ada=20", "n2 1 dev=300"]
+    for each in reports { sign_in(each) }
+    simulate(only: [], () => {
+      _ = tasks.all(
+        () => tasks.map(reports, each => send(each, "REPORT {each}")),
+        () => checked_north_total("reader"),
+      )
+    })
+
+    expect checked_north_total("reader") == 320
+  })
+}
+
+// Each run has a different fault: a crash, a power loss, a full disk or a failed sync.
+test "whatever fails, a confirmed correction is kept, and a retry doesn't count it twice" {
+  with_server(() => {
+    report("n1 1 ada=1")
+    report("n2 1 dev=300")
+    reply = simulate(() => send("loader", "REPORT n1 2 ada=20"))
+
+    total = checked_north_total("reader")
+    expect total == 320 or (total == 301 and not reply.starts_with("OK"))
+    if reply == "ERR unavailable" { expect total == 301 }
+
+    sign_in("retry")
+    expect send("retry", "REPORT n1 2 ada=20").starts_with("OK count=3 ")
+    power_loss()
+    start([])
+    expect checked_north_total("after") == 320
+  })
+}
