@@ -1,4 +1,7 @@
 {
+  "method": "dhondt",
+  "tie_rule": "most_votes",
+  "national_threshold": {"share": 10, "of": 100},
   "parties": [
     {"id": "heron", "name": "Heron Alliance"},
     {"id": "otter", "name": "Otter Union"},
@@ -7,6 +10,8 @@
   "regions": [
     {
       "id": "north",
+      "seats": 3,
+      "threshold": {"share": 0, "of": 100},
       "precincts": ["n1", "n2", "n3"],
       "lists": [
         {"party": "heron", "candidates": [
@@ -23,6 +28,8 @@
     },
     {
       "id": "south",
+      "seats": 2,
+      "threshold": {"share": 40, "of": 100},
       "precincts": ["s1", "s2"],
       "lists": [
         {"party": "otter", "candidates": [

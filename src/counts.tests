@@ -15,7 +15,8 @@ test "a pinned count doesn't move, and anyone can pin it again, even after a res
     power_loss()
     start([])
     expect send("later", "PIN") == "OK count=3"
-    expect rows("later", "REGIONS")[1] == "region=south precincts=2 reported=2 votes=108"
+    expect rows("later", "REGIONS")[1]
+      == "region=south precincts=2 reported=2 seats=2 filled=1 votes=108"
     expect send("later", "PIN 1") == "OK count=1"
     expect_first_count("later")
   })
@@ -24,8 +25,8 @@ test "a pinned count doesn't move, and anyone can pin it again, even after a res
 fn expect_first_count(reader: Str) {
   expect send(reader, "REGIONS") == """
     OK count=1 view=published rows=2 of=2 next=none
-    region=north precincts=3 reported=0 votes=0
-    region=south precincts=2 reported=1 votes=12
+    region=north precincts=3 reported=0 seats=3 filled=0 votes=0
+    region=south precincts=2 reported=1 seats=2 filled=2 votes=12
     """
   expect rows(reader, "PRECINCTS south")
     == ["precinct=s1 version=1 votes=12", "precinct=s2 version=0 votes=0"]

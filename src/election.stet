@@ -1,10 +1,15 @@
 // The election, indexed for lookups. It never changes while the server runs.
-import ./election_file { Candidate, Id }
+import ./election_file { Candidate, Id, Party }
 import ./rejection { Rejection }
+import ./seats { Rules, Seats }
+import ./thresholds { Threshold }
 import ./votes { Tally, Votes }
 
 pub type Election {
   pub readonly fingerprint: Text,
+  pub readonly rules: Rules,
+  pub readonly national_threshold: Threshold,
+  pub readonly parties: List<Party>,
   pub readonly regions: List<Region> = [],
   region_positions: Map<Id, Size> = Map(),
   precinct_regions: Map<Id, Size> = Map(),
@@ -15,6 +20,8 @@ pub type Election {
 pub data Region {
   id: Id,
   position: Size,
+  seats: Seats,
+  threshold: Threshold,
   precincts: List<Id>,
   lists: List<PartyList>,
   choices: Map<Id, Size>,
@@ -24,7 +31,13 @@ pub data PartyList { party: Id, first_choice: Size, candidates: List<Candidate> 
 
 pub fn Election.parse(source: [u8]) -> Election {
   file = election_file.parse(source)
-  var election = Election { fingerprint: file.fingerprint() }
+  var election = Election {
+    fingerprint: file.fingerprint(),
+    rules: Rules { method: file.method, tie_rule: file.tie_rule },
+    national_threshold: file.national_threshold,
+    parties: file.parties,
+  }
+
   for position, region in file.regions {
     election.regions.push(Region(region, position))
     election.region_positions[region.id] = position
@@ -43,7 +56,15 @@ fn Region.new(region: election_file.Region, position: Size) -> Region {
     for place, candidate in list.candidates { choices[candidate.id] = first_choice + 1 + place }
   }
 
-  Region { id: region.id, position, precincts: region.precincts, lists, choices }
+  Region {
+    id: region.id,
+    position,
+    seats: region.seats,
+    threshold: region.threshold,
+    precincts: region.precincts,
+    lists,
+    choices,
+  }
 }
 
 pub fn Election.region(self, id: Id) -> read Region {
@@ -65,4 +86,16 @@ pub fn Region.tally_of(self, named_votes: Map<Id, Votes>) -> Tally {
   }
 
   tally
+}
+
+// The votes for the list as a whole, which name no candidate.
+pub fn PartyList.list_votes(self, tally: Tally) -> Votes { tally[@first_choice] }
+
+pub fn PartyList.personal_votes(self, tally: Tally) -> [Votes] {
+  tally[@first_choice + 1..@first_choice + 1 + @candidates.size]
+}
+
+// A vote for a candidate counts for their party too.
+pub fn PartyList.party_votes(self, tally: Tally) -> Votes {
+  @list_votes(tally) + @personal_votes(tally).sum()
 }

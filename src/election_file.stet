@@ -2,6 +2,8 @@
 import codec
 import json { Json }
 import sha256
+import ./seats { Method, Seats, TieRule }
+import ./thresholds { Threshold }
 
 // These limits are several times what the largest real elections need.
 const max_id_size = 32
@@ -14,12 +16,24 @@ const max_region_candidates = 5_000
 pub type Id = Text where is_id(it), "must be 1 to 32 lower-case letters, digits or hyphens"
 pub type Name = Text where is_name(it), "must be 1 to 100 bytes, with no control characters"
 
-pub data ElectionFile is Json { parties: List<Party>, regions: List<Region> }
+pub data ElectionFile is Json {
+  method: Method,
+  tie_rule: TieRule,
+  national_threshold: Threshold,
+  parties: List<Party>,
+  regions: List<Region>,
+}
 
 pub data Party { id: Id, name: Name }
 
 // The lists are in ballot order.
-pub data Region { id: Id, precincts: List<Id>, lists: List<PartyList> }
+pub data Region {
+  id: Id,
+  seats: Seats,
+  threshold: Threshold,
+  precincts: List<Id>,
+  lists: List<PartyList>,
+}
 
 // The candidates are in the party's order.
 pub data PartyList { party: Id, candidates: List<Candidate> }
@@ -44,6 +58,7 @@ fn check_sizes(file: ElectionFile) {
   check_size("the election", "parties", file.parties.size, max_parties)
   check_size("the election", "regions", file.regions.size, max_regions)
   for region in file.regions {
+    check_size(region.id, "seats", region.seats, seats.max_seats)
     check_size(region.id, "precincts", region.precincts.size, max_precincts)
     check_size(region.id, "candidates", region.candidate_count(), max_region_candidates)
     for list in region.lists {

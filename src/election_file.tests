@@ -16,6 +16,9 @@ test "a mistake in the file is named" {
     (`"party": "heron"`, `"party": "newt"`, "newt has a list, but isn't among the parties"),
     (`"s1", "s2"`, "", "south must have 1 to 500000 precincts"),
     (`{"id": "ivo", "name": "Ivo Hedge"}`, "", "wren in south must have 1 to 5000 candidates"),
+    (`"seats": 2`, `"seats": 0`, "south must have 1 to 1000 seats"),
+    (`"share": 40`, `"share": 101`, "must be a fraction from 0 to 1"),
+    (`"tie_rule": "most_votes",`, "", "tie_rule"),
     (`"ivo"`, `"Ivo"`, "must be 1 to 32 lower-case letters"),
     ("Ivo Hedge", `Ivo\nHedge`, "no control characters"),
     (`"precincts"`, `"precinct"`, "precinct"),

@@ -38,3 +38,10 @@ pub fn rows(connection: Str, request: Str) -> List<Text> {
   expect lines[0].starts_with("OK ")
   copy lines[1..]
 }
+
+// Loads the reports from README.md, and pins them on the connection called "reader".
+pub fn load_example() {
+  report("n1 1 heron=100 ada=150 ben=250 dev=200 eli=100 fay=90")
+  report("s1 1 gus=40 hana=20 ivo=50")
+  expect send("reader", "PIN") == "OK count=2"
+}

@@ -32,7 +32,7 @@ pub fn parse(line: [u8]) -> Request {
 }
 
 fn is_command(word: Str) -> Bool {
-  word is "AUTH" | "REPORT" | "PIN" | "PRECINCTS" | "PRECINCT" | "REGIONS"
+  word is "AUTH" | "REPORT" | "PIN" | "PRECINCTS" | "PRECINCT" | "REGIONS" | "PARTIES"
 }
 
 fn parse_listing(words: [Str]) -> Listing {
@@ -46,6 +46,8 @@ fn parse_listing(words: [Str]) -> Listing {
 fn parse_view(words: [Str]) -> View {
   match words {
     ["REGIONS"] => :regions
+    ["PARTIES"] => :national_parties
+    ["PARTIES", region] => :regional_parties(parse_id(region))
     else => fail Rejection.bad_arguments
   }
 }

@@ -9,7 +9,7 @@ import ./loading { Loader }
 import ./paging { Page }
 import ./protocol { Listing, Request }
 import ./rejection { Rejection }
-import ./views
+import ./views { Results }
 
 // This fits a report that names every choice on the longest ballot.
 const max_line_size = 256 << 10
@@ -73,7 +73,7 @@ fn Session.respond(edit self, context: Context, socket: net.Conn, request: Reque
 fn Session.list(self, election: Election, listing: Listing, page: Page) -> Text {
   count = @pinned else fail Rejection.not_pinned
   match listing {
-    :published(view) => views.render(election, count, view, page)
+    :published(view) => Results(election, count.totals, count.heading()).list(view, page)
     :precincts(region) => count.list_precincts(election, region, page)
     :precinct(precinct) => count.list_report(election, precinct, page)
   }

@@ -1,16 +1,65 @@
-// The listings of results. Each is worked out from one count alone.
-import ./counts { Count }
-import ./election { Election }
+// The listings of results. Each is worked out from one set of regional totals alone.
+import json
+import ./election { Election, Region }
+import ./election_file { Id }
 import ./paging { Page }
+import ./projection { NationalVotes, RegionResult }
+import ./state { RegionTotal }
 
-pub type View = regions
+pub type View = regions | national_parties | regional_parties(region: Id)
 
-pub fn render(election: Election, count: Count, view: View, page: Page) -> Text {
+// `heading` tells the client which votes these are.
+pub type Results {
+  election: read Election,
+  totals: [RegionTotal],
+  heading: Str,
+  nation: NationalVotes,
+}
+
+pub fn Results.new(election: Election, totals: [RegionTotal], heading: Str) -> Results {
+  Results { election, totals, heading, nation: projection.national_votes(election, totals) }
+}
+
+pub fn Results.list(self, view: View, page: Page) -> Text {
   match view {
-    :regions => page.reply(count.heading(), election.regions, region => {
-      total = count.totals[region.position]
-      "region={region.id} precincts={region.precincts.size} reported={total.precincts_reported} "
-        + "votes={total.tally.sum()}"
-    })
+    :regions => @list_regions(page)
+    :national_parties => @list_national_parties(page)
+    :regional_parties(region) => @list_regional_parties(@election.region(region), page)
   }
+}
+
+fn Results.project(self, region: Region) -> RegionResult {
+  projection.project(@election, @nation, region, @totals[region.position].tally)
+}
+
+fn Results.list_regions(self, page: Page) -> Text {
+  page.reply(@heading, @election.regions, region => {
+    total = @totals[region.position]
+    filled = @project(region).allocation.awards.size
+    "region={region.id} precincts={region.precincts.size} reported={total.precincts_reported} "
+      + "seats={region.seats} filled={filled} votes={total.tally.sum()}"
+  })
+}
+
+fn Results.list_national_parties(self, page: Page) -> Text {
+  var seats_won = Map.of(@election.parties, party => (party.id, 0))
+  for region in @election.regions {
+    won = @project(region).allocation.won
+    for party, list in region.lists { seats_won[list.party] += won[party] }
+  }
+
+  page.reply(@heading, @election.parties, party => {
+    "party={party.id} name={json.quote(party.name)} votes={@nation.by_party[party.id]} "
+      + "seats={seats_won[party.id]}"
+  })
+}
+
+fn Results.list_regional_parties(self, region: Region, page: Page) -> Text {
+  RegionResult { contenders, allocation } = @project(region)
+  tally = @totals[region.position].tally
+  page.reply(@heading, List.filled_by(region.lists.size, party => party), party => {
+    list = region.lists[party]
+    "party={list.party} votes={contenders[party].votes} list-votes={list.list_votes(tally)} "
+      + "qualifies={contenders[party].seat_limit > 0} seats={allocation.won[party]}"
+  })
 }

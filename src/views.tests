@@ -1,0 +1,54 @@
+import server/scenarios
+import ./helpers { load_example, report, rows, send, with_server }
+
+with scenarios
+
+test "the nation's votes and seats are the sums of the regions'" {
+  with_server(() => {
+    load_example()
+    expect rows("reader", "PARTIES north") == [
+      "party=heron votes=500 list-votes=100 qualifies=true seats=2",
+      "party=otter votes=300 list-votes=0 qualifies=true seats=1",
+      "party=wren votes=90 list-votes=0 qualifies=true seats=0",
+    ]
+    expect rows("reader", "PARTIES south") == [
+      "party=otter votes=60 list-votes=0 qualifies=true seats=1",
+      "party=wren votes=50 list-votes=0 qualifies=true seats=1",
+    ]
+    expect rows("reader", "PARTIES") == [
+      `party=heron name="Heron Alliance" votes=500 seats=2`,
+      `party=otter name="Otter Union" votes=360 seats=2`,
+      `party=wren name="Wren List" votes=140 seats=1`,
+    ]
+  })
+}
+
+fn wren_in_south() -> Text {
+  expect send("reader", "PIN").starts_with("OK ")
+  rows("reader", "PARTIES south")[1]
+}
+
+test "a party has to reach both the national threshold and the region's" {
+  with_server(() => {
+    load_example()
+    report("n2 1 heron=400")  // Wren has 140 of 1,400 votes, which is just enough.
+    expect wren_in_south().ends_with("qualifies=true seats=1")
+    report("n2 2 heron=401")
+    expect wren_in_south().ends_with("qualifies=false seats=0")
+
+    report("n2 3")
+    report("s2 1 otter=15")  // Wren has 50 of the south's 125.
+    expect wren_in_south().ends_with("qualifies=true seats=1")
+    report("s2 2 otter=16")
+    expect wren_in_south().ends_with("qualifies=false seats=0")
+  })
+}
+
+test "a party with no votes wins nothing, even with no threshold and seats to spare" {
+  with_server(() => {
+    report("n1 1 wren=1")
+    report("s1 1 otter=1")
+    expect send("reader", "PIN") == "OK count=2"
+    expect rows("reader", "REGIONS")[0].contains("seats=3 filled=1")
+  })
+}
