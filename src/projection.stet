@@ -5,6 +5,7 @@ import ./seats { Allocation, Contender }
 import ./state { RegionTotal }
 import ./thresholds { reaches }
 import ./votes { Tally, Votes }
+import ./winners { Nominee, Ranking }
 
 // Each party's votes in all regions together.
 pub data NationalVotes { by_party: Map<Id, Votes>, total: Votes }
@@ -20,8 +21,14 @@ pub fn national_votes(election: Election, totals: [RegionTotal]) -> NationalVote
   NationalVotes { by_party, total: by_party.values().sum() }
 }
 
-// `contenders` is in the order of the region's lists.
-pub data RegionResult { contenders: List<Contender>, allocation: Allocation }
+// `contenders` and `rankings` are in the order of the region's lists, and `winners` is in the order
+// of the awards.
+pub data RegionResult {
+  contenders: List<Contender>,
+  allocation: Allocation,
+  rankings: List<Ranking>,
+  winners: List<Nominee>,
+}
 
 pub fn project(
   election: Election,
@@ -31,6 +38,7 @@ pub fn project(
 ) -> RegionResult {
   claim result.contenders.size == region.lists.size
   claim result.allocation == seats.allocate(election.rules, result.contenders, region.seats)
+  claim result.winners == winners.fill_seats(result.allocation.awards, result.rankings)
 
   // A party that qualifies may win a seat for each of its candidates, and any other wins none.
   claim every party, list in region.lists {
@@ -51,7 +59,14 @@ pub fn project(
     Contender { votes, seat_limit: if may_win { list.candidates.size } else { 0 } }
   })
 
-  RegionResult { contenders, allocation: seats.allocate(election.rules, contenders, region.seats) }
+  allocation = seats.allocate(election.rules, contenders, region.seats)
+  rankings = region.lists.map(list => winners.rank(list.personal_votes(tally)))
+  RegionResult {
+    contenders,
+    rankings,
+    winners: winners.fill_seats(allocation.awards, rankings),
+    allocation,
+  }
 }
 
 pub spec fn qualifies(

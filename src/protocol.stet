@@ -33,6 +33,7 @@ pub fn parse(line: [u8]) -> Request {
 
 fn is_command(word: Str) -> Bool {
   word is "AUTH" | "REPORT" | "PIN" | "PRECINCTS" | "PRECINCT" | "REGIONS" | "PARTIES"
+    | "CANDIDATES" | "AWARDS"
 }
 
 fn parse_listing(words: [Str]) -> Listing {
@@ -48,6 +49,9 @@ fn parse_view(words: [Str]) -> View {
     ["REGIONS"] => :regions
     ["PARTIES"] => :national_parties
     ["PARTIES", region] => :regional_parties(parse_id(region))
+    ["CANDIDATES", region] => :candidates(parse_id(region))
+    ["AWARDS"] => :awards(none)
+    ["AWARDS", region] => :awards(parse_id(region))
     else => fail Rejection.bad_arguments
   }
 }

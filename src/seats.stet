@@ -25,6 +25,10 @@ pub data Contender { votes: Votes, seat_limit: Size }
 // ballot.
 pub data Average { party: Size, votes: Int, divisor: Divisor }
 
+pub Average is Shown {
+  fn text(self) -> Text { "{@votes}/{@divisor}" }
+}
+
 // `awards` has the winning average for each seat, in order, and `won` has each party's seats.
 pub data Allocation { awards: List<Average>, won: List<Seats> }
 

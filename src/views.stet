@@ -5,8 +5,14 @@ import ./election_file { Id }
 import ./paging { Page }
 import ./projection { NationalVotes, RegionResult }
 import ./state { RegionTotal }
+import ./winners { Nominee }
 
-pub type View = regions | national_parties | regional_parties(region: Id)
+pub type View =
+  | regions
+  | national_parties
+  | regional_parties(region: Id)
+  | candidates(region: Id)
+  | awards(region: Id?)
 
 // `heading` tells the client which votes these are.
 pub type Results {
@@ -25,7 +31,15 @@ pub fn Results.list(self, view: View, page: Page) -> Text {
     :regions => @list_regions(page)
     :national_parties => @list_national_parties(page)
     :regional_parties(region) => @list_regional_parties(@election.region(region), page)
+    :candidates(region) => @list_candidates(@election.region(region), page)
+    :awards(region) => @list_awards(@regions_in(region), page)
   }
+}
+
+// With no id, this is every region.
+fn Results.regions_in(self, id: Id?) -> [Region] {
+  position = @election.region(id else return @election.regions).position
+  @election.regions[position..position + 1]
 }
 
 fn Results.project(self, region: Region) -> RegionResult {
@@ -55,11 +69,48 @@ fn Results.list_national_parties(self, page: Page) -> Text {
 }
 
 fn Results.list_regional_parties(self, region: Region, page: Page) -> Text {
-  RegionResult { contenders, allocation } = @project(region)
+  RegionResult { contenders, allocation, .. } = @project(region)
   tally = @totals[region.position].tally
   page.reply(@heading, List.filled_by(region.lists.size, party => party), party => {
     list = region.lists[party]
     "party={list.party} votes={contenders[party].votes} list-votes={list.list_votes(tally)} "
       + "qualifies={contenders[party].seat_limit > 0} seats={allocation.won[party]}"
   })
+}
+
+fn Results.list_candidates(self, region: Region, page: Page) -> Text {
+  result = @project(region)
+  tally = @totals[region.position].tally
+  var ranked = List<Nominee>()
+  for party, ranking in result.rankings {
+    for place in ranking { ranked.push(Nominee { party, place }) }
+  }
+
+  page.reply(@heading, ranked, nominee => {
+    votes = region.lists[nominee.party].personal_votes(tally)[nominee.place]
+    seat: Text = if result.winners.find(nominee) is some(index) { "{index + 1}" } else { "none" }
+    "{describe("candidate", region, nominee)} votes={votes} seat={seat}"
+  })
+}
+
+fn Results.list_awards(self, regions: [Region], page: Page) -> Text {
+  results = regions.map(region => @project(region))
+  var filled_seats = List<(Size, Size)>()
+  for at, result in results {
+    for seat in 0..result.winners.size { filled_seats.push((at, seat)) }
+  }
+
+  page.reply(@heading, filled_seats, ((at, seat)) => @award_row(regions[at], results[at], seat))
+}
+
+fn Results.award_row(self, region: Region, result: RegionResult, seat: Size) -> Text {
+  "region={region.id} seat={seat + 1} {describe("winner", region, result.winners[seat])} "
+    + "average={result.allocation.awards[seat]}"
+}
+
+// Returns two fields, as in `winner=heron/ada winner-name="Ada Quill"`.
+fn describe(role: Str, region: Region, nominee: Nominee) -> Text {
+  list = region.lists[nominee.party]
+  candidate = list.candidates[nominee.place]
+  "{role}={list.party}/{candidate.id} {role}-name={json.quote(candidate.name)}"
 }

@@ -52,3 +52,32 @@ test "a party with no votes wins nothing, even with no threshold and seats to sp
     expect rows("reader", "REGIONS")[0].contains("seats=3 filled=1")
   })
 }
+
+test "a party's seats go to its candidates with the most personal votes" {
+  with_server(() => {
+    load_example()
+    expect rows("reader", "CANDIDATES north") == [
+      `candidate=heron/ben candidate-name="Ben Marsh" votes=250 seat=1`,
+      `candidate=heron/ada candidate-name="Ada Quill" votes=150 seat=3`,
+      `candidate=heron/cleo candidate-name="Cleo Reed" votes=0 seat=none`,
+      `candidate=otter/dev candidate-name="Dev Brook" votes=200 seat=2`,
+      `candidate=otter/eli candidate-name="Éli Weir" votes=100 seat=none`,
+      `candidate=wren/fay candidate-name="Fay Thorn" votes=90 seat=none`,
+    ]
+  })
+}
+
+test "the awards are listed in order, for one region or for all" {
+  with_server(() => {
+    load_example()
+    north = rows("reader", "AWARDS north")
+    expect north == [
+      `region=north seat=1 winner=heron/ben winner-name="Ben Marsh" average=500/1`,
+      `region=north seat=2 winner=otter/dev winner-name="Dev Brook" average=300/1`,
+      `region=north seat=3 winner=heron/ada winner-name="Ada Quill" average=500/2`,
+    ]
+    expect rows("reader", "AWARDS limit=2") + rows("reader", "AWARDS skip=2")
+      == north + rows("reader", "AWARDS south")
+    expect send("reader", "AWARDS west") == "ERR no-such-region west"
+  })
+}
