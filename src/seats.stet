@@ -1,4 +1,4 @@
-// Awards one region's seats to its parties by highest averages. Nothing here divides or rounds.
+// Awards one region's seats to its parties by highest averages. Averages are never rounded.
 import json { Json }
 import ./votes { Votes }
 
@@ -23,7 +23,7 @@ pub data Contender { votes: Votes, seat_limit: Size }
 
 // A party's bid for one seat, which is the fraction votes/divisor. `party` is its position on the
 // ballot.
-pub data Average { party: Size, votes: Int, divisor: Divisor }
+pub data Average { party: Size, votes: Int, divisor: Divisor } where votes >= 0
 
 pub Average is Shown {
   fn text(self) -> Text { "{@votes}/{@divisor}" }
@@ -88,28 +88,47 @@ pub fn Average.outranks(self, other: Average, rule: TieRule) -> Bool {
   @party < other.party
 }
 
+// The fewest votes with which this bid would outrank `target`.
+pub fn Average.votes_to_outrank(self, target: Average, rule: TieRule) -> Int {
+  claim Average { ..self, votes: result }.outranks(target, rule)
+  claim every fewer in 0..result { not Average { ..self, votes: fewer }.outranks(target, rule) }
+
+  // With these votes, the two are equal or this one is short by less than a vote.
+  level = target.votes * @divisor / target.divisor
+  if Average { ..self, votes: level }.outranks(target, rule) { level } else { level + 1 }
+}
+
 // ## Awarding
 
-// Returns the highest of the parties' next bids, or none if none has a bid left.
-fn best_bid(rules: Rules, contenders: [Contender], won: [Seats]) -> Average? {
+// Returns the highest of the parties' next bids, or none if none has a bid left. It leaves out the
+// party `except`.
+pub fn best_bid(
+  rules: Rules,
+  contenders: [Contender],
+  won: [Seats],
+  except: Size? = none,
+) -> Average? {
   require won.size == contenders.size
 
-  claim (result is none)
-    == every party, contender in contenders { won[party] >= contender.seat_limit }
+  claim (result is none) == every party, contender in contenders {
+    except == party or won[party] >= contender.seat_limit
+  }
+
   claim if result is some(best) {
     best.party < contenders.size
+      and except != best.party
       and won[best.party] < contenders[best.party].seat_limit
       and best.votes == contenders[best.party].votes
       and best.divisor == divisor_after(rules.method, won[best.party])
       and every party, contender in contenders {
-        beats_next_bid(rules, best, party, contender, won[party])
+        except == party or beats_next_bid(rules, best, party, contender, won[party])
       }
   }
 
   step = if rules.method is :dhondt { 1 } else { 2 }
   var best: Average? = none
   for party, contender in contenders {
-    if won[party] >= contender.seat_limit { continue }
+    if except == party or won[party] >= contender.seat_limit { continue }
     bid = Average { party, votes: contender.votes, divisor: 1 + step * won[party] }
     if best is some(leader) and leader.outranks(bid, rules.tie_rule) { continue }
     best = bid

@@ -1,5 +1,6 @@
 // The listings of results. Each is worked out from one set of regional totals alone.
 import json
+import ./challengers
 import ./election { Election, Region }
 import ./election_file { Id }
 import ./paging { Page }
@@ -104,8 +105,24 @@ fn Results.list_awards(self, regions: [Region], page: Page) -> Text {
 }
 
 fn Results.award_row(self, region: Region, result: RegionResult, seat: Size) -> Text {
-  "region={region.id} seat={seat + 1} {describe("winner", region, result.winners[seat])} "
-    + "average={result.allocation.awards[seat]}"
+  var row = "region={region.id} seat={seat + 1} {describe("winner", region, result.winners[seat])} "
+    + "average={result.allocation.awards[seat]} "
+
+  if challengers.from_other_party(@election.rules, result, seat) is some(challenger) {
+    row.add("{describe("challenger", region, challenger.nominee)} ")
+    row.add("challenger-average={challenger.average} challenger-needs={challenger.needs} ")
+  } else {
+    row.add("challenger=none ")
+  }
+
+  tally = @totals[region.position].tally
+  if challengers.from_same_party(region, tally, result, seat) is some(rival) {
+    row.add("{describe("rival", region, rival.nominee)} rival-needs={rival.needs}")
+  } else {
+    row.add("rival=none")
+  }
+
+  row
 }
 
 // Returns two fields, as in `winner=heron/ada winner-name="Ada Quill"`.

@@ -67,17 +67,35 @@ test "a party's seats go to its candidates with the most personal votes" {
   })
 }
 
-test "the awards are listed in order, for one region or for all" {
+test "the awards are listed in order with their challengers, for one region or for all" {
   with_server(() => {
     load_example()
     north = rows("reader", "AWARDS north")
     expect north == [
-      `region=north seat=1 winner=heron/ben winner-name="Ben Marsh" average=500/1`,
-      `region=north seat=2 winner=otter/dev winner-name="Dev Brook" average=300/1`,
-      `region=north seat=3 winner=heron/ada winner-name="Ada Quill" average=500/2`,
+      `region=north seat=1 winner=heron/ben winner-name="Ben Marsh" average=500/1 `
+        + `challenger=otter/eli challenger-name="Éli Weir" challenger-average=300/2 `
+        + `challenger-needs=700 rival=heron/cleo rival-name="Cleo Reed" rival-needs=251`,
+      `region=north seat=2 winner=otter/dev winner-name="Dev Brook" average=300/1 `
+        + `challenger=heron/cleo challenger-name="Cleo Reed" challenger-average=500/3 `
+        + `challenger-needs=400 rival=otter/eli rival-name="Éli Weir" rival-needs=101`,
+      `region=north seat=3 winner=heron/ada winner-name="Ada Quill" average=500/2 `
+        + `challenger=otter/eli challenger-name="Éli Weir" challenger-average=300/2 `
+        + `challenger-needs=201 rival=heron/cleo rival-name="Cleo Reed" rival-needs=151`,
     ]
     expect rows("reader", "AWARDS limit=2") + rows("reader", "AWARDS skip=2")
       == north + rows("reader", "AWARDS south")
     expect send("reader", "AWARDS west") == "ERR no-such-region west"
+  })
+}
+
+test "a party that has no candidate left, or is under a threshold, challenges nobody" {
+  with_server(() => {
+    load_example()
+    expect rows("reader", "AWARDS south")[0].contains(" challenger=none rival=otter/hana ")
+    expect rows("reader", "AWARDS south")[1].ends_with(" challenger-needs=40 rival=none")
+
+    report("s1 2 hana=70 gus=20 ivo=10")
+    expect send("reader", "PIN") == "OK count=3"
+    expect rows("reader", "AWARDS south")[0].ends_with(" challenger=none rival=none")
   })
 }
