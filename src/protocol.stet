@@ -10,9 +10,16 @@ pub type Request =
   | sign_in(token: Text)
   | report(precinct: Id, version: Version, named_votes: Map<Id, Votes>)
   | pin(count: Int?)
+  | assume(region: Id, named_votes: Map<Id, Votes>)
+  | clear
   | list(Listing, Page)
 
-pub type Listing = published(View) | precincts(region: Id) | precinct(Id)
+pub type Listing =
+  | published(View)
+  | precincts(region: Id)
+  | precinct(Id)
+  | hypothetical(View)
+  | assumed
 
 pub fn parse(line: [u8]) -> Request {
   text = line.utf8() else fail Rejection.unknown_command
@@ -23,6 +30,8 @@ pub fn parse(line: [u8]) -> Request {
       :report(parse_id(precinct), parse_version(version), parse_votes(words[3..]))
     ["PIN"] => :pin(none)
     ["PIN", count] => :pin(parse_number(count))
+    ["ASSUME", region, ..] => :assume(parse_id(region), parse_votes(words[2..]))
+    ["CLEAR"] => :clear
     [word, ..] if is_command(word) => {
       first_option = words.find_where(each => each.has('=')) else words.size
       :list(parse_listing(words[..first_option]), parse_page(words[first_option..]))
@@ -33,13 +42,15 @@ pub fn parse(line: [u8]) -> Request {
 
 fn is_command(word: Str) -> Bool {
   word is "AUTH" | "REPORT" | "PIN" | "PRECINCTS" | "PRECINCT" | "REGIONS" | "PARTIES"
-    | "CANDIDATES" | "AWARDS"
+    | "CANDIDATES" | "AWARDS" | "ASSUME" | "CLEAR" | "ASSUMED" | "WHATIF"
 }
 
 fn parse_listing(words: [Str]) -> Listing {
   match words {
     ["PRECINCTS", region] => :precincts(parse_id(region))
     ["PRECINCT", precinct] => :precinct(parse_id(precinct))
+    ["WHATIF", ..] => :hypothetical(parse_view(words[1..]))
+    ["ASSUMED"] => :assumed
     else => :published(parse_view(words))
   }
 }

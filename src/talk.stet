@@ -9,6 +9,7 @@ import ./loading { Loader }
 import ./paging { Page }
 import ./protocol { Listing, Request }
 import ./rejection { Rejection }
+import ./scenario { Scenario }
 import ./views { Results }
 
 // This fits a report that names every choice on the longest ballot.
@@ -25,7 +26,7 @@ pub const options: listener.Options = listener.Options {
 pub data Context { election: Election, loader_tokens: config.Tokens }
 
 // What the server knows of one connection.
-type Session { loader: Loader? = none, pinned: Count? = none }
+type Session { loader: Loader? = none, pinned: Count? = none, scenario: Scenario = Scenario() }
 
 pub fn handle_connection(edit connection: listener.Connection, context: Context) {
   var session = Session {}
@@ -49,6 +50,12 @@ pub fn handle_connection(edit connection: listener.Connection, context: Context)
 }
 
 fn Session.respond(edit self, context: Context, socket: net.Conn, request: Request) -> Text {
+  // Only a report reaches the published count, only PIN moves the pin, and only ASSUME and CLEAR
+  // change the scenario.
+  claim if request is not :report(_, _, _) { Loader.commit never called }
+  claim if request is not :pin(_) { identical(@pinned, old @pinned) }
+  claim if request is not :assume(_, _) | :clear { identical(@scenario, old @scenario) }
+
   election = context.election
   match request {
     :sign_in(token) => {
@@ -66,16 +73,31 @@ fn Session.respond(edit self, context: Context, socket: net.Conn, request: Reque
       @pinned = count
       reply
     }
+    :assume(region_id, named_votes) => {
+      region = election.region(region_id)
+      @scenario.assume(region, region.tally_of(named_votes))
+      "OK"
+    }
+    :clear => {
+      @scenario = Scenario()
+      "OK"
+    }
     :list(listing, page) => @list(election, listing, page)
   }
 }
 
 fn Session.list(self, election: Election, listing: Listing, page: Page) -> Text {
   count = @pinned else fail Rejection.not_pinned
+  scenario_heading = "count={count.number} view=scenario"
   match listing {
     :published(view) => Results(election, count.totals, count.heading()).list(view, page)
     :precincts(region) => count.list_precincts(election, region, page)
     :precinct(precinct) => count.list_report(election, precinct, page)
+    :hypothetical(view) => {
+      totals = @scenario.applied_to(count.totals)
+      Results(election, totals, scenario_heading).list(view, page)
+    }
+    :assumed => @scenario.list(election, scenario_heading, page)
   }
 }
 

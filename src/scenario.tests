@@ -1,0 +1,93 @@
+import tasks
+import server/scenarios { close, kill, start }
+import ./helpers { load_example, report, rows, send, with_server }
+
+with scenarios
+
+test "assumed votes add up, and show only under WHATIF" {
+  with_server(() => {
+    load_example()
+    published = send("reader", "PARTIES")
+    expect send("reader", "ASSUME south ivo=1") == "OK"
+    expect send("reader", "ASSUME north otter=1 eli=150") == "OK"
+    expect send("reader", "ASSUME north eli=50") == "OK"
+
+    expect rows("reader", "ASSUMED") == [
+      "region=north choice=otter votes=1",
+      "region=north choice=eli votes=200",
+      "region=south choice=ivo votes=1",
+    ]
+    expect send("reader", "WHATIF PARTIES") == """
+      OK count=2 view=scenario rows=3 of=3 next=none
+      party=heron name="Heron Alliance" votes=500 seats=1
+      party=otter name="Otter Union" votes=561 seats=3
+      party=wren name="Wren List" votes=141 seats=1
+      """
+    expect send("reader", "PARTIES") == published
+
+    expect send("reader", "CLEAR") == "OK"
+    expect rows("reader", "ASSUMED") == []
+    expect rows("reader", "WHATIF AWARDS") == rows("reader", "AWARDS")
+  })
+}
+
+test "a rejected assumption leaves the scenario as it was" {
+  with_server(() => {
+    load_example()
+    expect send("reader", "ASSUME north ada=999999999") == "OK"
+    for (request, reply) in [
+      ("ASSUME north ben=1 cleo=1", "too-many-votes"),
+      ("ASSUME north ben=1 gus=1", "no-such-choice gus"),
+      ("ASSUME north ada=-1", "bad-arguments"),
+      ("ASSUME west ada=1", "no-such-region west"),
+      ("WHATIF", "bad-arguments"),
+      ("WHATIF PRECINCTS north", "bad-arguments"),
+      ("WHATIF REPORT n1 2 ada=1", "bad-arguments"),
+    ] {
+      expect send("reader", request) == "ERR {reply}"
+    }
+
+    expect rows("reader", "ASSUMED") == ["region=north choice=ada votes=999999999"]
+  })
+}
+
+test "a scenario moves to a new pin, but ends with its connection" {
+  with_server(() => {
+    load_example()
+    expect send("reader", "ASSUME south ivo=5") == "OK"
+    report("s2 1 ivo=1000")
+    expect rows("reader", "WHATIF REGIONS")[1].ends_with(" votes=115")
+    expect send("reader", "PIN") == "OK count=3"
+    expect rows("reader", "WHATIF REGIONS")[1].ends_with(" votes=1115")
+
+    close("reader")
+    expect send("reader", "PIN") == "OK count=3"
+    expect rows("reader", "ASSUMED") == []
+  })
+}
+
+test "a loader's own scenario stays out of the reports that it commits" {
+  with_server(() => {
+    expect send("loader", "ASSUME south ivo=1000") == "OK"
+    report("s1 1 ivo=1")
+    kill()
+    start([])
+    expect send("reader", "PIN") == "OK count=1"
+    expect rows("reader", "REGIONS")[1].ends_with(" votes=1")
+  })
+}
+
+test "analysts who work at once each see only their own votes" {
+  with_server(() => {
+    load_example()
+    simulate(only: [], () => {
+      _ = tasks.map_index(3, i => {
+        analyst = "analyst-{i}"
+        expect send(analyst, "PIN") == "OK count=2"
+        expect send(analyst, "ASSUME south ivo={i + 1}") == "OK"
+        expect rows(analyst, "WHATIF REGIONS")[1].ends_with(" votes={110 + i + 1}")
+        expect rows(analyst, "REGIONS")[1].ends_with(" votes=110")
+      })
+    })
+  })
+}
