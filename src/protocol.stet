@@ -20,6 +20,7 @@ pub type Listing =
   | precinct(Id)
   | hypothetical(View)
   | assumed
+  | changes(region: Id?)
 
 pub fn parse(line: [u8]) -> Request {
   text = line.utf8() else fail Rejection.unknown_command
@@ -42,7 +43,7 @@ pub fn parse(line: [u8]) -> Request {
 
 fn is_command(word: Str) -> Bool {
   word is "AUTH" | "REPORT" | "PIN" | "PRECINCTS" | "PRECINCT" | "REGIONS" | "PARTIES"
-    | "CANDIDATES" | "AWARDS" | "ASSUME" | "CLEAR" | "ASSUMED" | "WHATIF"
+    | "CANDIDATES" | "AWARDS" | "ASSUME" | "CLEAR" | "ASSUMED" | "WHATIF" | "CHANGES"
 }
 
 fn parse_listing(words: [Str]) -> Listing {
@@ -51,6 +52,8 @@ fn parse_listing(words: [Str]) -> Listing {
     ["PRECINCT", precinct] => :precinct(parse_id(precinct))
     ["WHATIF", ..] => :hypothetical(parse_view(words[1..]))
     ["ASSUMED"] => :assumed
+    ["CHANGES"] => :changes(none)
+    ["CHANGES", region] => :changes(parse_id(region))
     else => :published(parse_view(words))
   }
 }

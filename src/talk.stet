@@ -97,6 +97,11 @@ fn Session.list(self, election: Election, listing: Listing, page: Page) -> Text 
       totals = @scenario.applied_to(count.totals)
       Results(election, totals, scenario_heading).list(view, page)
     }
+    :changes(region) => {
+      published = Results(election, count.totals, count.heading())
+      totals = @scenario.applied_to(count.totals)
+      Results(election, totals, scenario_heading).list_changes(published, region, page)
+    }
     :assumed => @scenario.list(election, scenario_heading, page)
   }
 }

@@ -3,6 +3,7 @@ import json
 import ./challengers
 import ./election { Election, Region }
 import ./election_file { Id }
+import ./handovers { Handover }
 import ./paging { Page }
 import ./projection { NationalVotes, RegionResult }
 import ./state { RegionTotal }
@@ -125,9 +126,27 @@ fn Results.award_row(self, region: Region, result: RegionResult, seat: Size) -> 
   row
 }
 
-// Returns two fields, as in `winner=heron/ada winner-name="Ada Quill"`.
-fn describe(role: Str, region: Region, nominee: Nominee) -> Text {
-  list = region.lists[nominee.party]
-  candidate = list.candidates[nominee.place]
+// Lists the seats that change hands from `published` to these results.
+pub fn Results.list_changes(self, published: Results, region_id: Id?, page: Page) -> Text {
+  var changes = List<(Size, Handover)>()
+  for region in @regions_in(region_id) {
+    before = published.project(region).winners
+    for handover in handovers.between(before, @project(region).winners) {
+      changes.push((region.position, handover))
+    }
+  }
+
+  page.reply(@heading, changes, ((position, handover)) => {
+    region = @election.regions[position]
+    "region={region.id} {describe("from", region, handover.from)} "
+      + describe("to", region, handover.to)
+  })
+}
+
+// Returns fields such as `winner=heron/ada winner-name="Ada Quill"`, or `winner=none`.
+fn describe(role: Str, region: Region, nominee: Nominee?) -> Text {
+  Nominee { party, place } = nominee else return "{role}=none"
+  list = region.lists[party]
+  candidate = list.candidates[place]
   "{role}={list.party}/{candidate.id} {role}-name={json.quote(candidate.name)}"
 }

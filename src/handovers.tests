@@ -1,0 +1,51 @@
+import server/scenarios
+import ./helpers { load_example, rows, send, with_server }
+
+with scenarios
+
+fn changes_after(assumption: Str) -> List<Text> {
+  expect send("reader", "CLEAR") == "OK"
+  expect send("reader", "ASSUME {assumption}") == "OK"
+  rows("reader", "CHANGES")
+}
+
+test "the last seat changes hands at exactly the votes that its challenger or rival needs" {
+  with_server(() => {
+    load_example()
+    expect rows("reader", "CHANGES") == []
+    expect changes_after("north otter=200") == []
+    expect changes_after("north otter=201")
+      == [`region=north from=heron/ada from-name="Ada Quill" to=otter/eli to-name="Éli Weir"`]
+    expect changes_after("north cleo=150") == []
+    expect changes_after("north cleo=151")
+      == [`region=north from=heron/ada from-name="Ada Quill" to=heron/cleo to-name="Cleo Reed"`]
+  })
+}
+
+test "votes in one region can cost a seat in another, through the national threshold" {
+  with_server(() => {
+    load_example()
+    expect changes_after("north heron=401")[1]
+      == `region=south from=wren/ivo from-name="Ivo Hedge" to=otter/hana to-name="Hana Ford"`
+    expect rows("reader", "CHANGES south").size == 1
+  })
+}
+
+test "a scenario can fill an empty seat, or leave one empty" {
+  with_server(() => {
+    expect send("reader", "PIN") == "OK count=0"
+    expect changes_after("south ivo=1")
+      == [`region=south from=none to=wren/ivo to-name="Ivo Hedge"`]
+    load_example()
+    expect changes_after("south ivo=100")
+      == [`region=south from=otter/gus from-name="Gus Holt" to=none`]
+  })
+}
+
+test "a swap within a party isn't shown as two seats that move between parties" {
+  (ada, ben) = (Nominee { party: 0, place: 0 }, Nominee { party: 0, place: 1 })
+  (dev, fay) = (Nominee { party: 1, place: 0 }, Nominee { party: 2, place: 0 })
+  expect between([ada, dev], [dev, ada]) == []
+  expect between([ada, dev], [fay, ben])
+    == [Handover { from: ada, to: ben }, Handover { from: dev, to: fay }]
+}
