@@ -31,7 +31,7 @@ fn serve(address: net.Address, context: talk.Context) {
   has_listened = listener.serve(
     address.host,
     address.port,
-    talk.options,
+    talk.options(context.election),
     port => Console.line("listening on {address.line_with_port(port)}"),
     connection => talk.handle_connection(edit connection, context),
     talk.send_goodbye,

@@ -1,4 +1,5 @@
 // Handles one connection: it reads each line, carries out the request, and sends the reply.
+import cores
 import error
 import net
 import server/config
@@ -15,11 +16,16 @@ import ./views { Results }
 // This fits a report that names every choice on the longest ballot.
 const max_line_size = 256 << 10
 
-pub const options: listener.Options = listener.Options {
-  idle_timeout: 15m,
-  request_read_timeout: 30s,
-  shutdown_timeout: 4s,
-  files_per_connection: 0,
+// A connection holds a line, a pinned count and a scenario, and works on a third copy of the votes.
+pub fn options(election: Election) -> listener.Options {
+  choice_count = election.regions.sum(region => region.choices.size)
+  listener.Options {
+    idle_timeout: 15m,
+    request_read_timeout: 30s,
+    shutdown_timeout: 4s,
+    files_per_connection: 0,
+    memory_per_connection: max_line_size + 3 * 8 * choice_count,
+  }
 }
 
 // What all connections share. None of it changes.
@@ -90,20 +96,26 @@ fn Session.list(self, election: Election, listing: Listing, page: Page) -> Text 
   count = @pinned else fail Rejection.not_pinned
   scenario_heading = "count={count.number} view=scenario"
   match listing {
-    :published(view) => Results(election, count.totals, count.heading()).list(view, page)
     :precincts(region) => count.list_precincts(election, region, page)
     :precinct(precinct) => count.list_report(election, precinct, page)
-    :hypothetical(view) => {
+    :assumed => @scenario.list(election, scenario_heading, page)
+    :published(view) =>
+      compute(() => Results(election, count.totals, count.heading()).list(view, page))
+    :hypothetical(view) => compute(() => {
       totals = @scenario.applied_to(count.totals)
       Results(election, totals, scenario_heading).list(view, page)
-    }
-    :changes(region) => {
+    })
+    :changes(region) => compute(() => {
       published = Results(election, count.totals, count.heading())
       totals = @scenario.applied_to(count.totals)
       Results(election, totals, scenario_heading).list_changes(published, region, page)
-    }
-    :assumed => @scenario.list(election, scenario_heading, page)
+    })
   }
+}
+
+// Seats are worked out on a helper thread, so that busy readers don't hold up the loaders.
+fn compute(listing: pure fn() -> Text fails Rejection) -> Text {
+  cores.compute(listing) else fail Rejection.try_later
 }
 
 pub fn send_goodbye(socket: net.Conn, reason: listener.EndReason) {
