@@ -123,3 +123,16 @@ test "whatever fails, a confirmed correction is kept, and a retry doesn't count 
     expect checked_north_total("after") == 320
   })
 }
+
+// A repeat is answered from a row that another loader's change may still be saving.
+test "whatever fails, a report that two loaders send at once is kept if either is confirmed" {
+  with_server(() => {
+    for i in 0..2 { sign_in("loader-{i}") }
+    replies = simulate(() => tasks.map_index(2, i => send("loader-{i}", "REPORT n1 1 ada=20")))
+    power_loss()
+    start([])
+
+    total = checked_north_total("reader")
+    expect total == 20 or (total == 0 and not replies.any(reply => reply.starts_with("OK")))
+  })
+}

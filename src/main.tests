@@ -31,3 +31,10 @@ test "a shutdown doesn't wait for an idle client" {
     expect checkpoint().at - since.at < 1000
   })
 }
+
+test "a line that's too long closes the connection" {
+  with_server(() => {
+    expect send("loader", "REPORT n1 1 ada={"0".repeat(256 << 10)}") == "ERR too-long"
+    expect send("reader", "PIN") == "OK count=0"
+  })
+}
