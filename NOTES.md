@@ -15,3 +15,18 @@ SPEC.md is a short brief. These are the readings that were chosen, and the owner
 4. Seats go to the highest averages, compared exactly and by the declared tie rule, and then to each party's candidates with the most personal votes.
 5. Hypothetical votes never enter the published count, and nobody else sees mine.
 6. A report that was confirmed is never lost, and only a loader can make one.
+
+## Other rules
+- A data folder holds one election. After its first report, any change to the election file but its layout stops the server from starting, even a corrected name.
+- A candidate stands in one region, on one list. Parties and candidates can't share an id.
+- A party with no votes in a region wins nothing there, even with no threshold.
+- A party wins no more seats than it has candidates. Its other seats go to the next averages, or stay empty if there are none.
+- A report's version is 1 or more, and may skip numbers. Any loader may report for any precinct.
+- A repeated report makes no new count, and its reply names the count that it first entered. Once it's been replaced, it's `stale`.
+- A report can't be withdrawn, but a higher version with no votes empties it. The precinct still counts as reported.
+- Count 0 has no reports. Every count is kept for good, so the data folder grows by a report and its region's totals each time.
+- A report may have 1,000,000,000 votes in all, and a scenario that many in each region. Assumed votes can't be negative.
+- `PIN` keeps the scenario, which then adds to the new count. An analyst has to `CLEAR` assumed votes that have since been reported.
+- `challenger-needs` and `rival-needs` compare just those two. The same votes may also move a threshold or take another seat first, which `ASSUME` and `CHANGES` will show.
+- Someone who wins both with and without the scenario keeps their seat, even if its number changes. In each region, `CHANGES` lists swaps within a party first, and pairs the other losers and gainers in the order of their awards.
+- The server closes a connection after an unknown command (a blank line is one), a wrong token, `ERR try-later`, a line over 256 KiB, or 15 idle minutes.
