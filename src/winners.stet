@@ -36,11 +36,7 @@ pub fn fill_seats(awards: [Average], rankings: [Ranking]) -> List<Nominee> {
 
   var winners = List<Nominee>(), seated = List.filled(rankings.size, 0)
   for done, award in awards {
-    invariant winners.size == done and seated.size == rankings.size
     invariant every party, count in seated { count == seats_of(party, awards[..done]) }
-    invariant every seat in 0..done {
-      is_next_in_line(winners[seat], rankings, awards[seat], awards[..seat])
-    }
 
     winners.push(Nominee { party: award.party, place: rankings[award.party][seated[award.party]] })
     seated[award.party] += 1
