@@ -69,8 +69,8 @@ A seat's `challenger` is from the other party with the highest average that won 
 A rejection is `ERR` and a word, sometimes with a detail, and changes nothing. src/rejection.stet lists them. `ERR stale N` means that version N is already in, and `ERR conflict` that this version is in with other numbers. `ERR unavailable` means that the store failed and saved nothing. After `ERR unconfirmed` or no reply, a report may have been saved. Sending it again is always safe.
 
 ## How sure it is
-**Proved,** each of the function that makes the decision:
-- Given the parties' votes, each seat in turn goes to the highest average, compared exactly and by the tie rule. No party with a candidate left has a next average that outranks another party's seat.
+**Proved.** Each of these is about the one function that makes the decision.
+- Given the parties' votes, each seat in turn goes to the highest average, compared exactly and by the tie rule. No competing party with a candidate left has a next average that outranks another party's seat.
 - A region awards no more seats than it has, and leaves one empty only if no party can take it. Each party's seats match the awards, and are no more than its candidates.
 - Given its regional and national votes, a party competes exactly when it has votes and reaches both thresholds.
 - Candidates are ranked by personal votes and then list order, and a party's seats are filled in a ranking's order.
