@@ -1,5 +1,5 @@
 import server/scenarios
-import ./helpers { load_example, rows, send, with_server }
+import ./helpers { load_example, report, rows, send, with_server }
 
 with scenarios
 
@@ -48,4 +48,27 @@ test "a swap within a party isn't shown as two seats that move between parties" 
   expect between([ada, dev], [dev, ada]) == []
   expect between([ada, dev], [fay, ben])
     == [Handover { from: ada, to: ben }, Handover { from: dev, to: fay }]
+}
+
+test "losers and gainers of different parties are paired in the order of their awards" {
+  (ada, ben) = (Nominee { party: 0, place: 0 }, Nominee { party: 0, place: 1 })
+  (dev, fay) = (Nominee { party: 1, place: 0 }, Nominee { party: 2, place: 0 })
+  expect between([ben, ada], [fay, dev])
+    == [Handover { from: ben, to: fay }, Handover { from: ada, to: dev }]
+  expect between([ada, ben], [dev])
+    == [Handover { from: ada, to: dev }, Handover { from: ben, to: none }]
+  expect between([ada], [dev, fay])
+    == [Handover { from: ada, to: dev }, Handover { from: none, to: fay }]
+}
+
+test "CHANGES pairs the first seat that's lost with the first that's gained" {
+  with_server(() => {
+    report("n1 1 ada=10 ben=20")
+    expect send("reader", "PIN") == "OK count=1"
+    expect changes_after("north dev=100 fay=200") == [
+      `region=north from=heron/ben from-name="Ben Marsh" to=wren/fay to-name="Fay Thorn"`,
+      `region=north from=heron/ada from-name="Ada Quill" to=otter/dev to-name="Dev Brook"`,
+      `region=north from=heron/cleo from-name="Cleo Reed" to=otter/eli to-name="Éli Weir"`,
+    ]
+  })
 }

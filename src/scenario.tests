@@ -31,6 +31,35 @@ test "assumed votes add up, and show only under WHATIF" {
   })
 }
 
+test "every listing is headed with its count and its view, and starts where it's asked to" {
+  with_server(() => {
+    load_example()
+    expect send("reader", "ASSUME north otter=1 eli=400 cleo=300") == "OK"
+    expect send("reader", "ASSUME south hana=30 otter=10") == "OK"
+    for view in [
+      "REGIONS", "PARTIES", "PARTIES north", "CANDIDATES north", "AWARDS", "AWARDS south",
+    ] {
+      expect_second_row(view, "view=published")
+      expect_second_row("WHATIF {view}", "view=scenario")
+    }
+
+    for listing in ["CHANGES", "CHANGES north", "ASSUMED"] {
+      expect_second_row(listing, "view=scenario")
+    }
+
+    expect_second_row("PRECINCTS north", "view=published")
+    expect_second_row("PRECINCT n1", "view=published version=1")
+  })
+}
+
+fn expect_second_row(listing: Str, heading: Str) {
+  whole = rows("reader", listing)
+  next = if whole.size > 2 { "2" } else { "none" }
+  expect whole[0] != whole[1]
+  expect send("reader", "{listing} skip=1 limit=1")
+    == "OK count=2 {heading} rows=1 of={whole.size} next={next}\n{whole[1]}"
+}
+
 test "a rejected assumption leaves the scenario as it was" {
   with_server(() => {
     load_example()
