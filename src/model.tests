@@ -3,7 +3,7 @@
 // be. Votes are few, so ties and thresholds come up all the time.
 import sim
 import server/scenarios { kill, start }
-import ./helpers { rows, send, with_server }
+import ./helpers { send, sign_in, with_server }
 
 with scenarios
 
@@ -16,6 +16,12 @@ data Law { is_dhondt: Bool, favors_votes: Bool, tenths: Int, districts: List<Dis
 
 // Each vote is an item, named for its region and its choice, as in "a/x" or "a/ax0".
 type Ballots = List<Text>
+
+// One count: each precinct's latest report.
+data Filed { version: Int, ballots: Ballots }
+type Filings = Map<Text, Filed>
+
+fn ballots_in(filings: Filings) -> Ballots { filings.values().flat_map(filed => filed.ballots) }
 
 fn random_district(id: Str) -> District {
   first = Sim.below(3)
@@ -49,10 +55,16 @@ fn Law.as_json(self) -> Text {
     """
 }
 
+fn District.precincts(self) -> List<Text> { ["{@id}0", "{@id}1"] }
+
+fn District.choices(self) -> List<Text> {
+  @slates.flat_map(slate => [slate.party] + slate.candidates)
+}
+
 // Returns the votes, and the words that send them.
 fn District.random_votes(self) -> (Ballots, Text) {
   var ballots = Ballots(), words = ""
-  for choice in @slates.flat_map(slate => [slate.party] + slate.candidates) {
+  for choice in @choices() {
     count = [0, 0, 1, 2, 4][Sim.below(5)]
     ballots.grow_by(count, "{@id}/{choice}")
     words.add(" {choice}={count}")
@@ -72,6 +84,14 @@ fn District.party_votes(self, party: Str, ballots: Ballots) -> Int {
   @votes_for(party, ballots) + slate.candidates.sum(id => @votes_for(id, ballots))
 }
 
+fn District.all_votes(self, ballots: Ballots) -> Int {
+  ballots.count(ballot => ballot.starts_with(@id))
+}
+
+fn District.ranking(self, slate: Slate, ballots: Ballots) -> List<Text> {
+  slate.candidates.sorted_by(id => -@votes_for(id, ballots))
+}
+
 fn Law.party_votes(self, party: Str, ballots: Ballots) -> Int {
   @districts.sum(district => district.party_votes(party, ballots))
 }
@@ -85,13 +105,13 @@ fn Law.sort_key(self, bid: Bid) -> (Int, Int, Int) {
 
 // Every candidate of every party that qualifies, in the order that they would be seated.
 fn Law.queue(self, district: District, ballots: Ballots) -> List<Bid> {
-  cast_here = ballots.count(ballot => ballot.starts_with(district.id))
+  cast_here = district.all_votes(ballots)
   var bids = List<Bid>()
   for at, slate in district.slates {
     votes = district.party_votes(slate.party, ballots)
     if votes == 0 or votes * 10 < district.tenths * cast_here { continue }
     if @party_votes(slate.party, ballots) * 10 < @tenths * ballots.size { continue }
-    for n, candidate in slate.candidates.sorted_by(id => -district.votes_for(id, ballots)) {
+    for n, candidate in district.ranking(slate, ballots) {
       divisor = if @is_dhondt { [1, 2, 3][n] } else { [1, 3, 5][n] }
       bids.push(Bid { slate: at, party: slate.party, candidate, votes, divisor })
     }
@@ -100,9 +120,11 @@ fn Law.queue(self, district: District, ballots: Ballots) -> List<Bid> {
   bids.sorted_by(bid => @sort_key(bid))
 }
 
-fn Law.seated(self, ballots: Ballots) -> List<Bid> {
-  @districts.flat_map(district => copy @queue(district, ballots).first_items(district.seats))
+fn Law.seated(self, district: District, ballots: Ballots) -> List<Bid> {
+  copy @queue(district, ballots).first_items(district.seats)
 }
+
+// ## The model's listings
 
 fn Bid.fields(self, role: Str) -> Text { "{role}={@party}/{@candidate} {role}-name=\"N\"" }
 
@@ -132,64 +154,173 @@ fn Law.award_rows(self, district: District, ballots: Ballots) -> List<Text> {
   })
 }
 
-// ## The comparison
-
-// Returns one field of each row, leaving out those where it's none.
-fn column(table_rows: [Text], name: Str) -> List<Text> {
-  words = table_rows.flat_map(row => row.words().map(word => "{word}"))
-  words.filter_map(word => "{try word.strip_prefix("{name}=")}").filter(value => value != "none")
+fn Law.region_row(self, district: District, filings: Filings, ballots: Ballots) -> Text {
+  reported = district.precincts().count(precinct => filings.has(precinct))
+  "region={district.id} precincts=2 reported={reported} seats={district.seats} "
+    + "filled={@seated(district, ballots).size} votes={district.all_votes(ballots)}"
 }
 
-fn Law.winners(self, ballots: Ballots) -> List<Text> {
-  @seated(ballots).map(bid => "{bid.party}/{bid.candidate}").sorted()
+fn Law.national_party_row(self, party: Str, ballots: Ballots) -> Text {
+  seats = @districts.sum(district => @seated(district, ballots).count(bid => bid.party == party))
+  "party={party} name=\"N\" votes={@party_votes(party, ballots)} seats={seats}"
 }
 
-fn Law.expect_results(self, prefix: Str, ballots: Ballots) {
-  expect rows("reader", "{prefix} AWARDS")
-    == @districts.flat_map(district => @award_rows(district, ballots))
-
-  seated = @seated(ballots)
-  expect rows("reader", "{prefix} PARTIES") == List.filled_by(parties.size, at => {
-    party = parties[at]
-    seats = seated.count(bid => bid.party == party)
-    "party={party} name=\"N\" votes={@party_votes(party, ballots)} seats={seats}"
+fn Law.regional_party_rows(self, district: District, ballots: Ballots) -> List<Text> {
+  (queue, seated) = (@queue(district, ballots), @seated(district, ballots))
+  district.slates.map(slate => {
+    "party={slate.party} votes={district.party_votes(slate.party, ballots)} "
+      + "list-votes={district.votes_for(slate.party, ballots)} "
+      + "qualifies={queue.any(bid => bid.party == slate.party)} "
+      + "seats={seated.count(bid => bid.party == slate.party)}"
   })
-
-  candidates = @districts.flat_map(district => rows("reader", "{prefix} CANDIDATES {district.id}"))
-  elected = candidates.filter(row => not row.ends_with("seat=none"))
-  expect column(elected, "candidate").sorted() == @winners(ballots)
 }
 
-fn Law.expect_scenario(self, ballots: Ballots) {
-  district = @districts[Sim.below(2)]
-  (assumed, words) = district.random_votes()
-  expect send("reader", "ASSUME {district.id}{words}") == "OK"
-  @expect_results("WHATIF", ballots + assumed)
-
-  (before, after) = (@winners(ballots), @winners(ballots + assumed))
-  changes = rows("reader", "CHANGES")
-  expect column(changes, "from").sorted() == before.filter(winner => not after.has(winner))
-  expect column(changes, "to").sorted() == after.filter(winner => not before.has(winner))
+fn Law.candidate_rows(self, district: District, ballots: Ballots) -> List<Text> {
+  seated = @seated(district, ballots)
+  district.slates.flat_map(slate => district.ranking(slate, ballots).map(id => {
+    seat = seated.find_where(bid => bid.candidate == id).map(at => "{at + 1}") else "none"
+    "candidate={slate.party}/{id} candidate-name=\"N\" "
+      + "votes={district.votes_for(id, ballots)} seat={seat}"
+  }))
 }
 
-// Sends reports of any version in any order. Returns the votes in each count that they make.
-fn Law.load_at_random(self) -> List<Ballots> {
-  var latest = Map<Text, (Int, Ballots)>(), history: List<Ballots> = [[]]
-  for _ in 0..8 {
-    district = @districts[Sim.below(2)]
-    (precinct, version) = ("{district.id}{Sim.below(2)}", 1 + Sim.below(3))
-    (ballots, words) = district.random_votes()
-    reply = send("loader", "REPORT {precinct} {version}{words}")
-    if version > (latest.get(precinct)?.0 else 0) {
-      expect reply.starts_with("OK count={history.size} ")
-      latest[precinct] = (version, ballots)
-      history.push(latest.values().flat_map(report => report.1))
-    } else {
-      expect reply.starts_with("ERR ") == (latest[precinct] != (version, ballots))
-    }
+fn without(bids: [Bid], others: [Bid]) -> List<Bid> {
+  bids.filter(bid => not others.any(other => other.candidate == bid.candidate))
+}
+
+// A party's nth loser swaps with its nth gainer.
+fn swap_partner(bids: [Bid], at: Int, others: [Bid]) -> Bid? {
+  nth = bids[..at].count(bid => bid.party == bids[at].party)
+  others.filter(other => other.party == bids[at].party).get(nth)
+}
+
+fn Law.change_rows(self, district: District, ballots: Ballots, assumed: Ballots) -> List<Text> {
+  (before, after) = (@seated(district, ballots), @seated(district, ballots + assumed))
+  (losers, gainers) = (without(before, after), without(after, before))
+  var from = List<Bid>(), to = List<Bid>()
+  for at, gainer in gainers {
+    from.push(swap_partner(gainers, at, losers) else continue)
+    to.push(gainer)
   }
 
-  history
+  from.append(without(losers, from))
+  to.append(without(gainers, to))
+  List.filled_by(max(from.size, to.size), at => {
+    "region={district.id} {from.get(at)?.fields("from") else "from=none"} "
+      + (to.get(at)?.fields("to") else "to=none")
+  })
+}
+
+fn District.assumed_rows(self, assumed: Ballots) -> List<Text> {
+  @choices()
+    .filter(choice => @votes_for(choice, assumed) > 0)
+    .map(choice => "region={@id} choice={choice} votes={@votes_for(choice, assumed)}")
+}
+
+// ## The comparison
+
+// A connection, and what the model remembers of it.
+data Reader { name: Text, count: Int = 0, assumed: Ballots = [] }
+
+// Follows a listing to its end in pages of a random size, and compares each whole reply.
+fn Reader.expect_pages(self, listing: Str, view: Str, expected: [Text]) {
+  limit = [1, 2, 3, 100][Sim.below(4)]
+  for skip in 0..max(expected.size, 1) by limit {
+    page = expected[skip..].first_items(limit)
+    next = if skip + limit < expected.size { "{skip + limit}" } else { "none" }
+    heading = "OK count={@count} view={view} rows={page.size} of={expected.size} next={next}"
+    expect send(@name, "{listing} skip={skip} limit={limit}") == ([heading] + page).join("\n")
+  }
+}
+
+fn Law.expect_results(self, reader: Reader, filings: Filings, is_scenario: Bool) {
+  (prefix, view) = if is_scenario { ("WHATIF ", "scenario") } else { ("", "published") }
+  ballots = if is_scenario { ballots_in(filings) + reader.assumed } else { ballots_in(filings) }
+  var listings: List<(Text, List<Text>)> = [
+    ("REGIONS", @districts.map(district => @region_row(district, filings, ballots))),
+    ("PARTIES", parties.map(party => @national_party_row(party, ballots))),
+    ("AWARDS", @districts.flat_map(district => @award_rows(district, ballots))),
+  ]
+  for district in @districts {
+    listings.push(("PARTIES {district.id}", @regional_party_rows(district, ballots)))
+    listings.push(("CANDIDATES {district.id}", @candidate_rows(district, ballots)))
+    listings.push(("AWARDS {district.id}", @award_rows(district, ballots)))
+  }
+
+  for (listing, expected) in listings { reader.expect_pages("{prefix}{listing}", view, expected) }
+}
+
+fn Law.expect_scenario(self, reader: Reader, filings: Filings) {
+  assumed_rows = @districts.flat_map(district => district.assumed_rows(reader.assumed))
+  reader.expect_pages("ASSUMED", "scenario", assumed_rows)
+
+  changes = @districts.map(district => @change_rows(district, ballots_in(filings), reader.assumed))
+  reader.expect_pages("CHANGES", "scenario", changes.flat_map(rows => rows))
+  for at, district in @districts {
+    reader.expect_pages("CHANGES {district.id}", "scenario", changes[at])
+  }
+}
+
+fn District.expect_precincts(self, reader: Reader, filings: Filings) {
+  reader.expect_pages("PRECINCTS {@id}", "published", @precincts().map(precinct => {
+    filed = filings.get(precinct) else Filed { version: 0, ballots: [] }
+    "precinct={precinct} version={filed.version} votes={filed.ballots.size}"
+  }))
+
+  for precinct in @precincts() {
+    if filings.get(precinct) is some(filed) {
+      rows = @choices().map(choice => "choice={choice} votes={@votes_for(choice, filed.ballots)}")
+      reader.expect_pages("PRECINCT {precinct}", "published version={filed.version}", rows)
+    } else {
+      expect send(reader.name, "PRECINCT {precinct}") == "ERR not-reported"
+    }
+  }
+}
+
+fn Law.expect_every_listing(self, reader: Reader, filings: Filings) {
+  @expect_results(reader, filings, is_scenario: true)
+  @expect_scenario(reader, filings)
+  @expect_results(reader, filings, is_scenario: false)
+  for district in @districts { district.expect_precincts(reader, filings) }
+}
+
+// Sends a report of any version. `history` has the reports in each count so far.
+fn Law.report_at_random(self, loader: Str, edit history: List<Filings>) {
+  district = @districts[Sim.below(2)]
+  (precinct, version) = (district.precincts()[Sim.below(2)], 1 + Sim.below(3))
+  (ballots, words) = district.random_votes()
+  reply = send(loader, "REPORT {precinct} {version}{words}")
+
+  var filings = copy history[history.size - 1]
+  (earlier, filed) = (filings.get(precinct)?.version else 0, Filed { version, ballots })
+  if version > earlier {
+    effect = if earlier == 0 { "added" } else { "replaced" }
+    expect reply == "OK count={history.size} report={effect}"
+    filings[precinct] = filed
+    history.push(filings)
+  } else if version < earlier {
+    expect reply == "ERR stale {earlier}"
+  } else {
+    first = history.find_where(each => each.get(precinct) == filed)
+    expect reply == (first.map(count => "OK count={count} report=repeated") else "ERR conflict")
+  }
+}
+
+fn Reader.pin(edit self, count: Int) {
+  expect send(@name, "PIN {count}") == "OK count={count}"
+  @count = count
+}
+
+fn Reader.assume_at_random(edit self, law: Law) {
+  district = law.districts[Sim.below(2)]
+  (ballots, words) = district.random_votes()
+  expect send(@name, "ASSUME {district.id}{words}") == "OK"
+  @assumed.append(ballots)
+}
+
+fn Reader.clear(edit self) {
+  expect send(@name, "CLEAR") == "OK"
+  @assumed.clear()
 }
 
 test "any count, with or without a scenario, agrees with the model" (
@@ -201,17 +332,33 @@ test "any count, with or without a scenario, agrees with the model" (
   districts: List<District> = [random_district("a"), random_district("b")]
   law = Law { is_dhondt, favors_votes, tenths: Sim.below(4), districts }
   with_server(law.as_json(), () => {
-    history = law.load_at_random()
+    var history: List<Filings> = [Filings()]
+    for _ in 0..8 { law.report_at_random("loader", edit history) }
     if restarts {
       kill()
       start([])
     }
 
-    for count in [history.size - 1, Sim.below(history.size)] {
-      expect send("reader", "PIN {count}") == "OK count={count}"
-      expect send("reader", "CLEAR") == "OK"
-      law.expect_scenario(history[count])
-      law.expect_results("", history[count])
+    var readers: List<Reader> = [Reader { name: "ann" }, Reader { name: "bo" }]
+    for reader in readers { sign_in(reader.name) }
+    readers[0].pin(history.size - 1)
+    readers[1].pin(Sim.below(history.size))
+
+    // Both readers are loaders too, so they report with a pin and a scenario in place.
+    for _ in 0..8 {
+      edit reader = readers[Sim.below(2)]
+      reader.assume_at_random(law)
+      match Sim.below(6) {
+        0 => reader.clear()
+        1 => reader.pin(Sim.below(history.size))
+        2 | 3 => law.report_at_random(reader.name, edit history)
+        else => {}
+      }
     }
+
+    for reader in readers { law.expect_every_listing(reader, history[reader.count]) }
+
+    readers[0].pin(history.size - 1)
+    law.expect_results(readers[0], history[history.size - 1], is_scenario: false)
   })
 }
