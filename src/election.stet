@@ -10,50 +10,118 @@ pub type Election {
   pub readonly rules: Rules,
   pub readonly national_threshold: Threshold,
   pub readonly parties: List<Party>,
-  pub readonly regions: List<Region> = [],
-  region_positions: Map<Id, Size> = Map(),
-  precinct_regions: Map<Id, Size> = Map(),
+  pub readonly regions: List<Region>,
+  region_positions: Map<Id, Size>,
+  precinct_regions: Map<Id, Size>,
 }
+  claim indexes_regions(@region_positions, @regions)
+  claim indexes_precincts(@precinct_regions, @regions)
 
 // A voter chooses either a party's list as a whole, or one of its candidates. `choices` has the
 // position of each on the ballot, where a party is followed by its candidates.
-pub data Region {
-  id: Id,
-  position: Size,
-  seats: Seats,
-  threshold: Threshold,
-  precincts: List<Id>,
-  lists: List<PartyList>,
-  choices: Map<Id, Size>,
+pub type Region {
+  pub readonly id: Id,
+  pub readonly position: Size,
+  pub readonly seats: Seats,
+  pub readonly threshold: Threshold,
+  pub readonly precincts: List<Id>,
+  pub readonly lists: List<PartyList>,
+  pub readonly choices: Map<Id, Size>,
 }
+  claim is_ballot_of(@choices, @lists)
 
 pub data PartyList { party: Id, first_choice: Size, candidates: List<Candidate> }
 
+// ## What the indexes hold
+
+spec fn indexes_regions(positions: Map<Id, Size>, regions: [Region]) -> Bool {
+  (every at, region in regions { region.position == at and positions.get(region.id) == at })
+    and every id, at in positions { at < regions.size and regions[at].id == id }
+}
+
+// Each precinct is listed once, in one region.
+spec fn indexes_precincts(positions: Map<Id, Size>, regions: [Region]) -> Bool {
+  (every at, region in regions {
+    region.precincts.all_distinct(id => id)
+      and every precinct in region.precincts { positions.get(precinct) == at }
+  })
+    and every precinct, at in positions {
+      at < regions.size and regions[at].precincts.has(precinct)
+    }
+}
+
+// The lists fill the ballot with no gap or overlap, and each id leads to its own line.
+spec fn is_ballot_of(choices: Map<Id, Size>, lists: [PartyList]) -> Bool {
+  choices.size == lines_of(lists) and is_numbered(choices) and every party, list in lists {
+    list.first_choice == lines_of(lists[..party])
+      and choices.get(list.party) == list.first_choice
+      and every place, candidate in list.candidates {
+        choices.get(candidate.id) == list.first_choice + 1 + place
+      }
+  }
+}
+
+spec fn lines_of(lists: [PartyList]) -> Int { lists.sum(list => 1 + list.candidates.size) }
+
+spec fn is_numbered(choices: Map<Id, Size>) -> Bool {
+  every at, entry in choices.entry_list() { entry.value == at }
+}
+
+// ## Indexing
+
 pub fn Election.parse(source: [u8]) -> Election {
   file = election_file.parse(source)
-  var election = Election {
+  var regions = List<Region>()
+  var region_positions = Map<Id, Size>(), precinct_regions = Map<Id, Size>()
+  for position, region in file.regions {
+    invariant regions.size == position
+    invariant indexes_regions(region_positions, regions)
+    invariant indexes_precincts(precinct_regions, regions)
+
+    regions.push(Region(region, position))
+    add_id(edit region_positions, region.id, position)
+    add_precincts(edit precinct_regions, region.precincts, position)
+  }
+
+  Election {
     fingerprint: file.fingerprint(),
     rules: Rules { method: file.method, tie_rule: file.tie_rule },
     national_threshold: file.national_threshold,
     parties: file.parties,
+    regions,
+    region_positions,
+    precinct_regions,
+  }
+}
+
+fn add_precincts(edit positions: Map<Id, Size>, precincts: [Id], position: Size) {
+  claim precincts.all_distinct(id => id)
+  claim every precinct in precincts { not (old positions).has(precinct) }
+  claim every id: Id {
+    positions.get(id) == if precincts.has(id) { some(position) } else { (old positions).get(id) }
   }
 
-  for position, region in file.regions {
-    election.regions.push(Region(region, position))
-    election.region_positions[region.id] = position
-    for precinct in region.precincts { election.precinct_regions[precinct] = position }
-  }
+  for precinct in precincts {
+    invariant every id, _ in old positions { positions.has(id) }
 
-  election
+    add_id(edit positions, precinct, position)
+  }
+}
+
+fn add_id(edit positions: Map<Id, Size>, id: Id, position: Size) {
+  if positions.has(id) { panic("the election file's ids were checked to be unique") }
+  positions[id] = position
 }
 
 fn Region.new(region: election_file.Region, position: Size) -> Region {
+  claim result.id == region.id and result.position == position
+  claim result.precincts == region.precincts
+
   var lists = List<PartyList>(), choices = Map<Id, Size>()
   for list in region.lists {
-    first_choice = choices.size
-    lists.push(PartyList { party: list.party, first_choice, candidates: list.candidates })
-    choices[list.party] = first_choice
-    for place, candidate in list.candidates { choices[candidate.id] = first_choice + 1 + place }
+    invariant is_ballot_of(choices, lists)
+
+    lists.push(add_list(edit choices, list))
   }
 
   Region {
@@ -67,25 +135,73 @@ fn Region.new(region: election_file.Region, position: Size) -> Region {
   }
 }
 
+fn add_list(edit choices: Map<Id, Size>, list: election_file.PartyList) -> PartyList {
+  proved require is_numbered(choices)
+
+  claim is_numbered(choices)
+  claim result.first_choice == (old choices).size
+  claim choices.size == result.first_choice + 1 + result.candidates.size
+  claim every id, at in old choices { choices.get(id) == at }
+  claim choices.get(result.party) == result.first_choice
+  claim every place, candidate in result.candidates {
+    choices.get(candidate.id) == result.first_choice + 1 + place
+  }
+
+  first_choice = choices.size
+  add_id(edit choices, list.party, first_choice)
+  for place, candidate in list.candidates {
+    add_id(edit choices, candidate.id, first_choice + 1 + place)
+  }
+
+  PartyList { party: list.party, first_choice, candidates: list.candidates }
+}
+
+// ## Lookups
+
 pub fn Election.region(self, id: Id) -> read Region {
+  claim succeeds == any region in @regions { region.id == id }
+  claim if succeeds { result.id == id and @has_region(result) }
+
   @regions[@region_positions.get(id) else fail Rejection.no_such_region(id)]
 }
 
 pub fn Election.region_of(self, precinct: Id) -> read Region {
+  claim succeeds == any region in @regions { region.precincts.has(precinct) }
+  claim if succeeds {
+    @has_region(result)
+      and every region in @regions { region.precincts.has(precinct) == (region.id == result.id) }
+  }
+
   @regions[@precinct_regions.get(precinct) else fail Rejection.no_such_precinct(precinct)]
+}
+
+pub spec fn Election.has_region(self, region: Region) -> Bool {
+  region.position < @regions.size and identical(@regions[region.position], region)
 }
 
 pub fn Region.empty_tally(self) -> Tally { List.filled(@choices.size, 0) }
 
 // A choice that isn't named gets no votes.
 pub fn Region.tally_of(self, named_votes: Map<Id, Votes>) -> Tally {
+  claim succeeds == every choice, _ in named_votes { @choices.has(choice) }
+  claim if succeeds { @is_tally_of(result, named_votes) }
+
   var tally = @empty_tally()
   for choice, count in named_votes {
+    invariant every id, at in @choices {
+      tally.get(at) == if _rest.has(id) { 0 } else { named_votes.get(id) else 0 }
+    }
+
     position = @choices.get(choice) else fail Rejection.no_such_choice(choice)
     tally[position] = count
   }
 
   tally
+}
+
+pub spec fn Region.is_tally_of(self, tally: Tally, named_votes: Map<Id, Votes>) -> Bool {
+  tally.size == @choices.size
+    and every choice, at in @choices { tally.get(at) == (named_votes.get(choice) else 0) }
 }
 
 // The votes for the list as a whole, which name no candidate.
