@@ -215,3 +215,56 @@ pub fn PartyList.personal_votes(self, tally: Tally) -> [Votes] {
 pub fn PartyList.party_votes(self, tally: Tally) -> Votes {
   @list_votes(tally) + @personal_votes(tally).sum()
 }
+
+// ## Votes, as the claims state them
+// These go by ids, where the code above goes by positions.
+
+pub spec fn Region.votes_for(self, choice: Id, tally: Tally) -> Int {
+  position = @choices.get(choice) else return 0
+  tally.get(position) else 0
+}
+
+pub spec fn Region.candidate_votes(self, list: PartyList, tally: Tally) -> [Int] {
+  list.candidates.map(candidate => @votes_for(candidate.id, tally))
+}
+
+pub spec fn Region.party_votes(self, list: PartyList, tally: Tally) -> Int {
+  @votes_for(list.party, tally) + @candidate_votes(list, tally).sum()
+}
+
+// This is 0 for a party that doesn't stand here.
+pub spec fn Region.votes_for_party(self, party: Id, tally: Tally) -> Int {
+  @lists.sum(list => if list.party == party { @party_votes(list, tally) } else { 0 })
+}
+
+pub proof fn positions_match_ids(region: Region, party: Size, tally: Tally) {
+  require party < region.lists.size, tally.size == region.choices.size
+
+  spec list = region.lists[party]
+  claim list.first_choice + list.candidates.size < tally.size
+  claim tally[list.first_choice] == region.votes_for(list.party, tally)
+  claim tally[list.first_choice + 1..list.first_choice + 1 + list.candidates.size]
+    == region.candidate_votes(list, tally)
+}
+
+// Every vote counts for exactly one party.
+pub proof fn parties_share_the_votes(region: Region, tally: Tally) {
+  require tally.size == region.choices.size
+
+  claim region.lists.sum(list => region.party_votes(list, tally)) == tally.sum()
+
+  first_parties_share(region, region.lists.size, tally)
+}
+
+proof fn first_parties_share(region: Region, parties: Size, tally: Tally) {
+  require parties <= region.lists.size, tally.size == region.choices.size
+
+  claim lines_of(region.lists[..parties]) <= tally.size
+  claim region.lists[..parties].sum(list => region.party_votes(list, tally))
+    == tally[..lines_of(region.lists[..parties])].sum()
+
+  if parties > 0 {
+    first_parties_share(region, parties - 1, tally)
+    positions_match_ids(region, parties - 1, tally)
+  }
+}

@@ -1,24 +1,75 @@
 // Turns votes into seats. Every listing gets its seats from here, so they can't disagree.
-import ./election { Election, Region }
+import ./election { Election, Region, parties_share_the_votes, positions_match_ids }
 import ./election_file { Id }
 import ./seats { Allocation, Contender }
 import ./state { RegionTotal }
 import ./thresholds { reaches }
 import ./votes { Tally, Votes }
-import ./winners { Nominee, Ranking }
+import ./winners { Nominee, Ranking, is_ranking }
 
 // Each party's votes in all regions together.
 pub data NationalVotes { by_party: Map<Id, Votes>, total: Votes }
 
 pub fn national_votes(election: Election, totals: [RegionTotal]) -> NationalVotes {
+  require fits(election, totals)
+
+  claim every party: Id {
+    (result.by_party.get(party) else 0) == votes_across(election.regions, party, totals)
+  }
+
+  // Every vote in every region counts toward the national threshold, once.
+  claim result.total == totals.sum(total => total.tally.sum())
+
   var by_party: Map<Id, Votes> = Map.of(election.parties, party => (party.id, Votes(0)))
   for position, region in election.regions {
-    for list in region.lists {
-      by_party[list.party] += list.party_votes(totals[position].tally)
+    invariant by_party.values().sum() == totals[..position].sum(total => total.tally.sum())
+    invariant every party: Id {
+      (by_party.get(party) else 0) == votes_across(election.regions[..position], party, totals)
     }
+
+    add_votes(edit by_party, region, totals[position].tally)
   }
 
   NationalVotes { by_party, total: by_party.values().sum() }
+}
+
+fn add_votes(edit by_party: Map<Id, Votes>, region: Region, tally: Tally) {
+  require tally.size == region.choices.size
+
+  claim by_party.values().sum() == (old by_party).values().sum() + tally.sum()
+  claim every party: Id {
+    (by_party.get(party) else 0)
+      == ((old by_party).get(party) else 0) + region.votes_for_party(party, tally)
+  }
+
+  proof parties_share_the_votes(region, tally)
+  for at, list in region.lists {
+    invariant by_party.values().sum()
+      == (old by_party).values().sum()
+        + region.lists[..at].sum(each => region.party_votes(each, tally))
+    invariant every party: Id {
+      (by_party.get(party) else 0)
+        == ((old by_party).get(party) else 0)
+          + region.lists[..at].sum(each => if each.party == party {
+            region.party_votes(each, tally)
+          } else {
+            0
+          })
+    }
+
+    proof positions_match_ids(region, at, tally)
+    by_party[list.party] += list.party_votes(tally)
+  }
+}
+
+// Whether there's a total for each region, with a number for each choice on its ballot.
+pub fn fits(election: Election, totals: [RegionTotal]) -> Bool {
+  totals.size == election.regions.size
+    and every at, region in election.regions { totals[at].tally.size == region.choices.size }
+}
+
+pub spec fn votes_across(regions: [Region], party: Id, totals: [RegionTotal]) -> Int {
+  regions.sum(region => region.votes_for_party(party, totals.get(region.position)?.tally else []))
 }
 
 // `contenders` and `rankings` are in the order of the region's lists, and `winners` is in the order
@@ -36,7 +87,20 @@ pub fn project(
   region: Region,
   tally: Tally,
 ) -> RegionResult {
+  require tally.size == region.choices.size
+
   claim result.contenders.size == region.lists.size
+  claim result.rankings.size == region.lists.size
+
+  // A party bids with its own votes, and its candidates are ranked by theirs.
+  claim every party, list in region.lists {
+    result.contenders[party].votes == region.party_votes(list, tally)
+      and is_ranking(result.rankings[party], region.candidate_votes(list, tally))
+  }
+
+  // No vote is lost, or counted for two parties.
+  claim result.contenders.sum(contender => contender.votes) == tally.sum()
+
   claim result.allocation == seats.allocate(election.rules, result.contenders, region.seats)
   claim result.winners == winners.fill_seats(result.allocation.awards, result.rankings)
 
@@ -50,6 +114,7 @@ pub fn project(
     }
   }
 
+  proof parties_share_the_votes(region, tally)
   region_votes: Votes = tally.sum()
   contenders = region.lists.map(list => {
     votes = list.party_votes(tally)

@@ -8,17 +8,28 @@ pub type Ranking = List<Size>
 // A candidate in one region: the party's position on the ballot, and their place on its list.
 pub data Nominee { party: Size, place: Size }
 
-pub fn rank(personal_votes: [Votes]) -> Ranking {
-  // Everyone is ranked, once. More votes come first, and the party's own order settles a tie.
-  claim result.size == personal_votes.size
-  claim every place in result { place < personal_votes.size }
-  claim every later in 0..result.size {
-    every earlier in 0..later {
-      (first, second) = (result[earlier], result[later])
-      personal_votes[first] > personal_votes[second]
-        or (personal_votes[first] == personal_votes[second] and first < second)
+// More votes come first, and the party's own order settles a tie.
+pub spec fn ranks_above(place: Int, votes: Int, other_place: Int, other_votes: Int) -> Bool {
+  votes > other_votes or (votes == other_votes and place < other_place)
+}
+
+// Everyone is ranked, once, and in that order.
+pub spec fn is_ranking(ranking: Ranking, personal_votes: [Int]) -> Bool {
+  ranking.size == personal_votes.size
+    and (every place in ranking { place < personal_votes.size })
+    and (every place in 0..personal_votes.size {
+      any ranked in ranking { ranked == place }
+    })
+    and every later in 0..ranking.size {
+      every earlier in 0..later {
+        (first, second) = (ranking[earlier], ranking[later])
+        ranks_above(first, personal_votes[first], second, personal_votes[second])
+      }
     }
-  }
+}
+
+pub fn rank(personal_votes: [Votes]) -> Ranking {
+  claim is_ranking(result, personal_votes)
 
   places: Ranking = List.filled_by(personal_votes.size, place => place)
   places.sorted_by(place => (-personal_votes[place], place))
