@@ -1,11 +1,11 @@
 // Turns votes into seats. Every listing gets its seats from here, so they can't disagree.
 import ./election { Election, Region, parties_share_the_votes, positions_match_ids }
 import ./election_file { Id }
-import ./seats { Allocation, Contender }
+import ./seats { Allocation, Contender, seats_of }
 import ./state { RegionTotal }
 import ./thresholds { reaches }
 import ./votes { Tally, Votes }
-import ./winners { Nominee, Ranking, is_ranking }
+import ./winners { Nominee, Ranking, are_top_ranked, is_elected, is_ranking }
 
 // Each party's votes in all regions together.
 pub data NationalVotes { by_party: Map<Id, Votes>, total: Votes }
@@ -74,12 +74,25 @@ pub spec fn votes_across(regions: [Region], party: Id, totals: [RegionTotal]) ->
 
 // `contenders` and `rankings` are in the order of the region's lists, and `winners` is in the order
 // of the awards.
-pub data RegionResult {
-  contenders: List<Contender>,
-  allocation: Allocation,
-  rankings: List<Ranking>,
-  winners: List<Nominee>,
+pub type RegionResult {
+  pub readonly contenders: List<Contender>,
+  pub readonly allocation: Allocation,
+  pub readonly rankings: List<Ranking>,
+  pub readonly winners: List<Nominee>,
 }
+  claim @allocation.won.size == @contenders.size == @rankings.size
+
+  // Each award names a winner from its party, and a party has as many seats as named winners.
+  claim @winners.size == @allocation.awards.size == @allocation.won.sum()
+  claim every seat, winner in @winners { winner.party == @allocation.awards[seat].party }
+  claim every party, seats in @allocation.won {
+    seats == seats_of(party, @allocation.awards)
+      and seats == @winners.count(winner => winner.party == party)
+  }
+
+  // Nobody wins two seats, and a party's winners are the top of its ranking.
+  claim @winners.all_distinct(winner => winner)
+  claim are_top_ranked(@winners, @rankings, @allocation.awards)
 
 pub fn project(
   election: Election,
@@ -100,6 +113,14 @@ pub fn project(
 
   // No vote is lost, or counted for two parties.
   claim result.contenders.sum(contender => contender.votes) == tally.sum()
+
+  // Nobody is elected ahead of a candidate of their own party who has more personal votes.
+  claim every winner in result.winners {
+    votes = region.candidate_votes(region.lists[winner.party], tally)
+    every place in 0..votes.size {
+      votes[place] <= votes[winner.place] or is_elected(winner.party, place, result.winners)
+    }
+  }
 
   claim result.allocation == seats.allocate(election.rules, result.contenders, region.seats)
   claim result.winners == winners.fill_seats(result.allocation.awards, result.rankings)
@@ -126,12 +147,8 @@ pub fn project(
 
   allocation = seats.allocate(election.rules, contenders, region.seats)
   rankings = region.lists.map(list => winners.rank(list.personal_votes(tally)))
-  RegionResult {
-    contenders,
-    rankings,
-    winners: winners.fill_seats(allocation.awards, rankings),
-    allocation,
-  }
+  elected = winners.fill_seats(allocation.awards, rankings)
+  RegionResult { contenders, allocation, rankings, winners: elected }
 }
 
 pub spec fn qualifies(

@@ -71,12 +71,13 @@ fn Results.list_national_parties(self, page: Page) -> Text {
 }
 
 fn Results.list_regional_parties(self, region: Region, page: Page) -> Text {
-  RegionResult { contenders, allocation, .. } = @project(region)
+  result = @project(region)
   tally = @totals[region.position].tally
   page.reply(@heading, List.filled_by(region.lists.size, party => party), party => {
     list = region.lists[party]
-    "party={list.party} votes={contenders[party].votes} list-votes={list.list_votes(tally)} "
-      + "qualifies={contenders[party].seat_limit > 0} seats={allocation.won[party]}"
+    contender = result.contenders[party]
+    "party={list.party} votes={contender.votes} list-votes={list.list_votes(tally)} "
+      + "qualifies={contender.seat_limit > 0} seats={result.allocation.won[party]}"
   })
 }
 

@@ -38,6 +38,7 @@ pub fn rank(personal_votes: [Votes]) -> Ranking {
 // Returns the winner of each award. `rankings` has a ranking for each party.
 pub fn fill_seats(awards: [Average], rankings: [Ranking]) -> List<Nominee> {
   require every award in awards { award.party < rankings.size }
+  proved require every ranking in rankings { ranking.all_distinct(place => place) }
 
   // A party's first seat goes to the first in its ranking, its second to the second, and so on.
   claim result.size == awards.size
@@ -45,9 +46,13 @@ pub fn fill_seats(awards: [Average], rankings: [Ranking]) -> List<Nominee> {
     is_next_in_line(result[seat], rankings, award, awards[..seat])
   }
 
+  claim result.all_distinct(winner => winner) and are_top_ranked(result, rankings, awards)
+
   var winners = List<Nominee>(), seated = List.filled(rankings.size, 0)
   for done, award in awards {
     invariant every party, count in seated { count == seats_of(party, awards[..done]) }
+    invariant winners.all_distinct(winner => winner)
+    invariant are_top_ranked(winners, rankings, awards[..done])
 
     winners.push(Nominee { party: award.party, place: rankings[award.party][seated[award.party]] })
     seated[award.party] += 1
@@ -64,4 +69,17 @@ pub spec fn is_next_in_line(
 ) -> Bool {
   winner.party == award.party
     and rankings.get(award.party)?.get(seats_of(award.party, earlier)) == winner.place
+}
+
+// The winners are the first of each party's ranking, as many as it has awards.
+pub spec fn are_top_ranked(winners: [Nominee], rankings: [Ranking], awards: [Average]) -> Bool {
+  every party, ranking in rankings {
+    every rank, place in ranking {
+      is_elected(party, place, winners) == (rank < seats_of(party, awards))
+    }
+  }
+}
+
+pub spec fn is_elected(party: Int, place: Int, winners: [Nominee]) -> Bool {
+  any winner in winners { winner.party == party and winner.place == place }
 }
