@@ -1,7 +1,7 @@
 // Turns votes into seats. Every listing gets its seats from here, so they can't disagree.
 import ./election { Election, Region, parties_share_the_votes, positions_match_ids }
 import ./election_file { Id }
-import ./seats { Allocation, Contender, seats_of }
+import ./seats { Allocation, Contender, Rules, beats_next_bid, seats_of }
 import ./state { RegionTotal }
 import ./thresholds { reaches }
 import ./votes { Tally, Votes }
@@ -92,7 +92,24 @@ pub type RegionResult {
 
   // Nobody wins two seats, and a party's winners are the top of its ranking.
   claim @winners.all_distinct(winner => winner)
+  claim every winner in @winners { @rankings.get(winner.party)?.has(winner.place) == true }
   claim are_top_ranked(@winners, @rankings, @allocation.awards)
+
+pub spec fn RegionResult.has_rankings_of(self, region: Region, tally: Tally) -> Bool {
+  tally.size == region.choices.size
+    and @rankings.size == region.lists.size
+    and every party, list in region.lists {
+      is_ranking(@rankings[party], region.candidate_votes(list, tally))
+    }
+}
+
+pub spec fn RegionResult.has_highest_averages(self, rules: Rules) -> Bool {
+  every award in @allocation.awards {
+    every party, contender in @contenders {
+      beats_next_bid(rules, award, party, contender, @allocation.won[party])
+    }
+  }
+}
 
 pub fn project(
   election: Election,
@@ -103,13 +120,13 @@ pub fn project(
   require tally.size == region.choices.size
 
   claim result.contenders.size == region.lists.size
-  claim result.rankings.size == region.lists.size
 
   // A party bids with its own votes, and its candidates are ranked by theirs.
   claim every party, list in region.lists {
     result.contenders[party].votes == region.party_votes(list, tally)
-      and is_ranking(result.rankings[party], region.candidate_votes(list, tally))
   }
+
+  claim result.has_rankings_of(region, tally)
 
   // No vote is lost, or counted for two parties.
   claim result.contenders.sum(contender => contender.votes) == tally.sum()
@@ -122,6 +139,7 @@ pub fn project(
     }
   }
 
+  claim result.has_highest_averages(election.rules)
   claim result.allocation == seats.allocate(election.rules, result.contenders, region.seats)
   claim result.winners == winners.fill_seats(result.allocation.awards, result.rankings)
 

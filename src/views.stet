@@ -107,6 +107,10 @@ fn Results.list_awards(self, regions: [Region], page: Page) -> Text {
 }
 
 fn Results.award_row(self, region: Region, result: RegionResult, seat: Size) -> Text {
+  proved require result.has_highest_averages(@election.rules)
+  proved require region.position < @totals.size
+    and result.has_rankings_of(region, @totals[region.position].tally)
+
   var row = "region={region.id} seat={seat + 1} {describe("winner", region, result.winners[seat])} "
     + "average={result.allocation.awards[seat]} "
 
