@@ -12,11 +12,27 @@ const max_assumed_votes = 1_000_000_000
 // The tallies are keyed by their region's position.
 pub type Scenario { assumed: Map<Size, Tally> = Map() }
 
-pub fn Scenario.new() -> Scenario { Scenario {} }
+pub spec fn Scenario.votes_at(self, region: Size, choice: Int) -> Int {
+  @assumed.get(region)?.get(choice) else 0
+}
+
+pub fn Scenario.new() -> Scenario {
+  claim every region: Size, choice: Size { result.votes_at(region, choice) == 0 }
+
+  Scenario {}
+}
 
 // Adds to whatever is already assumed there.
 pub fn Scenario.assume(edit self, region: Region, tally: Tally) {
   claim if fails { identical(self, old self) }
+  claim fails
+    == ((old @assumed.get(region.position)?.sum() else 0) + tally.sum() > max_assumed_votes)
+  claim if succeeds {
+    every position: Size, choice: Size {
+      extra = if position == region.position { tally.get(choice) else 0 } else { 0 }
+      @votes_at(position, choice) == (old self).votes_at(position, choice) + extra
+    }
+  }
 
   combined = votes.added(@assumed.get(region.position) else region.empty_tally(), tally)
   if combined.sum() > max_assumed_votes { fail Rejection.too_many_votes }
@@ -25,12 +41,28 @@ pub fn Scenario.assume(edit self, region: Region, tally: Tally) {
 
 // Returns a copy of the published totals with the assumed votes added.
 pub fn Scenario.applied_to(self, published: [RegionTotal]) -> List<RegionTotal> {
+  claim result.size == published.size
+  claim every position, total in published { @is_added(position, total, result[position]) }
+
   var totals = copy published
   for position, tally in @assumed {
     totals[position].tally = votes.added(published[position].tally, tally)
   }
 
   totals
+}
+
+pub spec fn Scenario.is_added(
+  self,
+  region: Size,
+  published: RegionTotal,
+  total: RegionTotal,
+) -> Bool {
+  total.precincts_reported == published.precincts_reported
+    and total.tally.size == published.tally.size
+    and every choice, count in published.tally {
+      total.tally[choice] == count + @votes_at(region, choice)
+    }
 }
 
 pub fn Scenario.list(self, election: Election, heading: Str, page: Page) -> Text {

@@ -16,6 +16,7 @@ pub fn added(tally: Tally, extra: Tally) -> Tally {
 
   claim result.size == tally.size
   claim every i in 0..tally.size { result[i] == tally[i] + extra[i] }
+  claim result.sum() == tally.sum() + extra.sum()
 
   var sums = Tally()
   for i, count in tally { sums.push(count + extra[i]) }
