@@ -1,13 +1,17 @@
 // The listings of results. Each is worked out from one set of regional totals alone.
+part figures
+
 import json
 import ./challengers
 import ./election { Election, Region }
-import ./election_file { Id }
+import ./election_file { Id, Party }
 import ./handovers { Handover }
 import ./paging { Page }
 import ./projection { NationalVotes, RegionResult }
+import ./seats { Seats }
 import ./state { RegionTotal }
-import ./winners { Nominee }
+import ./votes { Votes }
+import ./winners { Nominee, is_ranking }
 
 pub type View =
   | regions
@@ -23,6 +27,8 @@ pub type Results {
   heading: Str,
   nation: NationalVotes,
 }
+  claim projection.fits(@election, @totals)
+  claim identical(@nation, projection.national_votes(@election, @totals))
 
 pub fn Results.new(election: Election, totals: [RegionTotal], heading: Str) -> Results {
   Results { election, totals, heading, nation: projection.national_votes(election, totals) }
@@ -44,55 +50,31 @@ fn Results.regions_in(self, id: Id?) -> [Region] {
   @election.regions[position..position + 1]
 }
 
-fn Results.project(self, region: Region) -> RegionResult {
-  projection.project(@election, @nation, region, @totals[region.position].tally)
-}
-
 fn Results.list_regions(self, page: Page) -> Text {
   page.reply(@heading, @election.regions, region => {
-    total = @totals[region.position]
-    filled = @project(region).allocation.awards.size
-    "region={region.id} precincts={region.precincts.size} reported={total.precincts_reported} "
-      + "seats={region.seats} filled={filled} votes={total.tally.sum()}"
+    row = @region_row(region)
+    "region={region.id} precincts={region.precincts.size} reported={row.reported} "
+      + "seats={region.seats} filled={row.filled} votes={row.votes}"
   })
 }
 
 fn Results.list_national_parties(self, page: Page) -> Text {
-  var seats_won = Map.of(@election.parties, party => (party.id, 0))
-  for region in @election.regions {
-    won = @project(region).allocation.won
-    for party, list in region.lists { seats_won[list.party] += won[party] }
-  }
-
-  page.reply(@heading, @election.parties, party => {
-    "party={party.id} name={json.quote(party.name)} votes={@nation.by_party[party.id]} "
-      + "seats={seats_won[party.id]}"
+  page.reply(@heading, @national_rows(), row => {
+    "party={row.party.id} name={json.quote(row.party.name)} votes={row.votes} seats={row.seats}"
   })
 }
 
 fn Results.list_regional_parties(self, region: Region, page: Page) -> Text {
-  result = @project(region)
-  tally = @totals[region.position].tally
-  page.reply(@heading, List.filled_by(region.lists.size, party => party), party => {
-    list = region.lists[party]
-    contender = result.contenders[party]
-    "party={list.party} votes={contender.votes} list-votes={list.list_votes(tally)} "
-      + "qualifies={contender.seat_limit > 0} seats={result.allocation.won[party]}"
+  page.reply(@heading, @party_rows(region), row => {
+    "party={row.party} votes={row.votes} list-votes={row.list_votes} "
+      + "qualifies={row.qualifies} seats={row.seats}"
   })
 }
 
 fn Results.list_candidates(self, region: Region, page: Page) -> Text {
-  result = @project(region)
-  tally = @totals[region.position].tally
-  var ranked = List<Nominee>()
-  for party, ranking in result.rankings {
-    for place in ranking { ranked.push(Nominee { party, place }) }
-  }
-
-  page.reply(@heading, ranked, nominee => {
-    votes = region.lists[nominee.party].personal_votes(tally)[nominee.place]
-    seat: Text = if result.winners.find(nominee) is some(index) { "{index + 1}" } else { "none" }
-    "{describe("candidate", region, nominee)} votes={votes} seat={seat}"
+  page.reply(@heading, @candidate_rows(region).flat_map(rows => rows), row => {
+    seat: Text = if row.seat is some(index) { "{index + 1}" } else { "none" }
+    "{describe("candidate", region, row.nominee)} votes={row.votes} seat={seat}"
   })
 }
 

@@ -20,6 +20,7 @@ pub spec fn is_ranking(ranking: Ranking, personal_votes: [Int]) -> Bool {
     and (every place in 0..personal_votes.size {
       any ranked in ranking { ranked == place }
     })
+    and ranking.sum(place => personal_votes.get(place) else 0) == personal_votes.sum()
     and every later in 0..ranking.size {
       every earlier in 0..later {
         (first, second) = (ranking[earlier], ranking[later])
