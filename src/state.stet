@@ -1,5 +1,7 @@
 // The published count, as it's stored. Each accepted report makes a new count, and they're numbered
 // from 1. Rows are only ever added, so every earlier count can still be read.
+part history
+
 import server/saved_state
 import server/store
 import ./election { Election }
@@ -71,16 +73,31 @@ pub fn State.suits(self, election: Election) -> Bool {
 pub data CountedReport { count: Int, report: Report }
 
 // Returns none if the precinct hadn't reported by that count.
-pub fn State.report_at(self, precinct: Str, count: Int) -> CountedReport? {
-  var rows = @reports.all().under(precinct).through((precinct, count)).reversed()
-  row = try rows.next()
+pub fn State.report_at(self, precinct: Text, count: CountNumber) -> CountedReport? {
+  claim result?.report == @report_in(precinct, count)
+  claim if result is some(found) { @reports.row((precinct, found.count)) == found.report }
+
+  var rows = @reports.all().from((precinct, 1)).through((precinct, count)).reversed()
+  row = rows.next() else {
+    proof report_stays(self, precinct, 0, count)
+    return none
+  }
+
+  proof report_stays(self, precinct, row.key().1, count)
   CountedReport { count: row.key().1, report: row.value() }
 }
 
 // Returns none if none of the region's precincts had reported by that count.
-pub fn State.total_at(self, region: Str, count: Int) -> RegionTotal? {
-  var rows = @totals.all().under(region).through((region, count)).reversed()
-  row = try rows.next()
+pub fn State.total_at(self, region: Text, count: CountNumber) -> RegionTotal? {
+  claim result == @total_in(region, count)
+
+  var rows = @totals.all().from((region, 1)).through((region, count)).reversed()
+  row = rows.next() else {
+    proof total_stays(self, region, 0, count)
+    return none
+  }
+
+  proof total_stays(self, region, row.key().1, count)
   row.value()
 }
 
