@@ -16,6 +16,48 @@ pub spec fn State.total_in(self, region: Text, count: CountNumber) -> RegionTota
   @totals.row((region, count)) else @total_in(region, count - 1)
 }
 
+// Whether `total` is the sum of the reports that the region's precincts have in that count.
+pub spec fn State.is_sum(self, total: RegionTotal?, region: Region, count: CountNumber) -> Bool {
+  (total?.precincts_reported else 0)
+      == region.precincts.sum(precinct => reported(@report_in(precinct, count)))
+    and every choice: Size {
+      (total?.tally.get(choice) else 0)
+        == region.precincts.sum(precinct => votes_of(@report_in(precinct, count), choice))
+    }
+}
+
+spec fn reported(report: Report?) -> Int {
+  if report is none { 0 } else { 1 }
+}
+
+spec fn votes_of(report: Report?, choice: Size) -> Int { report?.tally.get(choice) else 0 }
+
+// In every count, each region's totals are the sums of its precincts' reports.
+pub spec fn State.adds_up(self, election: Election) -> Bool {
+  @has_no_later_rows() and every region in election.regions {
+    every count in 0..=@latest { @is_sum(@total_in(region.id, count), region, count) }
+  }
+}
+
+spec fn State.has_no_later_rows(self) -> Bool {
+  every id: Text, count: CountNumber {
+    count <= @latest or (@reports.row((id, count)) is none and @totals.row((id, count)) is none)
+  }
+}
+
+// Whether every count that `before` had is still the same.
+pub spec fn State.keeps_counts_of(self, before: State) -> Bool {
+  @latest >= before.latest and every id: Text, count: CountNumber {
+    count > before.latest
+      or (@report_in(id, count) == before.report_in(id, count)
+        and @total_in(id, count) == before.total_in(id, count))
+  }
+}
+
+pub proof fn empty_state_adds_up(election: Election) { claim State {}.adds_up(election) }
+
+// ## Lemmas
+
 proof fn report_stays(state: State, precinct: Text, from: CountNumber, to: CountNumber) {
   require from <= to, every count in from + 1..=to { state.reports.row((precinct, count)) is none }
   claim state.report_in(precinct, to) == state.report_in(precinct, from)
@@ -24,4 +66,162 @@ proof fn report_stays(state: State, precinct: Text, from: CountNumber, to: Count
 proof fn total_stays(state: State, region: Text, from: CountNumber, to: CountNumber) {
   require from <= to, every count in from + 1..=to { state.totals.row((region, count)) is none }
   claim state.total_in(region, to) == state.total_in(region, from)
+}
+
+// Whether this is `before` with one more count, whose rows are for that precinct and region.
+spec fn State.follows(self, before: State, precinct: Text, region: Text) -> Bool {
+  @latest == before.latest + 1
+    and @reports.differs_only_at(before.reports, (precinct, @latest))
+    and @totals.differs_only_at(before.totals, (region, @latest))
+}
+
+proof fn count_is_kept(
+  before: State,
+  after: State,
+  precinct: Text,
+  region: Text,
+  id: Text,
+  count: CountNumber,
+) {
+  require after.follows(before, precinct, region), count <= before.latest
+
+  claim after.report_in(id, count) == before.report_in(id, count)
+  claim after.total_in(id, count) == before.total_in(id, count)
+
+  if count > 0 {
+    count_is_kept(before, after, precinct, region, id, count - 1)
+  }
+}
+
+proof fn new_count_changes_one_row(before: State, after: State, precinct: Text, region: Text) {
+  require after.follows(before, precinct, region)
+
+  claim after.keeps_counts_of(before)
+  claim if before.has_no_later_rows() {
+    after.has_no_later_rows() and every id: Text {
+      (id == precinct or after.report_in(id, after.latest) == before.report_in(id, before.latest))
+        and (id == region or after.total_in(id, after.latest) == before.total_in(id, before.latest))
+    }
+  }
+
+  prove every id: Text, count: CountNumber {
+    count > before.latest
+      or (after.report_in(id, count) == before.report_in(id, count)
+        and after.total_in(id, count) == before.total_in(id, count))
+  } by {
+    if count <= before.latest { count_is_kept(before, after, precinct, region, id, count) }
+  }
+}
+
+// Whether `total` is `was` with one precinct's `earlier` report replaced by `later`.
+spec fn is_corrected(
+  total: RegionTotal?,
+  was: RegionTotal?,
+  earlier: Report?,
+  later: Report?,
+) -> Bool {
+  (total?.precincts_reported else 0)
+      == (was?.precincts_reported else 0) - reported(earlier) + reported(later)
+    and every choice: Size {
+      (total?.tally.get(choice) else 0)
+        == (was?.tally.get(choice) else 0) - votes_of(earlier, choice) + votes_of(later, choice)
+    }
+}
+
+proof fn one_term_changes(precincts: [Id], precinct: Id, was: fn(Id) -> Int, now: fn(Id) -> Int) {
+  require precincts.all_distinct(id => id)
+  require every id in precincts { id == precinct or now(id) == was(id) }
+
+  claim precincts.sum(now)
+    == precincts.sum(was) + if precincts.has(precinct) { now(precinct) - was(precinct) } else { 0 }
+
+  if precincts.size > 0 {
+    one_term_changes(precincts[..precincts.size - 1], precinct, was, now)
+  }
+}
+
+proof fn sum_is_kept(before: State, after: State, region: Region, count: CountNumber) {
+  require after.keeps_counts_of(before), count <= before.latest
+  require before.is_sum(before.total_in(region.id, count), region, count)
+
+  claim after.is_sum(after.total_in(region.id, count), region, count)
+}
+
+proof fn sum_is_corrected(before: State, after: State, region: Region, precinct: Id) {
+  spec was = before.latest
+  spec now = after.latest
+
+  require region.precincts.all_distinct(id => id)
+  require before.is_sum(before.total_in(region.id, was), region, was)
+  require every id: Text {
+    id == precinct or after.report_in(id, now) == before.report_in(id, was)
+  }
+
+  require if region.precincts.has(precinct) {
+    is_corrected(
+      after.total_in(region.id, now),
+      before.total_in(region.id, was),
+      before.report_in(precinct, was),
+      after.report_in(precinct, now),
+    )
+  } else {
+    after.total_in(region.id, now) == before.total_in(region.id, was)
+  }
+
+  claim after.is_sum(after.total_in(region.id, now), region, now)
+
+  one_term_changes(
+    region.precincts,
+    precinct,
+    id => reported(before.report_in(id, was)),
+    id => reported(after.report_in(id, now)),
+  )
+  prove every choice: Size {
+    (after.total_in(region.id, now)?.tally.get(choice) else 0)
+      == region.precincts.sum(id => votes_of(after.report_in(id, now), choice))
+  } by {
+    one_term_changes(
+      region.precincts,
+      precinct,
+      id => votes_of(before.report_in(id, was), choice),
+      id => votes_of(after.report_in(id, now), choice),
+    )
+  }
+}
+
+proof fn correction_adds_up(
+  before: State,
+  after: State,
+  election: Election,
+  precinct: Id,
+  home: Text,
+) {
+  spec was = before.latest
+  spec now = after.latest
+
+  require after.follows(before, precinct, home)
+  require every region in election.regions { region.precincts.has(precinct) == (region.id == home) }
+  require is_corrected(
+    after.total_in(home, now),
+    before.total_in(home, was),
+    before.report_in(precinct, was),
+    after.report_in(precinct, now),
+  )
+
+  claim if before.adds_up(election) { after.adds_up(election) }
+
+  new_count_changes_one_row(before, after, precinct, home)
+  if before.adds_up(election) {
+    prove every region in election.regions {
+      every count in 0..=now {
+        after.is_sum(after.total_in(region.id, count), region, count)
+      }
+    } by {
+      if count == now {
+        sum_is_corrected(before, after, region, precinct)
+      } else {
+        sum_is_kept(before, after, region, count)
+      }
+    }
+  }
 }

@@ -6,7 +6,7 @@ import server/rules
 import ./election { Election }
 import ./election_file { Id }
 import ./rejection { Rejection }
-import ./state { database, Receipt, Report, Version }
+import ./state { database, Receipt, Version }
 import ./votes { Votes }
 
 // Only `authenticate` makes one, and `commit` needs one. Tokens don't change while the server runs.
@@ -31,10 +31,9 @@ pub fn Loader.commit(
   version: Version,
   named_votes: Map<Id, Votes>,
 ) -> Receipt {
-  region = election.region_of(precinct)
-  report = Report { region: region.id, version, tally: region.tally_of(named_votes) }
+  tally = election.region_of(precinct).tally_of(named_votes)
   outcome = database.change(rules.no_caller(), (state, tx) => {
-    receipt = state.commit(election, precinct, report) catch reason {
+    receipt = state.commit(election, precinct, version, tally) catch reason {
       tx.rollback()
       return Outcome.rejected(reason)
     }

@@ -4,7 +4,7 @@ part history
 
 import server/saved_state
 import server/store
-import ./election { Election }
+import ./election { Election, Region }
 import ./election_file { Id }
 import ./rejection { Rejection }
 import ./votes { Tally }
@@ -124,22 +124,64 @@ fn effect_of(report: Report, earlier: Report?) -> Effect {
   :repeated
 }
 
-pub fn State.commit(edit self, election: Election, precinct: Id, report: Report) -> Receipt {
+pub fn State.commit(
+  edit self,
+  election: Election,
+  precinct: Id,
+  version: Version,
+  tally: Tally,
+) -> Receipt {
+  spec held = (old self).report_in(precinct, old @latest)
+  spec is_known = any region in election.regions { region.precincts.has(precinct) }
+
+  // A report makes a count exactly when its version is higher. Any other changes nothing.
+  spec is_new = is_known and version > (held?.version else 0)
+  claim is_new == (succeeds and result.effect is not :repeated)
+  claim if is_new { @latest == old @latest + 1 } else { identical(self, old self) }
+  claim succeeds == (is_new or (is_known and held?.version == version and held?.tally == tally))
+
+  // A report that's confirmed is the precinct's in the latest count, and in the receipt's.
+  claim if succeeds {
+    @report_in(precinct, @latest) is some(stored)
+      and stored.version == version
+      and stored.tally == tally
+      and @reports.row((precinct, result.count)) == stored
+  }
+
+  // No other precinct is touched, and no earlier count.
+  claim if (old self).adds_up(election) {
+    every other: Text {
+      other == precinct or @report_in(other, @latest) == (old self).report_in(other, old @latest)
+    }
+  }
+
+  claim @keeps_counts_of(old self)
+  claim if (old self).adds_up(election) { @adds_up(election) }
+
+  region = election.region_of(precinct).id
+  report = Report { region, version, tally }
   earlier = @report_at(precinct, @latest)
   effect = effect_of(report, earlier?.report)
   if effect is :repeated and earlier is some(first) {
     return Receipt { effect, count: first.count }
   }
 
-  zeros: Tally = List.filled(report.tally.size, 0)
-  var total = @total_at(report.region, @latest)
-    else RegionTotal { precincts_reported: 0, tally: zeros }
-  total.tally = votes.replaced(total.tally, earlier?.report.tally else zeros, report.tally)
-  if effect is :added { total.precincts_reported += 1 }
-
+  total = corrected(@total_at(region, @latest), earlier?.report, report)
   @election_fingerprint = election.fingerprint
   @latest += 1
   @reports.insert((precinct, @latest), report)
-  @totals.insert((report.region, @latest), total)
+  @totals.insert((region, @latest), total)
+  proof new_count_changes_one_row(old self, self, precinct, region)
+  proof correction_adds_up(old self, self, election, precinct, region)
   Receipt { effect, count: @latest }
+}
+
+fn corrected(was: RegionTotal?, earlier: Report?, later: Report) -> RegionTotal {
+  claim is_corrected(result, was, earlier, later)
+
+  zeros: Tally = List.filled(later.tally.size, 0)
+  RegionTotal {
+    precincts_reported: (was?.precincts_reported else 0) + if earlier is none { 1 } else { 0 },
+    tally: votes.replaced(was?.tally else zeros, earlier?.tally else zeros, later.tally),
+  }
 }

@@ -2,7 +2,7 @@ import ./helpers { example_election }
 
 fn commit_south(edit state: State, precinct: Id, version: Version, tally: Tally) {
   election = Election.parse(example_election)
-  _ = state.commit(election, precinct, Report { region: "south", version, tally })
+  _ = state.commit(election, precinct, version, tally)
 }
 
 fn south(precincts_reported: Size, tally: Tally) -> RegionTotal {
