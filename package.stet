@@ -7,3 +7,4 @@ limits src/main.stet
   may edit $--data, data
   // Only a loader's report changes the published count.
   only src/loading may use saved_state.Database.change
+  nobody may use saved_state.Tx.skip_proof

@@ -38,17 +38,31 @@ pub State is saved_state.Stored {
       and after.totals.total_change(before.totals, _ => 1) == new_counts
       and after.reports.all_changes(before.reports, (key, _, _) => key.1 > before.latest)
       and after.totals.all_changes(before.totals, (key, _, _) => key.1 > before.latest)
-    tx.guard_rule("a count has one new report, and earlier counts never change", adds_only_a_count)
+    kept_history = tx.keeps_rule(
+      "a count has one new report, and earlier counts never change",
+      adds_only_a_count,
+    )
+    proved require kept_history
 
     totals_follow = after.reports.all_changes(before.reports, (key, _, report) => {
       report is some(later) and is_counted_once(before, after, key.0, later)
     })
 
-    tx.guard_rule("a report replaces the earlier one in its region's totals", totals_follow)
+    kept_totals =
+      tx.keeps_rule("a report replaces the earlier one in its region's totals", totals_follow)
+    proved require kept_totals
+
+    // Otherwise a correction would be taken out of totals that it was never in.
+    stays_in_region = after.reports.all_changes(before.reports, (key, _, report) => {
+      earlier = before.report_at(key.0, before.latest) else return true
+      report?.region == earlier.report.region
+    })
+
+    tx.guard_rule("a correction is for the same region as the report before", stays_in_region)
   }
 }
 
-fn is_counted_once(before: State, after: State, precinct: Str, later: Report) -> Bool {
+fn is_counted_once(before: State, after: State, precinct: Text, later: Report) -> Bool {
   earlier = before.report_at(precinct, before.latest)?.report
   old_total = before.total_at(later.region, before.latest)
   new_total = after.totals.get((later.region, after.latest)) else return false

@@ -58,3 +58,23 @@ test "the rules refuse votes with no report, and any edit of an earlier count" {
     state.totals.put(("south", 2), south(1, [6]))
   })
 }
+
+test "the rules refuse a correction that moves a precinct to another region" {
+  // The votes are the same, so the north's totals would seem to follow.
+  expect not is_allowed(state => {
+    state.latest = 2
+    state.reports.put(("s1", 2), Report { region: "north", version: 3, tally: [5] })
+    state.totals.put(("north", 2), RegionTotal { precincts_reported: 0, tally: [0] })
+  })
+}
+
+test "a precinct's rows aren't mixed up with those of one whose id begins the same" {
+  election = Election.parse(example_election.replace(`"s2"`, `"s10"`).replace("north", "south-2"))
+  var state = State {}
+  _ = state.commit(election, "s10", 1, [1])
+  _ = state.commit(election, "n1", 1, [20])
+  expect state.report_at("s1", 2) is none
+  expect state.commit(election, "s1", 1, [300]).effect == :added
+  expect state.total_at("south", 3) == south(2, [301])
+  expect state.total_at("south-2", 1) is none
+}
