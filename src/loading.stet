@@ -3,16 +3,22 @@ import net
 import server/auth_throttle
 import server/config
 import server/rules
+import server/saved_state
 import ./election { Election }
 import ./election_file { Id }
 import ./rejection { Rejection }
-import ./state { database, Receipt, Version }
+import ./state { database, Receipt, State, Version }
 import ./votes { Votes }
 
 // Only `authenticate` makes one, and `commit` needs one. Tokens don't change while the server runs.
 pub type Loader { pub readonly name: Text }
 
 pub fn authenticate(socket: net.Conn, token: Str, tokens: config.Tokens) -> Loader {
+  claim succeeds == (auth_throttle.verify_token_text returned :valid(_))
+  claim before auth_throttle.verify_token_text(_, tried, known) {
+    tried == token and identical(known, tokens)
+  }
+
   match auth_throttle.verify_token_text(socket, token, tokens) {
     :valid(name) => Loader { name }
     :invalid => fail Rejection.bad_token
@@ -31,8 +37,28 @@ pub fn Loader.commit(
   version: Version,
   named_votes: Map<Id, Votes>,
 ) -> Receipt {
+  // What's committed is what was reported, with each number under its own choice.
+  claim before State.commit(_, for_election, for_precinct, for_version, tally) {
+    identical(for_election, election)
+      and for_precinct == precinct
+      and for_version == version
+      and any region in election.regions {
+        region.precincts.has(precinct) and region.is_tally_of(tally, named_votes)
+      }
+  }
+
+  // A receipt is one that the store has saved.
+  claim if succeeds {
+    any saved_state.Database<State>.change<Outcome>(_, _) returned saved {
+      saved == :accepted(result)
+    }
+  }
+
   tally = election.region_of(precinct).tally_of(named_votes)
   outcome = database.change(rules.no_caller(), (state, tx) => {
+    claim if (old state).adds_up(election) { state.adds_up(election) }
+    claim state.keeps_counts_of(old state)
+
     receipt = state.commit(election, precinct, version, tally) catch reason {
       tx.rollback()
       return Outcome.rejected(reason)

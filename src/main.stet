@@ -12,8 +12,12 @@ import server/saved_state
 import server/saved_state_disk
 import ./election { Election }
 import ./election_file
+import ./loading
 import ./state { database }
 import ./talk
+
+// The count changes in only one place, which is proved to keep its sums and its history.
+claim before saved_state.Database.change inside loading.Loader.commit { true }
 
 data Options is cli.Cli {
   listen: net.Address,  // where clients connect
