@@ -4,10 +4,13 @@ import ./election { Election }
 import ./election_file { Id }
 import ./paging { Page }
 import ./rejection { Rejection }
-import ./state { database, RegionTotal }
+import ./state { database, RegionTotal, State }
+import ./views { Results, View }
 
 // `totals` is in the order of the election's regions.
 pub type Count { pub readonly number: Int, pub readonly totals: List<RegionTotal> }
+
+pub type Listing = results(View) | precincts(region: Id) | precinct(Id)
 
 // Pins the latest count, unless it's given a number.
 pub fn pin(election: Election, wanted: Int?) -> Count {
@@ -25,7 +28,22 @@ pub fn pin(election: Election, wanted: Int?) -> Count {
 
 pub fn Count.heading(self) -> Text { "count={@number} view=published" }
 
-pub fn Count.list_precincts(self, election: Election, region_id: Id, page: Page) -> Text {
+// This is never given a scenario, so nothing that it returns can depend on one.
+pub fn Count.list(self, election: Election, listing: Listing, page: Page) -> Text {
+  claim before Page.reply(used, _, _, _) { used == page }
+
+  // Every listing is of this count, whichever is the latest by now.
+  claim before Results.new(_, totals, _) { totals == @totals }
+  claim before State.report_at(_, _, count) { count == @number }
+
+  match listing {
+    :results(view) => views.compute(() => Results(election, @totals, @heading()).list(view, page))
+    :precincts(region) => @list_precincts(election, region, page)
+    :precinct(precinct) => @list_report(election, precinct, page)
+  }
+}
+
+fn Count.list_precincts(self, election: Election, region_id: Id, page: Page) -> Text {
   region = election.region(region_id)
   store.read_state(database.state(), state => page.reply(@heading(), region.precincts, precinct => {
     report = state.report_at(precinct, @number)?.report
@@ -33,7 +51,7 @@ pub fn Count.list_precincts(self, election: Election, region_id: Id, page: Page)
   }))
 }
 
-pub fn Count.list_report(self, election: Election, precinct: Id, page: Page) -> Text {
+fn Count.list_report(self, election: Election, precinct: Id, page: Page) -> Text {
   region = election.region_of(precinct)
   counted = store.read_state(database.state(), state => state.report_at(precinct, @number))
   report = counted?.report else fail Rejection.not_reported

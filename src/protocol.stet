@@ -1,7 +1,9 @@
 // Parses a line into a request. README.md lists the commands.
+import ./counts
 import ./election_file { Id }
 import ./paging { Limit, Page }
 import ./rejection { Rejection }
+import ./scenario
 import ./state { Version }
 import ./views { View }
 import ./votes { Votes }
@@ -12,15 +14,8 @@ pub type Request =
   | pin(count: Int?)
   | assume(region: Id, named_votes: Map<Id, Votes>)
   | clear
-  | list(Listing, Page)
-
-pub type Listing =
-  | published(View)
-  | precincts(region: Id)
-  | precinct(Id)
-  | hypothetical(View)
-  | assumed
-  | changes(region: Id?)
+  | list_published(counts.Listing, Page)
+  | list_scenario(scenario.Listing, Page)
 
 pub fn parse(line: [u8]) -> Request {
   text = line.utf8() else fail Rejection.unknown_command
@@ -35,7 +30,7 @@ pub fn parse(line: [u8]) -> Request {
     ["CLEAR"] => :clear
     [word, ..] if is_command(word) => {
       first_option = words.find_where(each => each.has('=')) else words.size
-      :list(parse_listing(words[..first_option]), parse_page(words[first_option..]))
+      parse_listing(words[..first_option], parse_page(words[first_option..]))
     }
     else => fail Rejection.unknown_command
   }
@@ -46,15 +41,15 @@ fn is_command(word: Str) -> Bool {
     | "CANDIDATES" | "AWARDS" | "ASSUME" | "CLEAR" | "ASSUMED" | "WHATIF" | "CHANGES"
 }
 
-fn parse_listing(words: [Str]) -> Listing {
+fn parse_listing(words: [Str], page: Page) -> Request {
   match words {
-    ["PRECINCTS", region] => :precincts(parse_id(region))
-    ["PRECINCT", precinct] => :precinct(parse_id(precinct))
-    ["WHATIF", ..] => :hypothetical(parse_view(words[1..]))
-    ["ASSUMED"] => :assumed
-    ["CHANGES"] => :changes(none)
-    ["CHANGES", region] => :changes(parse_id(region))
-    else => :published(parse_view(words))
+    ["PRECINCTS", region] => :list_published(:precincts(parse_id(region)), page)
+    ["PRECINCT", precinct] => :list_published(:precinct(parse_id(precinct)), page)
+    ["WHATIF", ..] => :list_scenario(:results(parse_view(words[1..])), page)
+    ["ASSUMED"] => :list_scenario(:assumed, page)
+    ["CHANGES"] => :list_scenario(:changes(none), page)
+    ["CHANGES", region] => :list_scenario(:changes(parse_id(region)), page)
+    else => :list_published(:results(parse_view(words)), page)
   }
 }
 

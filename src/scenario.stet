@@ -1,9 +1,13 @@
 // One analyst's assumed votes. A scenario is a plain value that its connection owns, and it's never
 // saved.
+import tasks
+import ./counts { Count }
 import ./election { Election, Region }
+import ./election_file { Id }
 import ./paging { Page }
 import ./rejection { Rejection }
 import ./state { RegionTotal }
+import ./views { Results, View }
 import ./votes { Tally }
 
 // The most votes that a scenario may assume in one region.
@@ -11,6 +15,8 @@ const max_assumed_votes = 1_000_000_000
 
 // The tallies are keyed by their region's position.
 pub type Scenario { assumed: Map<Size, Tally> = Map() }
+
+pub type Listing = results(View) | assumed | changes(region: Id?)
 
 pub spec fn Scenario.votes_at(self, region: Size, choice: Int) -> Int {
   @assumed.get(region)?.get(choice) else 0
@@ -23,7 +29,7 @@ pub fn Scenario.new() -> Scenario {
 }
 
 // Adds to whatever is already assumed there.
-pub fn Scenario.assume(edit self, region: Region, tally: Tally) {
+pub fn Scenario.assume(edit self, region: Region, tally: Tally) uses nothing {
   claim if fails { identical(self, old self) }
   claim fails
     == ((old @assumed.get(region.position)?.sum() else 0) + tally.sum() > max_assumed_votes)
@@ -40,7 +46,7 @@ pub fn Scenario.assume(edit self, region: Region, tally: Tally) {
 }
 
 // Returns a copy of the published totals with the assumed votes added.
-pub fn Scenario.applied_to(self, published: [RegionTotal]) -> List<RegionTotal> {
+fn Scenario.applied_to(self, published: [RegionTotal]) -> List<RegionTotal> {
   claim result.size == published.size
   claim every position, total in published { @is_added(position, total, result[position]) }
 
@@ -52,12 +58,7 @@ pub fn Scenario.applied_to(self, published: [RegionTotal]) -> List<RegionTotal> 
   totals
 }
 
-pub spec fn Scenario.is_added(
-  self,
-  region: Size,
-  published: RegionTotal,
-  total: RegionTotal,
-) -> Bool {
+spec fn Scenario.is_added(self, region: Size, published: RegionTotal, total: RegionTotal) -> Bool {
   total.precincts_reported == published.precincts_reported
     and total.tally.size == published.tally.size
     and every choice, count in published.tally {
@@ -65,7 +66,30 @@ pub spec fn Scenario.is_added(
     }
 }
 
-pub fn Scenario.list(self, election: Election, heading: Str, page: Page) -> Text {
+// Its one port can't keep or send anything, so only the connection that asks sees these votes.
+pub fn Scenario.list(self, election: Election, count: Count, listing: Listing, page: Page) -> Text
+    uses tasks {
+  // Assumed votes are never shown as published.
+  claim before Page.reply(used, shown, _, _) {
+    used == page and shown == "count={count.number} view=scenario"
+  }
+
+  heading = "count={count.number} view=scenario"
+  match listing {
+    :assumed => @list_assumed(election, heading, page)
+    :results(view) => views.compute(() => {
+      totals = @applied_to(count.totals)
+      Results(election, totals, heading).list(view, page)
+    })
+    :changes(region) => views.compute(() => {
+      published = Results(election, count.totals, count.heading())
+      totals = @applied_to(count.totals)
+      Results(election, totals, heading).list_changes(published, region, page)
+    })
+  }
+}
+
+fn Scenario.list_assumed(self, election: Election, heading: Str, page: Page) -> Text {
   var assumptions = List<(Size, Size)>()
   for position in @assumed.keys().sorted() {
     for choice, count in @assumed[position] {

@@ -1,5 +1,4 @@
 // Handles one connection: it reads each line, carries out the request, and sends the reply.
-import cores
 import error
 import net
 import server/config
@@ -7,11 +6,9 @@ import server/listener
 import ./counts { Count }
 import ./election { Election }
 import ./loading { Loader }
-import ./paging { Page }
-import ./protocol { Listing, Request }
+import ./protocol { Request }
 import ./rejection { Rejection }
 import ./scenario { Scenario }
-import ./views { Results }
 
 // This fits a report that names every choice on the longest ballot.
 const max_line_size = 256 << 10
@@ -88,35 +85,12 @@ fn Session.respond(edit self, context: Context, socket: net.Conn, request: Reque
       @scenario = Scenario()
       "OK"
     }
-    :list(listing, page) => @list(election, listing, page)
+    :list_published(listing, page) => @count().list(election, listing, page)
+    :list_scenario(listing, page) => @scenario.list(election, @count(), listing, page)
   }
 }
 
-fn Session.list(self, election: Election, listing: Listing, page: Page) -> Text {
-  count = @pinned else fail Rejection.not_pinned
-  scenario_heading = "count={count.number} view=scenario"
-  match listing {
-    :precincts(region) => count.list_precincts(election, region, page)
-    :precinct(precinct) => count.list_report(election, precinct, page)
-    :assumed => @scenario.list(election, scenario_heading, page)
-    :published(view) =>
-      compute(() => Results(election, count.totals, count.heading()).list(view, page))
-    :hypothetical(view) => compute(() => {
-      totals = @scenario.applied_to(count.totals)
-      Results(election, totals, scenario_heading).list(view, page)
-    })
-    :changes(region) => compute(() => {
-      published = Results(election, count.totals, count.heading())
-      totals = @scenario.applied_to(count.totals)
-      Results(election, totals, scenario_heading).list_changes(published, region, page)
-    })
-  }
-}
-
-// Seats are worked out on a helper thread, so that busy readers don't hold up the loaders.
-fn compute(listing: pure fn() -> Text fails Rejection) -> Text {
-  cores.compute(listing) else fail Rejection.try_later
-}
+fn Session.count(self) -> read Count { @pinned else fail Rejection.not_pinned }
 
 pub fn send_goodbye(socket: net.Conn, reason: listener.EndReason) {
   match reason {

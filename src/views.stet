@@ -1,6 +1,7 @@
 // The listings of results. Each is worked out from one set of regional totals alone.
 part figures
 
+import cores
 import json
 import ./challengers
 import ./election { Election, Region }
@@ -8,6 +9,7 @@ import ./election_file { Id, Party }
 import ./handovers { Handover }
 import ./paging { Page }
 import ./projection { NationalVotes, RegionResult }
+import ./rejection { Rejection }
 import ./seats { Seats }
 import ./state { RegionTotal }
 import ./votes { Votes }
@@ -32,6 +34,11 @@ pub type Results {
 
 pub fn Results.new(election: Election, totals: [RegionTotal], heading: Str) -> Results {
   Results { election, totals, heading, nation: projection.national_votes(election, totals) }
+}
+
+// Seats are worked out on a helper thread, so that busy readers don't hold up the loaders.
+pub fn compute(listing: pure fn() -> Text fails Rejection) -> Text {
+  cores.compute(listing) else fail Rejection.try_later
 }
 
 pub fn Results.list(self, view: View, page: Page) -> Text {
