@@ -14,15 +14,21 @@ pub type Listing = results(View) | precincts(region: Id) | precinct(Id)
 
 // Pins the latest count, unless it's given a number.
 pub fn pin(election: Election, wanted: Int?) -> Count {
+  claim before State.totals_at(state, _, count) {
+    count == (wanted else state.latest) and count <= state.latest
+  }
+
+  claim if succeeds {
+    any State.totals_at(_, _, count) returned totals {
+      count == result.number and totals == result.totals
+    }
+  }
+
   snapshot = database.state()
   number = wanted else snapshot.latest
   if number > snapshot.latest { fail Rejection.no_such_count }
 
-  totals = store.read_state(snapshot, state => election.regions.map(region => {
-    state.total_at(region.id, number)
-      else RegionTotal { precincts_reported: 0, tally: region.empty_tally() }
-  }))
-
+  totals = store.read_state(snapshot, state => state.totals_at(election, number))
   Count { number, totals }
 }
 

@@ -120,3 +120,48 @@ test "analysts who work at once each see only their own votes" {
     })
   })
 }
+
+fn replies_to(connection: Str, requests: [Text]) -> List<Text> {
+  requests.map(request => send(connection, request))
+}
+
+const published_requests: List<Text> = [
+  "PIN",
+  "REGIONS",
+  "PARTIES",
+  "PARTIES north",
+  "CANDIDATES north",
+  "AWARDS",
+  "AWARDS south skip=1",
+  "PRECINCTS north",
+  "PRECINCT n1",
+  "PRECINCT n2",
+  "AWARDS west",
+  "PIN 3",
+  "REPORT n1 1 ada=1",
+]
+
+const scenario_requests: List<Text> = [
+  "ASSUMED",
+  "ASSUME north fay=1000000000",
+  "ASSUME north fay=1",
+  "WHATIF AWARDS",
+  "CHANGES",
+  "CLEAR",
+]
+
+test "a full scenario changes no published reply or refusal, and none that others get" {
+  with_server(() => {
+    load_example()
+    own = replies_to("loader", published_requests)
+    others = replies_to("reader", published_requests + scenario_requests)
+    expect send("loader", "ASSUME north eli=1000000000") == "OK"
+    expect send("loader", "ASSUME south ivo=1000000000") == "OK"
+    expect rows("loader", "CHANGES").size == 3
+
+    expect replies_to("loader", published_requests) == own
+    expect replies_to("reader", published_requests + scenario_requests) == others
+    expect replies_to("newcomer", published_requests + scenario_requests) == others
+    expect rows("loader", "ASSUMED").size == 2
+  })
+}

@@ -115,6 +115,22 @@ pub fn State.total_at(self, region: Text, count: CountNumber) -> RegionTotal? {
   row.value()
 }
 
+// Returns each region's totals in that count, in the election's order.
+pub fn State.totals_at(self, election: Election, count: CountNumber) -> List<RegionTotal> {
+  claim result.size == election.regions.size
+  claim if @adds_up(election) and count <= @latest {
+    every at, region in election.regions { @is_sum(result[at], region, count) }
+  }
+
+  var totals = List<RegionTotal>()
+  for region in election.regions {
+    totals.push(@total_at(region.id, count)
+      else RegionTotal { precincts_reported: 0, tally: region.empty_tally() })
+  }
+
+  totals
+}
+
 // ## Committing
 
 pub type Effect = added | replaced | repeated

@@ -59,6 +59,67 @@ fn Session.respond(edit self, context: Context, socket: net.Conn, request: Reque
   claim if request is not :pin(_) { identical(@pinned, old @pinned) }
   claim if request is not :assume(_, _) | :clear { identical(@scenario, old @scenario) }
 
+  // A connection becomes a loader only by signing in.
+  claim if not identical(@loader, old @loader) { loading.authenticate returned _ }
+
+  // A loader's report is committed as it was sent, whatever the scenario, and is confirmed only
+  // then.
+  claim before Loader.commit(_, election, precinct, version, named_votes) {
+    identical(election, context.election)
+      and identical(request, :report(precinct, version, named_votes))
+  }
+
+  claim if request is :report(_, _, _) {
+    Loader.commit.calls.size == (if old @loader is none { 0 } else { 1 })
+      and succeeds == (Loader.commit returned _)
+  }
+
+  // The pin and a published listing come from code that's given no scenario. So does a refusal.
+  claim if request is :pin(wanted) {
+    counts.pin(context.election, wanted) called
+      and succeeds == (counts.pin returned _)
+      and if succeeds {
+        any counts.pin(_, _) returned count { identical(@pinned, some(count)) }
+      } else {
+        identical(@pinned, old @pinned)
+      }
+  }
+
+  claim before Count.list(count, election, listing, page) {
+    identical(old @pinned, some(count))
+      and identical(election, context.election)
+      and identical(request, :list_published(listing, page))
+  }
+
+  claim if request is :list_published(_, _) {
+    if old @pinned is none {
+      fails Rejection.not_pinned
+    } else if succeeds {
+      any Count.list(_, _, _, _) returned reply { reply == result }
+    } else {
+      Count.list failed _
+    }
+  }
+
+  claim if request is :list_published(_, _)
+      and old @pinned is not none
+      and fails Rejection(reason) {
+    any Count.list(_, _, _, _) failed Rejection(passed) { passed == reason }
+  }
+
+  // A scenario's listings use this connection's scenario and pin.
+  claim before Scenario.list(assumed, _, count, listing, page) {
+    identical(assumed, old @scenario)
+      and identical(old @pinned, some(count))
+      and identical(request, :list_scenario(listing, page))
+  }
+
+  claim before Scenario.assume(_, region, tally) {
+    request is :assume(id, named_votes)
+      and region.id == id
+      and region.is_tally_of(tally, named_votes)
+  }
+
   election = context.election
   match request {
     :sign_in(token) => {
