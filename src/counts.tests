@@ -1,6 +1,6 @@
 import tasks
 import server/scenarios { power_loss, start }
-import ./helpers { report, rows, send, sign_in, with_server }
+import ./helpers { example_election, report, rows, send, sign_in, with_server }
 
 with scenarios
 
@@ -51,6 +51,15 @@ test "pages follow one another to the end of a list" {
     ] {
       expect send("reader", "PRECINCTS north {options}") == "OK count=0 view=published {page}"
     }
+  })
+}
+
+test "a page has 100 rows unless it's asked for more" {
+  precincts = List.filled_by(1_001, i => "\"p{i}\"").join(",")
+  with_server(example_election.replace(`"s1", "s2"`, precincts), () => {
+    expect send("reader", "PIN") == "OK count=0"
+    expect rows("reader", "PRECINCTS south").size == 100
+    expect rows("reader", "PRECINCTS south limit=1000").size == 1_000
   })
 }
 

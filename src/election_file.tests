@@ -33,3 +33,45 @@ test "the fingerprint ignores the layout, but not the order" {
   swapped = example_election.replace(`"s1", "s2"`, `"s2", "s1"`)
   expect parse(swapped).fingerprint() != fingerprint
 }
+
+test "any other change to the file changes the fingerprint, even a corrected name" {
+  for (was, now) in [
+    ("dhondt", "sainte_lague"),
+    ("most_votes", "ballot_order"),
+    (`"share": 10`, `"share": 11`),
+    (`"share": 40`, `"share": 41`),
+    (`"seats": 2`, `"seats": 3`),
+    ("Wren List", "Wren's List"),
+    ("Ivo Hedge", "Ivo Hedges"),
+  ] {
+    expect parse(example_election.replace(was, now)).fingerprint()
+      != parse(example_election).fingerprint()
+  }
+}
+
+fn has_valid_sizes(
+  parties: Size = 1,
+  regions: Size = 1,
+  precincts: Size = 1,
+  candidates: Size = 1,
+) -> Bool {
+  var file = parse(example_election)
+  var region = copy file.regions[1]
+  region.lists.truncate(1)
+  region.lists[0].candidates = List.filled(candidates, region.lists[0].candidates[0])
+  region.precincts = List.filled(precincts, region.precincts[0])
+  file.regions = List.filled(regions, region)
+  file.parties = List.filled(parties, file.parties[0])
+  check_sizes(file) catch _ { return false }
+  true
+}
+
+test "an election may reach each limit in README.md, but not pass it" {
+  expect has_valid_sizes(parties: 200, regions: 1_000, precincts: 500, candidates: 50)
+  expect has_valid_sizes(candidates: 5_000)
+  expect not has_valid_sizes(parties: 201)
+  expect not has_valid_sizes(regions: 1_001)
+  expect not has_valid_sizes(regions: 3, precincts: 166_667)
+  expect not has_valid_sizes(regions: 21, candidates: 2_381)
+  expect not has_valid_sizes(candidates: 5_001)
+}

@@ -1,5 +1,5 @@
 import tasks
-import server/scenarios { power_loss, start, write_bytes }
+import server/scenarios { DiskFault, power_loss, set_disk_fault, start, write_bytes }
 import ./helpers { send, sign_in, with_server }
 
 with scenarios
@@ -40,7 +40,7 @@ test "a bad report is told why, and makes no count" {
 
 test "a line that isn't a command closes the connection, and the lines after it aren't run" {
   with_server(() => {
-    reply = write_bytes("loader", "HELLO\nREPORT n1 1\n", 1s)
+    reply = write_bytes("loader", "{each("HELLO", "")}\nREPORT n1 1\n", 1s)
     expect reply.bytes() == "ERR unknown-command\n"
     expect reply.is_closed()
     sign_in("other")
@@ -78,5 +78,14 @@ test "only a loader can report, and a wrong token closes the connection" {
     expect reply.bytes() == "ERR bad-token\n"
     expect reply.is_closed()
     expect send("loader", "REPORT n1 1 ada=8") == "OK count=1 report=added"
+  })
+}
+
+test "a report whose sync fails is unconfirmed, and one that finds the disk full is unavailable" {
+  (fault, reply) = each((DiskFault.error, "ERR unconfirmed"), (DiskFault.full, "ERR unavailable"))
+  with_server(() => {
+    expect send("loader", "REPORT n1 1 ada=7") == "OK count=1 report=added"
+    set_disk_fault(fault)
+    expect send("loader", "REPORT n1 2 ada=9") == reply
   })
 }

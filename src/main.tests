@@ -1,4 +1,4 @@
-import server/scenarios { checkpoint, send_sigterm, start }
+import server/scenarios { checkpoint, send_sigterm, start, wait, write_bytes }
 import ./helpers { example_election, loaders_setting, send, sign_in, with_server }
 
 with scenarios
@@ -36,5 +36,23 @@ test "a line that's too long closes the connection" {
   with_server(() => {
     expect send("loader", "REPORT n1 1 ada={"0".repeat(256 << 10)}") == "ERR too-long"
     expect send("reader", "PIN") == "OK count=0"
+  })
+}
+
+test "a line of 256 KiB is read" {
+  with_server(() => {
+    request = "REPORT n1 1 ada=7".pad_end(256 << 10)
+    expect send("loader", request) == "OK count=1 report=added"
+    expect send("loader", "{request} ") == "ERR too-long"
+  })
+}
+
+test "a connection keeps its pin for 15 idle minutes, and is then closed" {
+  with_server(() => {
+    expect send("reader", "PIN") == "OK count=0"
+    wait(14m + 50s)
+    expect send("reader", "REGIONS").starts_with("OK count=0 ")
+    wait(15m + 10s)
+    expect write_bytes("reader", "", 1s).is_closed()
   })
 }

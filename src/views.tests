@@ -1,5 +1,5 @@
 import server/scenarios
-import ./helpers { load_example, report, rows, send, with_server }
+import ./helpers { example_election, load_example, report, rows, send, with_server }
 
 with scenarios
 
@@ -97,5 +97,15 @@ test "a party that has no candidate left, or is under a threshold, challenges no
     report("s1 2 hana=70 gus=20 ivo=10")
     expect send("reader", "PIN") == "OK count=3"
     expect rows("reader", "AWARDS south")[0].ends_with(" challenger=none rival=none")
+  })
+}
+
+test "a name with quotes in it can't pass for other fields" {
+  name = `"x\" seats=9 \\"`
+  with_server(example_election.replace(`"Wren List"`, name).replace(`"Fay Thorn"`, name), () => {
+    load_example()
+    expect rows("reader", "PARTIES")[2] == "party=wren name={name} votes=140 seats=1"
+    expect rows("reader", "CANDIDATES north")[5]
+      == "candidate=wren/fay candidate-name={name} votes=90 seat=none"
   })
 }
