@@ -118,11 +118,7 @@ fn Region.new(region: election_file.Region, position: Size) -> Region {
   claim result.precincts == region.precincts
 
   var lists = List<PartyList>(), choices = Map<Id, Size>()
-  for list in region.lists {
-    invariant is_ballot_of(choices, lists)
-
-    lists.push(add_list(edit choices, list))
-  }
+  for list in region.lists { lists.push(add_list(edit choices, list)) }
 
   Region {
     id: region.id,

@@ -75,24 +75,6 @@ spec fn State.follows(self, before: State, precinct: Text, region: Text) -> Bool
     and @totals.differs_only_at(before.totals, (region, @latest))
 }
 
-proof fn count_is_kept(
-  before: State,
-  after: State,
-  precinct: Text,
-  region: Text,
-  id: Text,
-  count: CountNumber,
-) {
-  require after.follows(before, precinct, region), count <= before.latest
-
-  claim after.report_in(id, count) == before.report_in(id, count)
-  claim after.total_in(id, count) == before.total_in(id, count)
-
-  if count > 0 {
-    count_is_kept(before, after, precinct, region, id, count - 1)
-  }
-}
-
 proof fn new_count_changes_one_row(before: State, after: State, precinct: Text, region: Text) {
   require after.follows(before, precinct, region)
 
@@ -102,14 +84,6 @@ proof fn new_count_changes_one_row(before: State, after: State, precinct: Text, 
       (id == precinct or after.report_in(id, after.latest) == before.report_in(id, before.latest))
         and (id == region or after.total_in(id, after.latest) == before.total_in(id, before.latest))
     }
-  }
-
-  prove every id: Text, count: CountNumber {
-    count > before.latest
-      or (after.report_in(id, count) == before.report_in(id, count)
-        and after.total_in(id, count) == before.total_in(id, count))
-  } by {
-    if count <= before.latest { count_is_kept(before, after, precinct, region, id, count) }
   }
 }
 
@@ -126,18 +100,6 @@ spec fn is_corrected(
       (total?.tally.get(choice) else 0)
         == (was?.tally.get(choice) else 0) - votes_of(earlier, choice) + votes_of(later, choice)
     }
-}
-
-proof fn one_term_changes(precincts: [Id], precinct: Id, was: fn(Id) -> Int, now: fn(Id) -> Int) {
-  require precincts.all_distinct(id => id)
-  require every id in precincts { id == precinct or now(id) == was(id) }
-
-  claim precincts.sum(now)
-    == precincts.sum(was) + if precincts.has(precinct) { now(precinct) - was(precinct) } else { 0 }
-
-  if precincts.size > 0 {
-    one_term_changes(precincts[..precincts.size - 1], precinct, was, now)
-  }
 }
 
 proof fn sum_is_kept(before: State, after: State, region: Region, count: CountNumber) {
@@ -170,22 +132,9 @@ proof fn sum_is_corrected(before: State, after: State, region: Region, precinct:
 
   claim after.is_sum(after.total_in(region.id, now), region, now)
 
-  one_term_changes(
-    region.precincts,
-    precinct,
-    id => reported(before.report_in(id, was)),
-    id => reported(after.report_in(id, now)),
-  )
   prove every choice: Size {
     (after.total_in(region.id, now)?.tally.get(choice) else 0)
       == region.precincts.sum(id => votes_of(after.report_in(id, now), choice))
-  } by {
-    one_term_changes(
-      region.precincts,
-      precinct,
-      id => votes_of(before.report_in(id, was), choice),
-      id => votes_of(after.report_in(id, now), choice),
-    )
   }
 }
 

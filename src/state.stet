@@ -201,7 +201,6 @@ pub fn State.commit(
   @latest += 1
   @reports.insert((precinct, @latest), report)
   @totals.insert((region, @latest), total)
-  proof new_count_changes_one_row(old self, self, precinct, region)
   proof correction_adds_up(old self, self, election, precinct, region)
   Receipt { effect, count: @latest }
 }

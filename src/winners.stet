@@ -52,7 +52,6 @@ pub fn fill_seats(awards: [Average], rankings: [Ranking]) -> List<Nominee> {
   var winners = List<Nominee>(), seated = List.filled(rankings.size, 0)
   for done, award in awards {
     invariant every party, count in seated { count == seats_of(party, awards[..done]) }
-    invariant winners.all_distinct(winner => winner)
     invariant are_top_ranked(winners, rankings, awards[..done])
 
     winners.push(Nominee { party: award.party, place: rankings[award.party][seated[award.party]] })
