@@ -46,13 +46,20 @@ pub fn regional_pages_agree(results: Results, region: Region) -> ProofOnly<Bool>
 
 // A candidate is shown with a seat exactly when that seat's award names them.
 spec fn shows_seat(row: CandidateRow, winners: [Nominee]) -> Bool {
-  (row.seat is none or row.seat is some(seat) and seat < winners.size)
+  (if row.seat is some(seat) { seat < winners.size })
     and every seat, winner in winners { (row.seat == seat) == (winner == row.nominee) }
 }
 
 // ## The rows
 
 fn Results.project(self, region: Region) -> RegionResult {
+  // The other claims here call this, so a slip in it would otherwise change them too.
+  spec nation = projection.national_votes(@election, @totals)
+  claim identical(
+    result,
+    projection.project(@election, nation, region, @totals[region.position].tally),
+  )
+
   projection.project(@election, @nation, region, @totals[region.position].tally)
 }
 
@@ -70,6 +77,7 @@ fn Results.party_rows(self, region: Region) -> List<PartyRow> {
     result[party].party == list.party
       and result[party].list_votes == region.votes_for(list.party, @totals[region.position].tally)
       and result[party].seats == @project(region).allocation.won[party]
+      and result[party].qualifies == (@project(region).contenders[party].seat_limit > 0)
       and result[party].votes == region.party_votes(list, @totals[region.position].tally)
   }
 

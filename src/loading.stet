@@ -47,7 +47,8 @@ pub fn Loader.commit(
       }
   }
 
-  // A receipt is one that the store has saved.
+  // There's one change, and a receipt is one that the store has saved.
+  claim saved_state.Database.change.calls.size <= 1
   claim if succeeds {
     any saved_state.Database<State>.change<Outcome>(_, _) returned saved {
       saved == :accepted(result)
