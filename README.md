@@ -69,15 +69,48 @@ A seat's `challenger` is from the other party with the highest average that won 
 A rejection is `ERR` and a word, sometimes with a detail, and changes nothing. src/rejection.stet lists them. `ERR stale N` means that version N is already in, and `ERR conflict` that this version is in with other numbers. `ERR unavailable` means that the store failed and saved nothing. After `ERR unconfirmed` or no reply, a report may have been saved. Sending it again is always safe.
 
 ## How sure it is
-**Proved.** Each of these is about the one function that makes the decision.
-- Given the parties' votes, each seat in turn goes to the highest average, compared exactly and by the tie rule. No competing party with a candidate left has a next average that outranks another party's seat.
-- A region awards no more seats than it has, and leaves one empty only if no party can take it. Each party's seats match the awards, and are no more than its candidates.
-- Given its regional and national votes, a party competes exactly when it has votes and reaches both thresholds.
-- Candidates are ranked by personal votes and then list order, and a party's seats are filled in a ranking's order.
-- The challenger's bid is the best left among the other parties, and the votes worked out for it to outrank a seat are the fewest that do.
-- Given the precinct's earlier report, a new one takes effect exactly when its version is higher, and totals that were the sums of their precincts still are afterward.
-- No request but `REPORT` commits a report, none but `PIN` moves the pin, and none but `ASSUME` and `CLEAR` changes the scenario.
+### Proved
+The proofs begin at a parsed request, and end at the numbers in its reply, before they're turned into text.
 
-**Checked on every change,** which isn't saved otherwise: earlier counts never change, a new count has one new report with a higher version, and its region's totals move by exactly the difference from the report before. The compiler also checks that only the loaders' module changes the store.
+**Reports and totals** (src/state.stet, src/history.stet, src/loading.stet)
+- A loader's report reaches the store as it was sent, with each number under its own choice, and in the region that lists its precinct. It succeeds only if the store says that it was saved.
+- A report makes a new count exactly when its version is higher than the precinct's stored one. It's then that precinct's report, and no other precinct's changes. An exact repeat is confirmed, any other report is refused, and neither changes anything.
+- In every stored count, a region's votes for each choice are the sums of its precincts' reports, and its number of precincts reported is right. That's true of an empty store, and every change keeps it true.
+- No change alters an earlier count. `PIN` gets the sums of the count that was asked for, and published listings read that count.
+- Only `REPORT` changes the store. It needs a loader, and a connection becomes one only when the library's check accepts its token.
 
-**Only tested:** finding the earlier report and a pinned count's rows, adding up a party's votes, passing the right numbers between the functions above, rivals, the pairing in `CHANGES`, parsing, the text and paging of replies, sign-in, and privacy between connections. A plain model is compared with the whole server on generated elections. Simulations race loaders and readers, and add crashes, power failures and bad disks. test/largest.stet runs the built server at its limits, where a listing takes up to about 20 ms.
+**Seats and winners** (src/seats.stet, src/projection.stet, src/challengers.stet)
+- A party's votes are those for its list and its candidates. Each vote counts once, in its region and in the nation. A party competes exactly when it has votes and reaches both thresholds.
+- Each seat in turn goes to the highest average, compared exactly and by the tie rule. No competing party with a candidate left has a next average that outranks another party's seat.
+- A region awards no more seats than it has, and leaves one empty only if no party can take it.
+- A party's seats go to its candidates in the order of their personal votes, and then of its list. Nobody wins two seats.
+- A seat's challenger has the best bid left among the other parties. The challenger and the rival are each their party's first unelected candidate, and are `none` only if there's no such bid or candidate. What they need is the fewest votes that would rank them above the winner.
+
+**The pages agree** (src/figures.stet), with or without a scenario
+- A region's votes and filled seats are the sums of its parties'. A party's votes there are its list votes plus its candidates', and its seats are as many as its elected candidates and its awards.
+- Every winner is among the candidates, and a candidate has a seat's number exactly when that award names them.
+- A party's national votes and seats are the sums of its regional ones.
+- Every listing is paged with the `skip` and `limit` that it was given.
+
+**Scenarios** (src/talk.stet, src/scenario.stet, src/handovers.stet)
+- The report that's committed, the count that's pinned, and a published listing or its refusal all come from code that's given no scenario.
+- Only `PIN` moves the pin, and only `ASSUME` and `CLEAR` change the scenario. An assumption that's accepted adds just its votes, and one that's over the limit adds none. Applying a scenario to a count adds just the assumed votes.
+- A scenario's listings are given the heading `view=scenario`. The compiler also checks that the code that makes them can't save, log or send anything.
+- Given a region's winners with and without the scenario, `CHANGES` names exactly those who lose or gain a seat. Swaps within a party come first, and the rest are paired in the order of their awards.
+
+### Where the proofs stop
+- They don't rule out a panic, which would end that connection.
+- They take the libraries at their word: that the store runs changes one at a time, keeps what it confirms and returns the right rows, and that the token check is right.
+- The sums are proved for a store that began empty and has held one election. Nothing adds up a data folder again when it's opened.
+
+### Checked as it runs
+- **At the start:** the election file's ids are unique, and it's the file that the data folder was made with.
+- **On every change,** which isn't saved otherwise: earlier counts never change, a new count has one new report with a higher version, and its region's totals move by exactly the difference from the report before. Those are proved too. That a correction is stored under the same region as the report before is also checked.
+
+### Only tested
+- Parsing requests and the election file, and the text of replies, including a page's rows and its `next`.
+- Which listing and region a request gets, and the rows of `PRECINCTS`, `PRECINCT` and `ASSUMED`.
+- That `AWARDS` and `CHANGES` go through every seat and region, that `WHATIF` and `CHANGES` use the totals with the scenario applied, and that `CLEAR` empties it.
+- That no other connection sees a scenario, and that races, crashes, power failures and bad disks lose no confirmed report and count none twice.
+
+src/model.tests compares every page of every listing with a plain model, on generated elections, for two analysts who also report. Simulations race loaders and readers, and add the faults. test/largest.stet runs the built server at its limits, where a listing takes up to about 20 ms.
