@@ -89,3 +89,14 @@ test "a report whose sync fails is unconfirmed, and one that finds the disk full
     expect send("loader", "REPORT n1 2 ada=9") == reply
   })
 }
+
+test "each reply is sent as soon as it's ready, even if more reports wait behind it" {
+  with_server(() => {
+    set_disk_fault(:slow(1s))
+    requests = "PIN\nREPORT n1 1\nREPORT n2 1\nREPORT n3 1\n"
+    expect write_bytes("loader", requests, 10s).bytes().utf8_lossy() == "OK count=0\n"
+    for count in 1..=3 {
+      expect write_bytes("loader", "", 10s).bytes() == "OK count={count} report=added\n"
+    }
+  })
+}
