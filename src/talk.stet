@@ -49,6 +49,9 @@ pub fn handle_connection(edit connection: listener.Connection, context: Context)
     }
 
     connection.send("{reply}\n")
+
+    // Otherwise the reply is held back while the requests behind it wait for the disk.
+    connection.flush()
   }
 }
 
