@@ -100,3 +100,10 @@ test "each reply is sent as soon as it's ready, even if more reports wait behind
     }
   })
 }
+
+test "a loader can sign in with a token of several words" {
+  with_server(() => {
+    start(["LOADERS=desk:four made up words"])
+    expect send("desk", "AUTH four made up words") == "OK"
+  })
+}
