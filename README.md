@@ -44,7 +44,7 @@ A request is one line. A *choice* is the id of a party or of a candidate, whose 
 
 | Request | What it does |
 |-|-|
-| `AUTH token` | Signs in as a loader. |
+| `AUTH token` | Signs in as a loader. The token is the rest of the line. |
 | `REPORT precinct version choice=votes…` | Commits a precinct's whole report, in which a choice that's left out has no votes. A higher version replaces the earlier one. The reply comes once it's on disk, and says `added`, `replaced` or `repeated`. |
 | `PIN [count]` | Pins the latest count, or any earlier one. Each new report makes a count. A site keeps its pages consistent by pinning the same number on each connection. |
 | `ASSUME region choice=votes…` | Adds votes to this connection's scenario. |

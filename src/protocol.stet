@@ -21,7 +21,7 @@ pub fn parse(line: [u8]) -> Request {
   text = line.utf8() else fail Rejection.unknown_command
   words = text.words().list()
   match words[..] {
-    ["AUTH", token] => :sign_in(token)
+    ["AUTH", _, ..] => :sign_in(text.trim().trim_prefix("AUTH").trim_start())
     ["REPORT", precinct, version, ..] =>
       :report(parse_id(precinct), parse_version(version), parse_votes(words[3..]))
     ["PIN"] => :pin(none)
