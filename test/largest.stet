@@ -6,68 +6,12 @@ import io
 import net
 import settings
 import tasks
-import server/listener
+import ./support/built_server { ask, start_server, token, with_client }
+import ./support/long_ballots {
+  choices, election_json, for_every_choice, list_size, party, precinct,
+}
 
-const token = "made-up-token-for-tests"
 const regions = 10
-const parties = 200
-const list_size = 25
-const choices = parties * (list_size + 1)
-
-// Ids are as long as they may be, so a full report is the longest request.
-fn id(text: Str) -> Text { text.pad_end(32, '-') }
-fn party(number: Int) -> Text { id("p{number}") }
-fn precinct(region: Int, number: Int) -> Text { id("r{region}-{number}") }
-
-fn candidates(region: Int, number: Int) -> List<Text> {
-  List.filled_by(list_size, place => id("c{region}-{number}-{place}"))
-}
-
-fn named(ids: [Text]) -> Text {
-  ids.map(each => "\{\"id\":\"{each}\",\"name\":\"{"n".repeat(100)}\"}").join(",")
-}
-
-fn region_json(region: Int) -> Text {
-  precincts = List.filled_by(50_000, number => "\"{precinct(region, number)}\"")
-  lists = List.filled_by(parties, number => {
-    "\{\"party\":\"{party(number)}\",\"candidates\":[{named(candidates(region, number))}]}"
-  })
-
-  """
-    \{"id":"r{region}","seats":1000,"threshold":\{"share":0,"of":1},
-    "precincts":[{precincts.join(",")}],"lists":[{lists.join(",")}]}
-    """
-}
-
-fn election_json() -> Text {
-  """
-    \{"method":"dhondt","tie_rule":"most_votes","national_threshold":\{"share":1,"of":1000},
-    "parties":[{named(List.filled_by(parties, number => party(number)))}],
-    "regions":[{List.filled_by(regions, region => region_json(region)).join(",")}]}
-    """
-}
-
-fn for_every_choice(region: Int, votes: Int) -> Text {
-  lists = List.filled_by(parties, number => [party(number)] + candidates(region, number))
-  lists.flat_map(ids => ids.map(each => "{each}={votes.zero_pad(10)}")).join(" ")
-}
-
-// Sends a request, and checks that the reply contains this text.
-fn ask(edit connection: listener.Connection, request: Str, expected: Str) {
-  connection.send("{request}\n")
-  var reply = connection.read_line(4_096).utf8_lossy()
-  rows = reply.cut_text(" rows=").1?.cut(' ').0.to_int() else 0
-  for _ in 0..rows { reply.add("\n{connection.read_line(4_096).utf8_lossy()}") }
-  if not reply.starts_with("OK") or not reply.contains(expected) {
-    panic("{request.first_bytes(60)} got {reply.first_bytes(400)}, and not {expected}")
-  }
-}
-
-fn with_client(port: net.Port, work: fn(edit listener.Connection) fails listener.EndReason) {
-  socket = net.connect("127.0.0.1", port)
-  var connection = listener.wrap_outgoing(socket.id(), 60s)
-  work(edit connection)
-}
 
 // Each of 20 precincts is reported and then corrected.
 fn load(port: net.Port, region: Int) {
@@ -109,23 +53,9 @@ fn check_results(port: net.Port) {
   })
 }
 
-fn start_server(port: net.Port) -> exec.Child {
-  program = Env.get("PROGRAM") else panic("PROGRAM isn't set")
-  command = exec.any_program(program, ["--listen", "127.0.0.1:{port}", "--election", "big.json"])
-  loaders = exec.EnvVar { name: "LOADERS", value: "desk:made-up-token-for-tests" }
-  :started(server) = exec.start(command, exec.Start {
-    output: :pipe,
-    error: :inherit,
-    settings: [loaders],
-  }) else panic("the server didn't start")
-
-  if Exec.stream(server, :output)?.next() is none { panic("the server didn't start") }
-  server
-}
-
 fn main() {
   port = settings.port("PORT") else panic("PORT isn't set")
-  io.save("big.json", election_json())
+  io.save("big.json", election_json(regions, precincts_each: 50_000))
 
   first = start_server(port)
   _ = tasks.all(

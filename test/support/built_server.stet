@@ -1,0 +1,38 @@
+// Starts the built server, and talks to it.
+import exec
+import net
+import server/listener
+
+pub const token = "made-up-token-for-tests"
+
+// Sends a request, and checks that the reply contains this text.
+pub fn ask(edit connection: listener.Connection, request: Str, expected: Str) {
+  connection.send("{request}\n")
+  var reply = connection.read_line(4_096).utf8_lossy()
+  rows = reply.cut_text(" rows=").1?.cut(' ').0.to_int() else 0
+  for _ in 0..rows { reply.add("\n{connection.read_line(4_096).utf8_lossy()}") }
+  if not reply.starts_with("OK") or not reply.contains(expected) {
+    panic("{request.first_bytes(60)} got {reply.first_bytes(400)}, and not {expected}")
+  }
+}
+
+pub fn with_client(port: net.Port, work: fn(edit listener.Connection) fails listener.EndReason) {
+  socket = net.connect("127.0.0.1", port)
+  var connection = listener.wrap_outgoing(socket.id(), 60s)
+  work(edit connection)
+}
+
+// The election has to be in big.json.
+pub fn start_server(port: net.Port, settings: List<exec.EnvVar> = []) -> exec.Child {
+  program = Env.get("PROGRAM") else panic("PROGRAM isn't set")
+  command = exec.any_program(program, ["--listen", "127.0.0.1:{port}", "--election", "big.json"])
+  loaders = exec.EnvVar { name: "LOADERS", value: "desk:made-up-token-for-tests" }
+  :started(server) = exec.start(command, exec.Start {
+    output: :pipe,
+    error: :inherit,
+    settings: [loaders] + settings,
+  }) else panic("the server didn't start")
+
+  if Exec.stream(server, :output)?.next() is none { panic("the server didn't start") }
+  server
+}
