@@ -16,7 +16,7 @@ pub fn ask(edit connection: listener.Connection, request: Str, expected: Str) {
   }
 }
 
-pub fn with_client(port: net.Port, work: fn(edit listener.Connection) fails listener.EndReason) {
+pub fn with_client<E>(port: net.Port, work: fn(edit listener.Connection) fails E) {
   socket = net.connect("127.0.0.1", port)
   var connection = listener.wrap_outgoing(socket.id(), 60s)
   work(edit connection)

@@ -1,0 +1,59 @@
+// Runs the built server with little memory, and checks that a crowd of readers can't spoil it for
+// everyone else.
+import exec
+import io
+import net
+import settings
+import tasks
+import server/listener
+import ./support/built_server { ask, start_server, token, with_client }
+import ./support/long_ballots { election_json, for_every_choice, precinct }
+
+// The connection stays open until this is dropped.
+type Client { socket: net.Conn, connection: listener.Connection }
+
+fn connect(port: net.Port) -> Client {
+  socket = net.connect("127.0.0.1", port)
+  connection = listener.wrap_outgoing(socket.id(), 60s)
+  Client { socket, connection }
+}
+
+fn full_report(version: Int) -> Text {
+  "REPORT {precinct(0, 0)} {version} {for_every_choice(0, 7)}"
+}
+
+// If they were all let in, the replies that they don't read would take all the memory. They arrive
+// once the other clients are connected.
+fn outlast_stalled_readers(port: net.Port) {
+  var clients = List.filled_by(4, _ => connect(port))
+  for edit client in clients {
+    ask(edit client.connection, "AUTH {token}", "OK")
+    ask(edit client.connection, full_report(1), "count=1")
+    ask(edit client.connection, "PIN", "count=1")
+  }
+
+  var stalled = List<Client>()
+  for _ in 0..64 {
+    var reader = connect(port)
+    reader.connection.send("PIN\n{"AWARDS limit=1000\n".repeat(20)}")
+    if reader.connection.read_line(100) == "ERR full" { break }
+    stalled.push(reader)
+  }
+
+  tasks.each(edit clients, (_, client) => {
+    for _ in 0..40 {
+      ask(edit client.connection, "AWARDS limit=1000", "rows=1000 ")
+    }
+
+    ask(edit client.connection, full_report(2), "count=2")
+  })
+}
+
+fn main() {
+  port = settings.port("PORT") else panic("PORT isn't set")
+  io.save("big.json", election_json(1, precincts_each: 1))
+
+  server = start_server(port, [exec.EnvVar { name: "STET_MEMORY", value: "64M" }])
+  outlast_stalled_readers(port)
+  if exec.stop(server, :term, 10s) is not :exited(0) { panic("the server didn't stop cleanly") }
+}
