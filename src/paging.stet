@@ -1,7 +1,9 @@
 // Sends a list a page at a time. A pinned count never changes, so a position is all the cursor that
 // a client needs.
 
-pub type Limit = Int where 1 <= it <= 1_000
+pub const max_rows = 1_000
+
+pub type Limit = Int where 1 <= it <= max_rows
 
 pub data Page { skip: Size = 0, limit: Limit = 100 }
 

@@ -6,6 +6,7 @@ import server/listener
 import ./counts { Count }
 import ./election { Election }
 import ./loading { Loader }
+import ./paging
 import ./protocol { Request }
 import ./rejection { Rejection }
 import ./scenario { Scenario }
@@ -13,7 +14,11 @@ import ./scenario { Scenario }
 // This fits a report that names every choice on the longest ballot.
 const max_line_size = 256 << 10
 
+// The longest row is an award's, which names three candidates.
+const max_reply_size = paging.max_rows * 1_100
+
 // A connection holds a line, a pinned count and a scenario, and works on a third copy of the votes.
+// It holds a reply until its client has read it.
 pub fn options(election: Election) -> listener.Options {
   choice_count = election.regions.sum(region => region.choices.size)
   listener.Options {
@@ -21,7 +26,7 @@ pub fn options(election: Election) -> listener.Options {
     request_read_timeout: 30s,
     shutdown_timeout: 4s,
     files_per_connection: 0,
-    memory_per_connection: max_line_size + 3 * 8 * choice_count,
+    memory_per_connection: max_line_size + max_reply_size + 3 * 8 * choice_count,
   }
 }
 
@@ -36,7 +41,7 @@ pub fn handle_connection(edit connection: listener.Connection, context: Context)
   loop {
     connection.mark_idle()
     line = connection.read_line(max_line_size)
-    reply = session.respond(context, connection.socket, protocol.parse(line)) catch e {
+    var reply = session.respond(context, connection.socket, protocol.parse(line)) catch e {
       match e {
         Rejection(reason) if reason.closes_connection() =>
           return connection.send("{reason.reply()}\n")
@@ -48,7 +53,8 @@ pub fn handle_connection(edit connection: listener.Connection, context: Context)
       }
     }
 
-    connection.send("{reply}\n")
+    reply.push('\n')
+    connection.send(reply)
 
     // Otherwise the reply is held back while the requests behind it wait for the disk.
     connection.flush()
