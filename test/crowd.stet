@@ -49,11 +49,36 @@ fn outlast_stalled_readers(port: net.Port) {
   })
 }
 
+// Returns clients that have each sent this request, as many as the server lets in.
+fn fill_server(port: net.Port, request: Str) -> List<Client> {
+  var crowd = List<Client>()
+  for _ in 0..100 {
+    var client = connect(port)
+    client.connection.send("{request}\n")
+    if client.connection.read_line(100) == "ERR full" { return crowd }
+    crowd.push(client)
+  }
+
+  panic("the server never filled up")
+}
+
+fn report_while_full(port: net.Port) {
+  _crowd = fill_server(port, "PIN")
+  var loader = connect(port)
+  ask(edit loader.connection, "AUTH {token}", "OK")
+  ask(edit loader.connection, full_report(1), "count=1")
+}
+
+fn with_small_server<E>(port: net.Port, work: fn() fails E) {
+  server = start_server(port, [exec.EnvVar { name: "STET_MEMORY", value: "64M" }])
+  work()
+  if exec.stop(server, :term, 10s) is not :exited(0) { panic("the server didn't stop cleanly") }
+}
+
 fn main() {
   port = settings.port("PORT") else panic("PORT isn't set")
   io.save("big.json", election_json(1, precincts_each: 1))
 
-  server = start_server(port, [exec.EnvVar { name: "STET_MEMORY", value: "64M" }])
-  outlast_stalled_readers(port)
-  if exec.stop(server, :term, 10s) is not :exited(0) { panic("the server didn't stop cleanly") }
+  with_small_server(port, () => report_while_full(port))
+  with_small_server(port, () => outlast_stalled_readers(port))
 }
