@@ -25,12 +25,8 @@ fn full_report(version: Int) -> Text {
 // If they were all let in, the replies that they don't read would take all the memory. They arrive
 // once the other clients are connected.
 fn outlast_stalled_readers(port: net.Port) {
-  var clients = List.filled_by(4, _ => connect(port))
-  for edit client in clients {
-    ask(edit client.connection, "AUTH {token}", "OK")
-    ask(edit client.connection, full_report(1), "count=1")
-    ask(edit client.connection, "PIN", "count=1")
-  }
+  var clients = List.filled_by(4, _ => sign_in_and_report(port))
+  for edit client in clients { ask(edit client.connection, "PIN", "count=1") }
 
   var stalled = List<Client>()
   for _ in 0..64 {
@@ -62,11 +58,35 @@ fn fill_server(port: net.Port, request: Str) -> List<Client> {
   panic("the server never filled up")
 }
 
-fn report_while_full(port: net.Port) {
-  _crowd = fill_server(port, "PIN")
+fn sign_in_and_report(port: net.Port) -> Client {
   var loader = connect(port)
   ask(edit loader.connection, "AUTH {token}", "OK")
   ask(edit loader.connection, full_report(1), "count=1")
+  loader
+}
+
+fn report_while_full(port: net.Port, crowd_request: Str) {
+  var crowd = fill_server(port, crowd_request)
+  _loader = sign_in_and_report(port)
+
+  // README.md promises readers about 330 connections for each GB.
+  if crowd.size < 19 { panic("only {crowd.size} readers were let in") }
+
+  // A reader who leaves makes room for another.
+  crowd[0].connection.send("BYE\n")
+  loop {
+    _ = crowd[0].connection.read_line(100) catch :closed { break }
+  }
+
+  with_client(port, reader => ask(edit reader, "PIN", "count=1"))
+}
+
+// A client that has sent nothing for 5 s gives way to a new one.
+fn report_past_silent_clients(port: net.Port) {
+  _crowd = fill_server(port, "PIN")
+  _silent = List.filled_by(10, _ => connect(port))
+  _ = tasks.sleep(7s)
+  _ = sign_in_and_report(port)
 }
 
 fn with_small_server<E>(port: net.Port, work: fn() fails E) {
@@ -79,6 +99,10 @@ fn main() {
   port = settings.port("PORT") else panic("PORT isn't set")
   io.save("big.json", election_json(1, precincts_each: 1))
 
-  with_small_server(port, () => report_while_full(port))
+  for request in ["PIN", "ASSUME r0", "CLEAR", "REGIONS", "CHANGES", "REPORT r0 1", "AUTH"] {
+    with_small_server(port, () => report_while_full(port, request))
+  }
+
+  with_small_server(port, () => report_past_silent_clients(port))
   with_small_server(port, () => outlast_stalled_readers(port))
 }
