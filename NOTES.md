@@ -30,3 +30,4 @@ SPEC.md is a short brief. These are the readings that were chosen, and the owner
 - `challenger-needs` and `rival-needs` compare just those two. The same votes may also move a threshold or take another seat first, which `ASSUME` and `CHANGES` will show.
 - Someone who wins both with and without the scenario keeps their seat, even if its number changes. In each region, `CHANGES` lists swaps within a party first, and pairs the other losers and gainers in the order of their awards.
 - The server closes a connection after an unknown command (a blank line is one), a wrong token, `ERR try-later`, a line over 256 KiB, or 15 idle minutes.
+- A connection whose first line isn't `AUTH` and a token takes a reader's place until it ends, even if it signs in later. If there's none left, it gets `ERR full` and is closed. Nobody who has been answered is dropped to make room.

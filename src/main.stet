@@ -56,6 +56,8 @@ fn main() {
       fail config.exit_error(2, "the data folder holds the count of a different election file")
     }
 
-    database.upkeep().run(() => serve(options.listen, talk.Context { election, loader_tokens }))
+    readers = talk.reader_limit(election)
+    context = talk.Context { election, loader_tokens, readers }
+    database.upkeep().run(() => serve(options.listen, context))
   }
 }

@@ -36,6 +36,10 @@ pub fn parse(line: [u8]) -> Request {
   }
 }
 
+pub fn is_sign_in(line: [u8]) -> Bool {
+  (parse(line) is :sign_in(_)) catch _ { false }
+}
+
 fn is_command(word: Str) -> Bool {
   word is "AUTH" | "REPORT" | "PIN" | "PRECINCTS" | "PRECINCT" | "REGIONS" | "PARTIES"
     | "CANDIDATES" | "AWARDS" | "ASSUME" | "CLEAR" | "ASSUMED" | "WHATIF" | "CHANGES"

@@ -3,6 +3,7 @@ import error
 import net
 import server/config
 import server/listener
+import server/slots
 import ./counts { Count }
 import ./election { Election }
 import ./loading { Loader }
@@ -30,17 +31,37 @@ pub fn options(election: Election) -> listener.Options {
   }
 }
 
+// An eighth of the connections are kept for loaders, so that readers can't stop the count.
+pub fn reader_limit(election: Election) -> slots.Limit {
+  connections = options(election).effective_max_connections()
+  slots.Limit { name: "readers", max_per_key: connections - connections / 8 }
+}
+
 // What all connections share. None of it changes.
-pub data Context { election: Election, loader_tokens: config.Tokens }
+pub data Context { election: Election, loader_tokens: config.Tokens, readers: slots.Limit }
 
 // What the server knows of one connection.
 type Session { loader: Loader? = none, pinned: Count? = none, scenario: Scenario = Scenario() }
 
 pub fn handle_connection(edit connection: listener.Connection, context: Context) {
+  var line = next_line(edit connection)
+
+  // A client that tries to sign in either becomes a loader or is disconnected.
+  if protocol.is_sign_in(line) { return converse(edit connection, context, edit line) }
+
+  slots.try_run(context.readers, "all", () => converse(edit connection, context, edit line))
+    else fail listener.EndReason.full
+}
+
+fn next_line(edit connection: listener.Connection) -> List<u8> {
+  connection.mark_idle()
+  connection.read_line(max_line_size)
+}
+
+// Answers `line`, and each line after it.
+fn converse(edit connection: listener.Connection, context: Context, edit line: List<u8>) {
   var session = Session {}
   loop {
-    connection.mark_idle()
-    line = connection.read_line(max_line_size)
     var reply = session.respond(context, connection.socket, protocol.parse(line)) catch e {
       match e {
         Rejection(reason) if reason.closes_connection() =>
@@ -58,6 +79,7 @@ pub fn handle_connection(edit connection: listener.Connection, context: Context)
 
     // Otherwise the reply is held back while the requests behind it wait for the disk.
     connection.flush()
+    line = next_line(edit connection)
   }
 }
 
