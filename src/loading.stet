@@ -60,6 +60,16 @@ pub fn Loader.commit(
     claim if (old state).adds_up(election) { state.adds_up(election) }
     claim state.keeps_counts_of(old state)
 
+    // A report that's accepted is in the state that gets saved. Only `State.commit` refuses one.
+    claim (result is :accepted(_)) == (State.commit returned _)
+    claim State.commit.calls.size == 1
+    claim if result is :accepted(_) {
+      saved_state.Tx.rollback never called
+        and state.report_in(precinct, state.latest) is some(stored)
+        and stored.version == version
+        and stored.tally == tally
+    }
+
     receipt = state.commit(election, precinct, version, tally) catch reason {
       tx.rollback()
       return Outcome.rejected(reason)

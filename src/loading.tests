@@ -107,3 +107,12 @@ test "a loader can sign in with a token of several words" {
     expect send("desk", "AUTH four made up words") == "OK"
   })
 }
+
+test "a token that's nearly right is refused" {
+  with_server(() => {
+    start(["LOADERS=desk:four made up words"])
+    for guess in ["four", "Four made up words", "four  made up words", "four made up words too"] {
+      expect send(guess, "AUTH {guess}") == "ERR bad-token"
+    }
+  })
+}

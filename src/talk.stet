@@ -92,6 +92,9 @@ fn Session.respond(edit self, context: Context, socket: net.Conn, request: Reque
 
   // A connection becomes a loader only by signing in.
   claim if not identical(@loader, old @loader) { loading.authenticate returned _ }
+  claim before loading.authenticate(_, token, known) {
+    request is :sign_in(sent) and token == sent and identical(known, context.loader_tokens)
+  }
 
   // A loader's report is committed as it was sent, whatever the scenario, and is confirmed only
   // then.
