@@ -22,8 +22,20 @@ pub spec fn Scenario.votes_at(self, region: Size, choice: Int) -> Int {
   @assumed.get(region)?.get(choice) else 0
 }
 
+pub spec fn Scenario.is_empty(self) -> Bool {
+  every region: Size, choice: Size { @votes_at(region, choice) == 0 }
+}
+
+// Whether this is `before` with just those votes added.
+pub spec fn Scenario.extends(self, before: Scenario, region: Region, tally: Tally) -> Bool {
+  every position: Size, choice: Size {
+    extra = if position == region.position { tally.get(choice) else 0 } else { 0 }
+    @votes_at(position, choice) == before.votes_at(position, choice) + extra
+  }
+}
+
 pub fn Scenario.new() -> Scenario {
-  claim every region: Size, choice: Size { result.votes_at(region, choice) == 0 }
+  claim result.is_empty()
 
   Scenario {}
 }
@@ -33,12 +45,7 @@ pub fn Scenario.assume(edit self, region: Region, tally: Tally) uses nothing {
   claim if fails { identical(self, old self) }
   claim fails
     == ((old @assumed.get(region.position)?.sum() else 0) + tally.sum() > max_assumed_votes)
-  claim if succeeds {
-    every position: Size, choice: Size {
-      extra = if position == region.position { tally.get(choice) else 0 } else { 0 }
-      @votes_at(position, choice) == (old self).votes_at(position, choice) + extra
-    }
-  }
+  claim if succeeds { @extends(old self, region, tally) }
 
   combined = votes.added(@assumed.get(region.position) else region.empty_tally(), tally)
   if combined.sum() > max_assumed_votes { fail Rejection.too_many_votes }
@@ -72,6 +79,11 @@ pub fn Scenario.list(self, election: Election, count: Count, listing: Listing, p
   // Assumed votes are never shown as published.
   claim before Page.reply(used, shown, _, _) {
     used == page and shown == "count={count.number} view=scenario"
+  }
+
+  // WHATIF shows the pinned count with this scenario's votes added.
+  claim before Results.new(_, totals, _) {
+    if listing is :results(_) { totals == @applied_to(count.totals) }
   }
 
   heading = "count={count.number} view=scenario"

@@ -80,6 +80,17 @@ test "a rejected assumption leaves the scenario as it was" {
   })
 }
 
+test "an assumption with no votes changes nothing, and CLEAR needs no pin" {
+  with_server(() => {
+    for request in ["ASSUME north ada=1", "CLEAR", "ASSUME south ivo=2", "ASSUME south"] {
+      expect send("reader", request) == "OK"
+    }
+
+    expect send("reader", "PIN") == "OK count=0"
+    expect rows("reader", "ASSUMED") == ["region=south choice=ivo votes=2"]
+  })
+}
+
 test "a scenario moves to a new pin, but ends with its connection" {
   with_server(() => {
     load_example()

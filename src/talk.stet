@@ -154,6 +154,19 @@ fn Session.respond(edit self, context: Context, socket: net.Conn, request: Reque
       and region.is_tally_of(tally, named_votes)
   }
 
+  // ASSUME adds its votes once or not at all, and CLEAR leaves none.
+  claim if request is :assume(_, _) {
+    if succeeds {
+      any Scenario.assume(_, region, tally) returned _ {
+        @scenario.extends(old @scenario, region, tally)
+      }
+    } else {
+      identical(@scenario, old @scenario)
+    }
+  }
+
+  claim if request is :clear { succeeds and @scenario.is_empty() }
+
   election = context.election
   match request {
     :sign_in(token) => {
