@@ -1,4 +1,5 @@
 // A published count that a reader has pinned, and the precinct reports behind it.
+import server/saved_state
 import server/store
 import ./election { Election }
 import ./election_file { Id }
@@ -21,6 +22,13 @@ pub fn pin(election: Election, wanted: Int?) -> Count {
   claim if succeeds {
     any State.totals_at(_, _, count) returned totals {
       count == result.number and totals == result.totals
+    }
+  }
+
+  // However old a count is, it isn't refused.
+  claim if fails Rejection(_) {
+    any saved_state.Database<State>.state(_) returned state {
+      wanted is some(count) and count > state.latest
     }
   }
 

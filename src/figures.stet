@@ -64,6 +64,10 @@ fn Results.project(self, region: Region) -> RegionResult {
 }
 
 fn Results.region_row(self, region: Region) -> RegionRow {
+  claim result.reported == @totals[region.position].precincts_reported
+  claim result.votes == @totals[region.position].tally.sum()
+  claim result.filled == @project(region).winners.size
+
   total = @totals[region.position]
   filled = @project(region).allocation.awards.size
   RegionRow { reported: total.precincts_reported, filled, votes: total.tally.sum() }

@@ -95,15 +95,25 @@ fn Results.list_awards(self, regions: [Region], page: Page) -> Text {
   page.reply(@heading, filled_seats, ((at, seat)) => @award_row(regions[at], results[at], seat))
 }
 
-fn Results.award_row(self, region: Region, result: RegionResult, seat: Size) -> Text {
-  proved require result.has_highest_averages(@election.rules)
+fn Results.award_row(self, region: Region, projected: RegionResult, seat: Size) -> Text {
+  proved require projected.has_highest_averages(@election.rules)
   proved require region.position < @totals.size
-    and result.has_rankings_of(region, @totals[region.position].tally)
+    and projected.has_rankings_of(region, @totals[region.position].tally)
 
-  var row = "region={region.id} seat={seat + 1} {describe("winner", region, result.winners[seat])} "
-    + "average={result.allocation.awards[seat]} "
+  // The challenger and the rival are this seat's.
+  claim before challengers.from_other_party(rules, outcome, contested) {
+    rules == @election.rules and identical(outcome, projected) and contested == seat
+  }
 
-  if challengers.from_other_party(@election.rules, result, seat) is some(challenger) {
+  claim before challengers.from_same_party(_, tally, outcome, contested) {
+    tally == @totals[region.position].tally and identical(outcome, projected) and contested == seat
+  }
+
+  var row =
+    "region={region.id} seat={seat + 1} {describe("winner", region, projected.winners[seat])} "
+      + "average={projected.allocation.awards[seat]} "
+
+  if challengers.from_other_party(@election.rules, projected, seat) is some(challenger) {
     row.add("{describe("challenger", region, challenger.nominee)} ")
     row.add("challenger-average={challenger.average} challenger-needs={challenger.needs} ")
   } else {
@@ -111,7 +121,7 @@ fn Results.award_row(self, region: Region, result: RegionResult, seat: Size) -> 
   }
 
   tally = @totals[region.position].tally
-  if challengers.from_same_party(region, tally, result, seat) is some(rival) {
+  if challengers.from_same_party(region, tally, projected, seat) is some(rival) {
     row.add("{describe("rival", region, rival.nominee)} rival-needs={rival.needs}")
   } else {
     row.add("rival=none")

@@ -109,3 +109,28 @@ test "a name with quotes in it can't pass for other fields" {
       == "candidate=wren/fay candidate-name={name} votes=90 seat=none"
   })
 }
+
+// Each region has one precinct, one seat and one candidate.
+fn election_with(regions: Size) -> Text {
+  region = `{"id":"r#","seats":1,"threshold":{"share":0,"of":1},"precincts":["p#"],`
+    + `"lists":[{"party":"x","candidates":[{"id":"c#","name":"N"}]}]}`
+  `{"method":"dhondt","tie_rule":"ballot_order","national_threshold":{"share":0,"of":1},`
+    + `"parties":[{"id":"x","name":"N"}],"regions":[`
+    + List.filled_by(regions, at => region.replace("#", "{at}")).join(",")
+    + "]}"
+}
+
+test "the national listings take in all of 1,000 regions" {
+  with_server(election_with(regions: 1_000), () => {
+    for at in [0, 500, 999] { report("p{at} 1 x=1") }
+    for at in [1, 501, 998] { expect send("reader", "ASSUME r{at} x=1") == "OK" }
+    expect send("reader", "PIN") == "OK count=3"
+
+    expect rows("reader", "REGIONS limit=1000").size == 1_000
+    expect rows("reader", "WHATIF PARTIES") == [`party=x name="N" votes=6 seats=6`]
+    for (listing, regions) in [("AWARDS", [0, 500, 999]), ("CHANGES", [1, 501, 998])] {
+      expect rows("reader", listing).map(row => "{row.cut(' ').0}")
+        == regions.map(at => "region=r{at}")
+    }
+  })
+}
