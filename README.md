@@ -7,7 +7,7 @@ A results server with a line-based protocol over TCP. Loaders commit precinct re
     stet build
     LOADERS=desk:change-this-made-up-token tmp/main --listen 127.0.0.1:7400 --election example/election.json --data data
 
-`LOADERS` lists `name:token` pairs, with commas between them. Use random tokens. There's no TLS, so keep the server on a trusted network. Connect with any line client, such as `nc 127.0.0.1 7400`. Here, `>` marks what you send:
+`LOADERS` lists `name:token` pairs, with commas between them. Make each token from at least 16 random bytes, since guesses from a local or private address aren't slowed down. There's no TLS, so keep the server on a trusted network. Connect with any line client, such as `nc 127.0.0.1 7400`. Here, `>` marks what you send:
 
     > AUTH change-this-made-up-token
     OK
@@ -66,19 +66,19 @@ The other requests are listings, which need a pin. Each can end with `skip=N` an
 | `PRECINCTS region` | precinct, with its version (0 if it hasn't reported) and votes |
 | `PRECINCT precinct` | choice in that precinct's report |
 
-A seat's `challenger` is from the other party with the highest average that won no seat, and `challenger-needs` is the fewest extra votes that would rank that average above the seat's. Its `rival` is the first unelected candidate of the winner's own party, and `rival-needs` is the fewest extra personal votes that would rank them above the winner. Either can be `none`.
+A seat's `challenger` is from the other party whose next average is highest, among those that reach the thresholds and have a candidate left. `challenger-needs` is the fewest extra votes that would rank that average above the seat's, though a third party may need fewer. Its `rival` is the first unelected candidate of the winner's own party, and `rival-needs` is the fewest extra personal votes that would rank them above the winner. Either can be `none`.
 
 A rejection is `ERR` and a word, sometimes with a detail, and changes nothing. src/rejection.stet lists them. `ERR stale N` means that version N is already in, and `ERR conflict` that this version is in with other numbers. `ERR unavailable` means that the store failed and saved nothing. After `ERR unconfirmed` or no reply, a report may have been saved. Sending it again is always safe.
 
 ## How sure it is
 ### Proved
-The proofs begin at a parsed request, and end at the numbers in its reply, before they're turned into text.
+The proofs cover these parts of the way from a parsed request to the numbers in its reply. The other parts are under "Only tested".
 
 **Reports and totals** (src/state.stet, src/history.stet, src/loading.stet)
-- A loader's report reaches the store as it was sent, with each number under its own choice, and in the region that lists its precinct. It succeeds only if the store says that it was saved.
+- A loader's report reaches the store as it was sent, with each number under its own choice, and in the region that lists its precinct. It succeeds only if the store says that it saved a state with that report in it.
 - A report makes a new count exactly when its version is higher than the precinct's stored one. It's then that precinct's report, and no other precinct's changes. An exact repeat is confirmed, any other report is refused, and neither changes anything.
 - In every stored count, a region's votes for each choice are the sums of its precincts' reports, and its number of precincts reported is right. That's true of an empty store, and every change keeps it true.
-- No change alters an earlier count. `PIN` gets the sums of the count that was asked for, and published listings read that count.
+- No change alters an earlier count. Unless the store fails, `PIN` gets the sums of any existing count that it's asked for, and published listings read that count.
 - Only `REPORT` changes the store. It needs a loader, and a connection becomes one only when the library's check accepts its token.
 
 **Seats and winners** (src/seats.stet, src/projection.stet, src/challengers.stet)
@@ -96,7 +96,7 @@ The proofs begin at a parsed request, and end at the numbers in its reply, befor
 
 **Scenarios** (src/talk.stet, src/scenario.stet, src/handovers.stet)
 - The report that's committed, the count that's pinned, and a published listing or its refusal all come from code that's given no scenario.
-- Only `PIN` moves the pin, and only `ASSUME` and `CLEAR` change the scenario. An assumption that's accepted adds just its votes, and one that's over the limit adds none. Applying a scenario to a count adds just the assumed votes.
+- Only `PIN` moves the pin, and only `ASSUME` and `CLEAR` change the scenario. An assumption that's accepted adds just its votes, and one that's over the limit adds none. `CLEAR` leaves none. Applying a scenario to a count adds just the assumed votes, and `WHATIF` works from those totals.
 - A scenario's listings are given the heading `view=scenario`. The compiler also checks that the code that makes them can't save, log or send anything.
 - Given a region's winners with and without the scenario, `CHANGES` names exactly those who lose or gain a seat. Swaps within a party come first, and the rest are paired in the order of their awards.
 
@@ -112,7 +112,9 @@ The proofs begin at a parsed request, and end at the numbers in its reply, befor
 ### Only tested
 - Parsing requests and the election file, and the text of replies, including a page's rows and its `next`.
 - Which listing and region a request gets, and the rows of `PRECINCTS`, `PRECINCT` and `ASSUMED`.
-- That `AWARDS` and `CHANGES` go through every seat and region, that `WHATIF` and `CHANGES` use the totals with the scenario applied, and that `CLEAR` empties it.
+- That `AWARDS` and `CHANGES` go through every seat and region, and that `CHANGES` compares the totals without and with the scenario.
+- That a valid report or assumption is never refused on its way to the rules above.
 - That no other connection sees a scenario, and that races, crashes, power failures and bad disks lose no confirmed report and count none twice.
+- That a reply isn't held back by later requests, and that a crowd of readers neither shuts out a loader nor uses up the memory (test/crowd.stet).
 
-src/model.tests compares every page of every listing with a plain model, on generated elections, for two analysts who also report. Simulations race loaders and readers, and add the faults. test/largest.stet runs the built server at its limits, where a listing takes up to about 20 ms.
+src/model.tests compares every page of every listing with a plain model, on generated elections, for two analysts who also report. Simulations race loaders and readers, and add the faults. test/largest.stet runs the built server with the most precincts and candidates. By hand, the slowest listing took about 40 ms, which was `CHANGES` over 50,000 seats.
