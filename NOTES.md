@@ -2,11 +2,7 @@
 
 ## Open questions
 SPEC.md is a short brief. These are the readings that were chosen, and the owner may want others.
-- **Which highest averages, and which tie rule?** The election file declares both: D'Hondt or Sainte-Laguë, and either most votes or ballot order. There's no drawing of lots.
-- **Where do the thresholds apply?** There's one for the nation and one for each region. A party has to reach both, and exactly reaching one is enough. Seats are awarded in each region, with no national levelling seats.
 - **Who is a seat's nearest challenger?** The other party whose next average is highest. It isn't the runner-up of that round, which usually just takes the next seat. The first unelected candidate of the winner's own party is shown too. It could instead be the party that needs the fewest votes: in README.md's example, otter is shown as needing 201, but wren would take that seat with 161. And a party that's under a threshold is never shown, even if one more vote would seat it.
-- **How private is a scenario?** It belongs to one connection, and ends with it. It can't be saved or shared.
-- **Who may do what?** Only loaders sign in. Anyone who can connect may read and make a scenario. So one client can take all the readers' places, though not those kept for loaders.
 - **Should a short token be refused?** One under 16 bytes only gets a warning at the start. A local or private address can try over 20,000 guesses a second, which finds four digits at once. Limiting those addresses too would let a guesser lock out a loader with a short token behind the same proxy.
 - **Should a version be able to jump without limit?** A mistyped huge one makes the precinct's ordinary corrections `stale` until they're numbered above it, and nothing can replace 9223372036854775807. A limit on the jump would prevent that, but would rule out timestamps as versions.
 
@@ -19,6 +15,10 @@ SPEC.md is a short brief. These are the readings that were chosen, and the owner
 6. A report that was confirmed is never lost, and only a loader can make one.
 
 ## Other rules
+- The election file declares the method and the tie rule. There's no drawing of lots.
+- A party has to reach both thresholds, and exactly reaching one is enough. Seats are awarded in each region, with no national levelling seats.
+- A scenario belongs to one connection, and ends with it. It can't be saved or shared.
+- Only loaders sign in. Anyone who can connect may read and make a scenario.
 - A data folder holds one election. After its first report, any change to the election file but its layout stops the server from starting, even a corrected name.
 - A candidate stands in one region, on one list. Parties and candidates can't share an id.
 - A party with no votes in a region wins nothing there, even with no threshold.

@@ -31,7 +31,7 @@ A results server with a line-based protocol over TCP. Loaders commit precinct re
     OK count=2 view=scenario rows=1 of=1 next=none
     region=north from=heron/ada from-name="Ada Quill" to=otter/eli to-name="Éli Weir"
 
-The server takes as many connections as fit in its file descriptors and in half its memory, which is `STET_MEMORY` if that's set. That's about 380 for each GB, or 190 in the largest election. An eighth of them are kept for loaders whose first line is `AUTH`, which leaves readers up to about 330 for each GB. Any more get `ERR full`.
+The server takes as many connections as fit in its file descriptors and in half its memory, which is `STET_MEMORY` if that's set. That's about 380 for each GB, or 190 in the largest election. An eighth of them are kept for loaders whose first line is `AUTH`, which leaves readers up to about 330 for each GB. Any more get `ERR full`. One client may take all the readers' places, since a site's readers often share one address.
 
 ## The election file
 [example/election.json](example/election.json) shows every field, and all are required.
