@@ -16,6 +16,26 @@ test "a higher version replaces a report, and the same one again changes nothing
   })
 }
 
+test "a version that jumps too far is refused, and the precinct can still be corrected" {
+  with_server(() => {
+    expect send("loader", "REPORT n1 9223372036854775807 ada=1") == "ERR version-jump 0"
+    expect send("loader", "REPORT n1 1 ada=7") == "OK count=1 report=added"
+    for (request, reply) in [
+      ("REPORT n3 10000000000001 ada=1", "ERR version-jump 0"),
+      ("REPORT n1 9223372036854775807 ada=1", "ERR version-jump 1"),
+      ("REPORT n1 10000000000002 ada=1", "ERR version-jump 1"),
+      ("REPORT n1 10000000000002 gus=1", "ERR no-such-choice gus"),
+      ("REPORT n9 10000000000002 ada=1", "ERR no-such-precinct n9"),
+      ("REPORT n1 10000000000001 ada=1", "OK count=2 report=replaced"),
+      ("REPORT n1 10000000000002 ada=2", "OK count=3 report=replaced"),
+      ("REPORT n1 10000000000002 ada=2", "OK count=3 report=repeated"),
+      ("REPORT n3 10000000000000 ada=1", "OK count=4 report=added"),
+    ] {
+      expect send("loader", request) == reply
+    }
+  })
+}
+
 test "a bad report is told why, and makes no count" {
   with_server(() => {
     for (request, reply) in [
