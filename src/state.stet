@@ -164,11 +164,17 @@ pub fn State.commit(
   spec held = (old self).report_in(precinct, old @latest)
   spec is_known = any region in election.regions { region.precincts.has(precinct) }
 
-  // A report makes a count exactly when its version is higher. Any other changes nothing.
-  spec is_new = is_known and version > (held?.version else 0)
+  // A report makes a count exactly when its version is higher, by no more than README.md allows.
+  // Any other changes nothing.
+  spec is_new = is_known and 1 <= version - (held?.version else 0) <= 10_000_000_000_000
   claim is_new == (succeeds and result.effect is not :repeated)
   claim if is_new { @latest == old @latest + 1 } else { identical(self, old self) }
   claim succeeds == (is_new or (is_known and held?.version == version and held?.tally == tally))
+
+  // A report leaves a higher version for its correction, unless they had all but run out before it.
+  claim if succeeds and (held?.version else 0) <= 9_223_000_000_000_000_000 {
+    version < Int.max_value()
+  }
 
   // A report that's confirmed is the precinct's in the latest count, and in the receipt's.
   claim if succeeds {
