@@ -4,7 +4,7 @@
 SPEC.md is a short brief. These are the readings that were chosen, and the owner may want others.
 - **Who is a seat's nearest challenger?** The other party whose next average is highest. It isn't the runner-up of that round, which usually just takes the next seat. The first unelected candidate of the winner's own party is shown too. It could instead be the party that needs the fewest votes: in README.md's example, otter is shown as needing 201, but wren would take that seat with 161. And a party that's under a threshold is never shown, even if one more vote would seat it.
 - **Should a short token be refused?** One under 16 bytes only gets a warning at the start. A local or private address can try over 20,000 guesses a second, which finds four digits at once. Limiting those addresses too would let a guesser lock out a loader with a short token behind the same proxy.
-- **Should a version be able to jump without limit?** A mistyped huge one makes the precinct's ordinary corrections `stale` until they're numbered above it, and nothing can replace 9223372036854775807. A limit on the jump would prevent that, but would rule out timestamps as versions.
+- **Should versions go past 9223372036854775807?** A precinct that has that version can't be corrected. It takes 922,338 reports for one precinct to get there, but a data folder from before jumps were limited may be there already, or close. Longer versions would change the saved format.
 
 ## Rules that must always hold
 1. A corrected precinct replaces its earlier report exactly once, however often, late or concurrently it's sent.
@@ -13,6 +13,7 @@ SPEC.md is a short brief. These are the readings that were chosen, and the owner
 4. Seats go to the highest averages, compared exactly and by the declared tie rule, and then to each party's candidates with the most personal votes.
 5. Hypothetical votes never enter the published count, and nobody else sees mine.
 6. A report that was confirmed is never lost, and only a loader can make one.
+7. No single report can leave a precinct impossible to correct.
 
 ## Other rules
 - The election file declares the method and the tie rule. There's no drawing of lots.

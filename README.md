@@ -47,7 +47,7 @@ A request is one line. A *choice* is the id of a party or of a candidate, whose 
 | Request | What it does |
 |-|-|
 | `AUTH token` | Signs in as a loader. The token is the rest of the line. |
-| `REPORT precinct version choice=votes…` | Commits a precinct's whole report, in which a choice that's left out has no votes. A higher version replaces the earlier one. The reply comes once it's on disk, and says `added`, `replaced` or `repeated`. |
+| `REPORT precinct version choice=votes…` | Commits a precinct's whole report, in which a choice that's left out has no votes. A higher version replaces the earlier one. A version may be at most 10,000,000,000,000 above the precinct's stored one, or above 0 if it has none, so a time in milliseconds will do. The reply comes once it's on disk, and says `added`, `replaced` or `repeated`. |
 | `PIN [count]` | Pins the latest count, or any earlier one. Each new report makes a count. A site keeps its pages consistent by pinning the same number on each connection. |
 | `ASSUME region choice=votes…` | Adds votes to this connection's scenario. |
 | `CLEAR` | Empties the scenario. |
@@ -68,7 +68,7 @@ The other requests are listings, which need a pin. Each can end with `skip=N` an
 
 A seat's `challenger` is from the other party whose next average is highest, among those that reach the thresholds and have a candidate left. `challenger-needs` is the fewest extra votes that would rank that average above the seat's, though a third party may need fewer. Its `rival` is the first unelected candidate of the winner's own party, and `rival-needs` is the fewest extra personal votes that would rank them above the winner. Either can be `none`.
 
-A rejection is `ERR` and a word, sometimes with a detail, and changes nothing. src/rejection.stet lists them. `ERR stale N` means that version N is already in, and `ERR conflict` that this version is in with other numbers. `ERR unavailable` means that the store failed and saved nothing. After `ERR unconfirmed` or no reply, a report may have been saved. Sending it again is always safe.
+A rejection is `ERR` and a word, sometimes with a detail, and changes nothing. src/rejection.stet lists them. `ERR stale N` means that version N is already in, and `ERR conflict` that this version is in with other numbers. `ERR version-jump N` means that the version is too far above N, the stored one or 0. `ERR unavailable` means that the store failed and saved nothing. After `ERR unconfirmed` or no reply, a report may have been saved. Sending it again is always safe.
 
 ## How sure it is
 ### Proved
@@ -76,7 +76,8 @@ The proofs cover these parts of the way from a parsed request to the numbers in 
 
 **Reports and totals** (src/state.stet, src/history.stet, src/loading.stet)
 - A loader's report reaches the store as it was sent, with each number under its own choice, and in the region that lists its precinct. It succeeds only if the store says that it saved a state with that report in it.
-- A report makes a new count exactly when its version is higher than the precinct's stored one. It's then that precinct's report, and no other precinct's changes. An exact repeat is confirmed, any other report is refused, and neither changes anything.
+- A report makes a new count exactly when its version is higher than the precinct's stored one, by no more than the limit. It's then that precinct's report, and no other precinct's changes. An exact repeat is confirmed, any other report is refused, and neither changes anything.
+- A report leaves a higher version for its correction, unless the precinct's version was already above 9,223,000,000,000,000,000.
 - In every stored count, a region's votes for each choice are the sums of its precincts' reports, and its number of precincts reported is right. That's true of an empty store, and every change keeps it true.
 - No change alters an earlier count. Unless the store fails, `PIN` gets the sums of any existing count that it's asked for, and published listings read that count.
 - Only `REPORT` changes the store. It needs a loader, and a connection becomes one only when the library's check accepts its token.

@@ -16,6 +16,7 @@ pub type Rejection =
   | no_such_choice(Id)
   | repeated_choice(Id)
   | stale(current_version: Int)
+  | version_jump(current_version: Int)
   | conflict
 
 pub fn Rejection.reply(self) -> Text {
@@ -34,6 +35,7 @@ pub fn Rejection.reply(self) -> Text {
     :no_such_choice(id) => "ERR no-such-choice {id}"
     :repeated_choice(id) => "ERR repeated-choice {id}"
     :stale(current_version) => "ERR stale {current_version}"
+    :version_jump(current_version) => "ERR version-jump {current_version}"
     :conflict => "ERR conflict"
   }
 }

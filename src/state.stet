@@ -9,6 +9,9 @@ import ./election_file { Id }
 import ./rejection { Rejection }
 import ./votes { Tally }
 
+// This is enough for a first version that's a time in milliseconds.
+const max_version_jump = 10_000_000_000_000
+
 pub type CountNumber = Int where it >= 0
 pub type Version = Int where it >= 1
 
@@ -140,12 +143,16 @@ pub data Receipt { effect: Effect, count: Int }
 
 // What a report does to a precinct that has this earlier one.
 fn effect_of(report: Report, earlier: Report?) -> Effect {
-  // A report takes effect exactly when it's the precinct's first or has a higher version.
-  claim (succeeds and result is not :repeated) == (report.version > (earlier?.version else 0))
+  // A report takes effect exactly when its version is higher, and not by too much.
+  claim (succeeds and result is not :repeated)
+    == (1 <= report.version - (earlier?.version else 0) <= max_version_jump)
 
   // A report that's sent again is confirmed again, but only if every number is the same.
   claim (succeeds and result is :repeated)
     == (earlier is some(same) and same.version == report.version and same.tally == report.tally)
+
+  stored = earlier?.version else 0
+  if report.version - stored > max_version_jump { fail Rejection.version_jump(stored) }
 
   current = earlier else return :added
   if report.version > current.version { return :replaced }

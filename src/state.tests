@@ -78,3 +78,14 @@ test "a precinct's rows aren't mixed up with those of one whose id begins the sa
   expect state.total_at("south", 3) == south(2, [301])
   expect state.total_at("south-2", 1) is none
 }
+
+test "a huge version from before jumps were limited can be repeated and corrected" {
+  (election, largest) = (Election.parse(example_election), Int.max_value())
+  var state = State { latest: 1 }
+  state.reports.put(("s1", 1), Report { region: "south", version: largest - 1, tally: [5] })
+  state.totals.put(("south", 1), south(1, [5]))
+
+  expect state.commit(election, "s1", 1, [7]) fails Rejection.stale(_)
+  expect state.commit(election, "s1", largest - 1, [5]).effect == :repeated
+  expect state.commit(election, "s1", largest, [7]).effect == :replaced
+}
