@@ -1,4 +1,4 @@
-import server/scenarios { checkpoint, send_sigterm, start, wait, write_bytes }
+import server/scenarios { checkpoint, main_host, send_sigterm, start, wait, write_bytes }
 import ./helpers { example_election, loaders_setting, send, sign_in, with_server }
 
 with scenarios
@@ -55,4 +55,32 @@ test "a connection keeps its pin for 15 idle minutes, and is then closed" {
     wait(15m + 10s)
     expect write_bytes("reader", "", 1s).is_closed()
   })
+}
+
+// Starts the server with this value of LOADERS, which lists those tokens.
+fn start_with_loaders(loaders: Str, tokens: [Text], is_refused: Bool) {
+  files = [("election.json", example_election.bytes)]
+  scenarios.run(main, autostart: false, settings: ["LOADERS={loaders}"], files: files, () => {
+    since = checkpoint()
+    start_with("election.json")
+    for token in tokens { expect not since.was_logged(token) }
+    if is_refused {
+      expect since.exit_codes() == [2]
+      expect since.was_logged("at least 16 bytes")
+      expect since.output() == ""
+    } else {
+      for token in tokens { expect send("loader", "AUTH {token}") == "OK" }
+    }
+
+    expect main_host().edit_disk(disk => disk.is_folder("data")) == not is_refused
+  })
+}
+
+test "the server doesn't start if a token is under 16 bytes" {
+  (long, short) = ("0123456789abcdef", "0123456789abcde")
+  start_with_loaders("desk:{long},annex:{short}", [long, short], is_refused: true)
+}
+
+test "a token of 16 bytes is long enough" {
+  start_with_loaders("desk:0123456789abcdef", ["0123456789abcdef"], is_refused: false)
 }
