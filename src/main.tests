@@ -1,3 +1,5 @@
+import json
+import sim
 import server/scenarios { checkpoint, main_host, send_sigterm, start, wait, write_bytes }
 import ./helpers { example_election, loaders_setting, send, sign_in, with_server }
 
@@ -83,4 +85,33 @@ test "the server doesn't start if a token is under 16 bytes" {
 
 test "a token of 16 bytes is long enough" {
   start_with_loaders("desk:0123456789abcdef", ["0123456789abcdef"], is_refused: false)
+}
+
+type Form = pairs | plain_json | escaped_json
+
+// Its size is near the limit, and it has characters that could be miscounted or taken for syntax.
+fn random_token(number: Int, form: Form) -> Text {
+  characters = (if form is :pairs { `x:é {}\` } else { `x:é {}\,"` }).char_list()
+  size = sim.one_of([6, 15, 16, 16, 17, 30])
+  var token = "#{number}"
+  while token.size < size - 2 { token.push_char(sim.one_of(characters)) }
+  token + "#".repeat(size - token.size)
+}
+
+fn Form.entry(self, name: Str, token: Str) -> Text {
+  match self {
+    :pairs => "{name}:{token}"
+    :plain_json => "{json.quote(token)}:\"{name}\""
+    :escaped_json => "\"{token.char_list().map(c => "\\u{Int(c).hex(4)}").join("")}\" : \"{name}\""
+  }
+}
+
+test "in any form of LOADERS, the server starts exactly if no token is under 16 bytes" (
+  form: Form,
+) {
+  tokens = List.filled_by(1 + Sim.below(3), number => random_token(number, form))
+  entries = tokens.map(token => form.entry("n".repeat(sim.one_of([1, 20])), token)).join(",")
+  margin = sim.one_of(["", " ", "\n\t"])
+  loaders = if form is :pairs { entries } else { "{margin}\{{entries}}{margin}" }
+  start_with_loaders(loaders, tokens, is_refused: tokens.any(token => token.size < 16))
 }
