@@ -3,7 +3,6 @@
 ## Open questions
 SPEC.md is a short brief. These are the readings that were chosen, and the owner may want others.
 - **Who is a seat's nearest challenger?** The other party whose next average is highest. It isn't the runner-up of that round, which usually just takes the next seat. The first unelected candidate of the winner's own party is shown too. It could instead be the party that needs the fewest votes: in README.md's example, otter is shown as needing 201, but wren would take that seat with 161. And a party that's under a threshold is never shown, even if one more vote would seat it.
-- **Should a short token be refused?** One under 16 bytes only gets a warning at the start. A local or private address can try over 20,000 guesses a second, which finds four digits at once. Limiting those addresses too would let a guesser lock out a loader with a short token behind the same proxy.
 - **Should versions go past 9223372036854775807?** A precinct that has that version can't be corrected. It takes 922,338 reports for one precinct to get there, but a data folder from before jumps were limited may be there already, or close. Longer versions would change the saved format.
 
 ## Rules that must always hold
@@ -14,12 +13,14 @@ SPEC.md is a short brief. These are the readings that were chosen, and the owner
 5. Hypothetical votes never enter the published count, and nobody else sees mine.
 6. A report that was confirmed is never lost, and only a loader can make one.
 7. No single report can leave a precinct impossible to correct.
+8. No loader's token is under 16 bytes.
 
 ## Other rules
 - The election file declares the method and the tie rule. There's no drawing of lots.
 - A party has to reach both thresholds, and exactly reaching one is enough. Seats are awarded in each region, with no national levelling seats.
 - A scenario belongs to one connection, and ends with it. It can't be saved or shared.
 - Only loaders sign in. Anyone who can connect may read and make a scenario.
+- A short token stops the server before it listens or makes a data folder. The message gives the least length, and never a token.
 - A data folder holds one election. After its first report, any change to the election file but its layout stops the server from starting, even a corrected name.
 - A candidate stands in one region, on one list. Parties and candidates can't share an id.
 - A party with no votes in a region wins nothing there, even with no threshold.

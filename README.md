@@ -7,7 +7,7 @@ A results server with a line-based protocol over TCP. Loaders commit precinct re
     stet build
     LOADERS=desk:change-this-made-up-token tmp/main --listen 127.0.0.1:7400 --election example/election.json --data data
 
-`LOADERS` lists `name:token` pairs, with commas between them. Make each token from at least 16 random bytes, since guesses from a local or private address aren't slowed down. There's no TLS, so keep the server on a trusted network. Connect with any line client, such as `nc 127.0.0.1 7400`. Here, `>` marks what you send:
+`LOADERS` lists `name:token` pairs, with commas between them, or is a JSON object such as `{"TOKEN":"name"}`. If any token is under 16 bytes, the server exits with code 2. Make them at random, since guesses from a local or private address aren't slowed down. There's no TLS, so keep the server on a trusted network. Connect with any line client, such as `nc 127.0.0.1 7400`. Here, `>` marks what you send:
 
     > AUTH change-this-made-up-token
     OK
@@ -107,11 +107,11 @@ The proofs cover these parts of the way from a parsed request to the numbers in 
 - The sums are proved for a store that began empty and has held one election. Nothing adds up a data folder again when it's opened.
 
 ### Checked as it runs
-- **At the start:** the election file's ids are unique, and it's the file that the data folder was made with.
+- **At the start:** no loader's token is under 16 bytes, the election file's ids are unique, and it's the file that the data folder was made with.
 - **On every change,** which isn't saved otherwise: earlier counts never change, a new count has one new report with a higher version, and its region's totals move by exactly the difference from the report before. Those are proved too. That a correction is stored under the same region as the report before is also checked.
 
 ### Only tested
-- Parsing requests and the election file, and the text of replies, including a page's rows and its `next`.
+- Parsing requests, `LOADERS` and the election file, and the text of replies, including a page's rows and its `next`.
 - Which listing and region a request gets, and the rows of `PRECINCTS`, `PRECINCT` and `ASSUMED`.
 - That `AWARDS` and `CHANGES` go through every seat and region, and that `CHANGES` compares the totals without and with the scenario.
 - That a valid report or assumption is never refused on its way to the rules above.

@@ -7,4 +7,7 @@ limits src/main.stet
   may edit $--data, data
   // Only a loader's report changes the published count.
   only src/loading may use saved_state.Database.change
+  // Tokens are read only where their length is checked.
+  only src/tokens may use config.tokens_from_env
+  only src/tokens may use settings.Secret.expose
   nobody may use saved_state.Tx.skip_proof

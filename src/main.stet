@@ -15,6 +15,7 @@ import ./election_file
 import ./loading
 import ./state { database }
 import ./talk
+import ./tokens
 
 // The count changes in only one place, which is proved to keep its sums and its history.
 claim before saved_state.Database.change inside loading.Loader.commit { true }
@@ -49,7 +50,7 @@ fn main() {
   system.private_file_modes()
   options = cli.read<Options>("seats")
   election = read_election(options.election.path())
-  loader_tokens = config.tokens_from_env("LOADERS")
+  loader_tokens = tokens.from_env()
   data: Path = options.data?.path() else "data"
   with saved_state.Store = saved_state_disk.open_in(database, data) {
     if not database.state().suits(election) {

@@ -64,7 +64,7 @@ fn start_with_loaders(loaders: Str, tokens: [Text], is_refused: Bool) {
   files = [("election.json", example_election.bytes)]
   scenarios.run(main, autostart: false, settings: ["LOADERS={loaders}"], files: files, () => {
     since = checkpoint()
-    start_with("election.json")
+    start(["--listen", "127.0.0.1:8090", "--election", "election.json", "--data", "new-folder"])
     for token in tokens { expect not since.was_logged(token) }
     if is_refused {
       expect since.exit_codes() == [2]
@@ -74,7 +74,7 @@ fn start_with_loaders(loaders: Str, tokens: [Text], is_refused: Bool) {
       for token in tokens { expect send("loader", "AUTH {token}") == "OK" }
     }
 
-    expect main_host().edit_disk(disk => disk.is_folder("data")) == not is_refused
+    expect main_host().edit_disk(disk => disk.is_folder("new-folder")) == not is_refused
   })
 }
 
