@@ -1,13 +1,13 @@
 import server/scenarios
-import ./helpers { example_election, load_example, report, rows, send, with_server }
+import ./helpers { example_election, field, load_example, report, rows, send, with_server }
 
 with scenarios
 
 // Returns each seat's challenger, with their average and their need.
 fn challengers_in(listing: Str) -> List<Text> {
   rows("reader", listing).map(row => {
-    ["challenger=", "challenger-average=", "challenger-needs="]
-      .filter_map(field => row.cut_text(field).1.map(rest => "{rest.cut(' ').0}"))
+    ["challenger", "challenger-average", "challenger-needs"]
+      .filter_map(name => field(row, name))
       .join(" ")
   })
 }

@@ -39,6 +39,11 @@ pub fn rows(connection: Str, request: Str) -> List<Text> {
   copy lines[1..]
 }
 
+// Returns the value of a row's `name=value`.
+pub fn field(row: Str, name: Str) -> Text? {
+  row.words().filter_map(word => word.strip_prefix("{name}=")).first().map(value => "{value}")
+}
+
 // Loads the reports from README.md, and pins them on the connection called "reader".
 pub fn load_example() {
   report("n1 1 heron=100 ada=150 ben=250 dev=200 eli=100 fay=90")

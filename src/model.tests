@@ -3,7 +3,7 @@
 // be. Votes are few, so ties and thresholds come up all the time.
 import sim
 import server/scenarios { kill, start }
-import ./helpers { send, sign_in, with_server }
+import ./helpers { field, send, sign_in, with_server }
 
 with scenarios
 
@@ -360,5 +360,53 @@ test "any count, with or without a scenario, agrees with the model" (
 
     readers[0].pin(history.size - 1)
     law.expect_results(readers[0], history[history.size - 1], is_scenario: false)
+  })
+}
+
+// ## Trying the margins
+// This asks the server itself what the votes would do, and not the model.
+
+// Returns none if those list votes put another party under a threshold.
+fn District.winners_with(self, party: Str, extra: Int) -> List<Text>? {
+  expect send("reader", "CLEAR") == "OK"
+  expect send("reader", "ASSUME {@id} {party}={extra}") == "OK"
+  before = helpers.rows("reader", "PARTIES {@id}")
+  for at, row in helpers.rows("reader", "WHATIF PARTIES {@id}") {
+    if @slates[at].party != party and field(row, "qualifies") != field(before[at], "qualifies") {
+      return none
+    }
+  }
+
+  helpers.rows("reader", "WHATIF AWARDS {@id}").filter_map(row => field(row, "winner"))
+}
+
+fn District.expect_margin(self, award: Str) {
+  winner = field(award, "winner") else panic("an award has a winner")
+  challenger = field(award, "challenger") else panic("an award has a challenger, or says none")
+  needs = field(award, "challenger-needs")?.to_int()
+  if needs is some(enough) and @winners_with(challenger.cut('/').0, enough) is some(winners) {
+    expect winners.has(challenger) and not winners.has(winner)
+  }
+
+  too_few = needs.map(enough => enough - 1) else 1_000_000_000
+  for slate in @slates {
+    if @winners_with(slate.party, too_few) is some(winners) { expect winners.has(winner) }
+  }
+}
+
+test "assuming what a challenger needs takes the seat, and fewer votes for any party don't" (
+  is_dhondt: Bool,
+  favors_votes: Bool,
+) {
+  set_time_limit(120s)
+  districts: List<District> = [random_district("a"), random_district("b")]
+  law = Law { is_dhondt, favors_votes, tenths: Sim.below(4), districts }
+  with_server(law.as_json(), () => {
+    for district in districts {
+      helpers.report("{district.id}0 1{district.random_votes().1}")
+    }
+
+    expect send("reader", "PIN") == "OK count=2"
+    for award in helpers.rows("reader", "AWARDS a") { districts[0].expect_margin(award) }
   })
 }
