@@ -1,8 +1,7 @@
 # Notes
 
 ## Open questions
-SPEC.md is a short brief. These are the readings that were chosen, and the owner may want others.
-- **Who is a seat's nearest challenger?** The other party whose next average is highest. It isn't the runner-up of that round, which usually just takes the next seat. The first unelected candidate of the winner's own party is shown too. It could instead be the party that needs the fewest votes: in README.md's example, otter is shown as needing 201, but wren would take that seat with 161. And a party that's under a threshold is never shown, even if one more vote would seat it.
+- **Should `WHATIF AWARDS` leave out a need that no longer fits in the scenario?** It shows needs of up to 1,000,000,000 on top of the scenario, which itself holds only that many in a region. After `ASSUME south wren=400000000` on the example's count 0, otter needs 800,000,000, and assuming those gets `ERR too-many-votes`.
 - **Should versions go past 9223372036854775807?** A precinct that has that version can't be corrected. It takes 922,338 reports for one precinct to get there, but a data folder from before jumps were limited may be there already, or close. Longer versions would change the saved format.
 
 ## Rules that must always hold
@@ -14,6 +13,7 @@ SPEC.md is a short brief. These are the readings that were chosen, and the owner
 6. A report that was confirmed is never lost, and only a loader can make one.
 7. No single report can leave a precinct impossible to correct.
 8. No loader's token is under 16 bytes.
+9. If the extra votes put no other party under a threshold, assuming `challenger-needs` for the challenger's party unseats that winner and elects the named challenger, and fewer list votes there for any one other party don't unseat them.
 
 ## Other rules
 - The election file declares the method and the tie rule. There's no drawing of lots.
@@ -31,7 +31,7 @@ SPEC.md is a short brief. These are the readings that were chosen, and the owner
 - Count 0 has no reports. Every count is kept for good, so the data folder grows by a report and its region's totals each time.
 - A report may have 1,000,000,000 votes in all, and a scenario that many in each region. Assumed votes can't be negative.
 - `PIN` keeps the scenario, which then adds to the new count. An analyst has to `CLEAR` assumed votes that have since been reported.
-- `challenger-needs` and `rival-needs` compare just those two. The same votes may also move a threshold or take another seat first, which `ASSUME` and `CHANGES` will show.
+- `rival-needs` compares just those two candidates. The same votes may also move a threshold or win their party another seat, which `ASSUME` and `CHANGES` will show.
 - Someone who wins both with and without the scenario keeps their seat, even if its number changes. In each region, `CHANGES` lists swaps within a party first, and pairs the other losers and gainers in the order of their awards.
 - The server closes a connection after an unknown command (a blank line is one), a wrong token, `ERR try-later`, a line over 256 KiB, or 15 idle minutes.
 - A connection whose first line isn't `AUTH` and a token takes a reader's place until it ends, even if it signs in later. If there's none left, it gets `ERR full` and is closed. Nobody who has been answered is dropped to make room.

@@ -24,12 +24,12 @@ A results server with a line-based protocol over TCP. Loaders commit precinct re
     party=wren name="Wren List" votes=140 seats=1
     > AWARDS north skip=2
     OK count=2 view=published rows=1 of=3 next=none
-    region=north seat=3 winner=heron/ada winner-name="Ada Quill" average=500/2 challenger=otter/eli challenger-name="Éli Weir" challenger-average=300/2 challenger-needs=201 rival=heron/cleo rival-name="Cleo Reed" rival-needs=151
-    > ASSUME north otter=201
+    region=north seat=3 winner=heron/ada winner-name="Ada Quill" average=500/2 challenger=wren/fay challenger-name="Fay Thorn" challenger-average=90/1 challenger-needs=161 rival=heron/cleo rival-name="Cleo Reed" rival-needs=151
+    > ASSUME north wren=161
     OK
     > CHANGES
     OK count=2 view=scenario rows=1 of=1 next=none
-    region=north from=heron/ada from-name="Ada Quill" to=otter/eli to-name="Éli Weir"
+    region=north from=heron/ada from-name="Ada Quill" to=wren/fay to-name="Fay Thorn"
 
 The server takes as many connections as fit in its file descriptors and in half its memory, which is `STET_MEMORY` if that's set. That's about 380 for each GB, or 190 in the largest election. An eighth of them are kept for loaders whose first line is `AUTH`, which leaves readers up to about 330 for each GB. Any more get `ERR full`. One client may take all the readers' places, since a site's readers often share one address.
 
@@ -66,7 +66,11 @@ The other requests are listings, which need a pin. Each can end with `skip=N` an
 | `PRECINCTS region` | precinct, with its version (0 if it hasn't reported) and votes |
 | `PRECINCT precinct` | choice in that precinct's report |
 
-A seat's `challenger` is from the other party whose next average is highest, among those that reach the thresholds and have a candidate left. `challenger-needs` is the fewest extra votes that would rank that average above the seat's, though a third party may need fewer. Its `rival` is the first unelected candidate of the winner's own party, and `rival-needs` is the fewest extra personal votes that would rank them above the winner. Either can be `none`.
+A seat's `challenger` is from the other party that needs the fewest extra list votes in that region to reach both thresholds and leave the winner with no seat. `challenger-needs` is that number, and equal needs go by ballot order. A party that couldn't do it with 1,000,000,000 votes is left out. As its votes grow, a party takes any empty seats, and then other parties' seats from the last awarded upward. `challenger` names its candidate who would take this one, and `challenger-average` is its present votes over that candidate's divisor.
+
+That margin has a limit: all other parties are taken to qualify, or not, as they do now, even where the extra votes would push one under a threshold. In the example, otter is shown as needing 40 for Ivo Hedge's seat, though 16 would put wren under the south's threshold. `ASSUME` and `CHANGES` show the whole effect.
+
+A seat's `rival` is the first unelected candidate of the winner's own party, and `rival-needs` is the fewest extra personal votes that would rank them above the winner. A challenger or a rival can be `none`.
 
 A rejection is `ERR` and a word, sometimes with a detail, and changes nothing. src/rejection.stet lists them. `ERR stale N` means that version N is already in, and `ERR conflict` that this version is in with other numbers. `ERR version-jump N` means that the version is too far above N, the stored one or 0. `ERR unavailable` means that the store failed and saved nothing. After `ERR unconfirmed` or no reply, a report may have been saved. Sending it again is always safe.
 
@@ -87,7 +91,8 @@ The proofs cover these parts of the way from a parsed request to the numbers in 
 - Each seat in turn goes to the highest average, compared exactly and by the tie rule. No competing party with a candidate left has a next average that outranks another party's seat.
 - A region awards no more seats than it has, and leaves one empty only if no party can take it.
 - A party's seats go to its candidates in the order of their personal votes, and then of its list. Nobody wins two seats.
-- A seat's challenger has the best bid left among the other parties. The challenger and the rival are each their party's first unelected candidate, and are `none` only if there's no such bid or candidate. What they need is the fewest votes that would rank them above the winner.
+- With the votes that it needs, a challenger's party reaches both thresholds, and outranks the winner with a candidate for that seat, each later or empty one, and each earlier one of its own. No party does so with fewer votes, or with as many from earlier on the ballot. It's `none` only if no party does with 1,000,000,000.
+- A seat's rival is their party's first unelected candidate, and is `none` only if there isn't one. What they need is the fewest votes that would rank them above the winner.
 
 **The pages agree** (src/figures.stet), with or without a scenario
 - A region's votes and filled seats are the sums of its parties'. A party's votes there are its list votes plus its candidates', and its seats are as many as its elected candidates and its awards.

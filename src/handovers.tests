@@ -13,6 +13,9 @@ test "the last seat changes hands at exactly the votes that its challenger or ri
   with_server(() => {
     load_example()
     expect rows("reader", "CHANGES") == []
+    expect changes_after("north wren=160") == []
+    expect changes_after("north wren=161")
+      == [`region=north from=heron/ada from-name="Ada Quill" to=wren/fay to-name="Fay Thorn"`]
     expect changes_after("north otter=200") == []
     expect changes_after("north otter=201")
       == [`region=north from=heron/ada from-name="Ada Quill" to=otter/eli to-name="Éli Weir"`]

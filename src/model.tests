@@ -103,17 +103,42 @@ fn Law.sort_key(self, bid: Bid) -> (Int, Int, Int) {
   (-bid.votes * 30 / bid.divisor, if @favors_votes { -bid.votes } else { 0 }, bid.slate)
 }
 
+// A party's votes and all the votes, in one district and in the nation.
+data Standing { here: Int, cast_here: Int, nationwide: Int, cast: Int }
+
+fn Law.standing(self, district: District, party: Str, ballots: Ballots) -> Standing {
+  Standing {
+    here: district.party_votes(party, ballots),
+    cast_here: district.all_votes(ballots),
+    nationwide: @party_votes(party, ballots),
+    cast: ballots.size,
+  }
+}
+
+fn Law.admits(self, district: District, standing: Standing, extra: Int) -> Bool {
+  standing.here + extra > 0
+    and (standing.here + extra) * 10 >= district.tenths * (standing.cast_here + extra)
+    and (standing.nationwide + extra) * 10 >= @tenths * (standing.cast + extra)
+}
+
+fn Law.bids(self, district: District, at: Int, ballots: Ballots) -> List<Bid> {
+  slate = district.slates[at]
+  votes = district.party_votes(slate.party, ballots)
+  var bids = List<Bid>()
+  for n, candidate in district.ranking(slate, ballots) {
+    divisor = if @is_dhondt { [1, 2, 3][n] } else { [1, 3, 5][n] }
+    bids.push(Bid { slate: at, party: slate.party, candidate, votes, divisor })
+  }
+
+  bids
+}
+
 // Every candidate of every party that qualifies, in the order that they would be seated.
 fn Law.queue(self, district: District, ballots: Ballots) -> List<Bid> {
-  cast_here = district.all_votes(ballots)
   var bids = List<Bid>()
   for at, slate in district.slates {
-    votes = district.party_votes(slate.party, ballots)
-    if votes == 0 or votes * 10 < district.tenths * cast_here { continue }
-    if @party_votes(slate.party, ballots) * 10 < @tenths * ballots.size { continue }
-    for n, candidate in district.ranking(slate, ballots) {
-      divisor = if @is_dhondt { [1, 2, 3][n] } else { [1, 3, 5][n] }
-      bids.push(Bid { slate: at, party: slate.party, candidate, votes, divisor })
+    if @admits(district, @standing(district, slate.party, ballots), extra: 0) {
+      bids.append(@bids(district, at, ballots))
     }
   }
 
@@ -128,10 +153,34 @@ fn Law.seated(self, district: District, ballots: Ballots) -> List<Bid> {
 
 fn Bid.fields(self, role: Str) -> Text { "{role}={@party}/{@candidate} {role}-name=\"N\"" }
 
-fn Law.challenger_fields(self, winner: Bid, unseated: [Bid]) -> Text {
-  bid = unseated.first_where(each => each.party != winner.party) else return "challenger=none"
-  var needs = 0
-  while @sort_key(Bid { ..bid, votes: bid.votes + needs }) > @sort_key(winner) { needs += 1 }
+// Gives a party one vote after another, until the winner is out. Five times all the votes would
+// beat any threshold and any average here.
+fn Law.need(self, district: District, at: Int, winner: Bid, ballots: Ballots) -> Int? {
+  standing = @standing(district, district.slates[at].party, ballots)
+  own = @bids(district, at, ballots)
+  others = @queue(district, ballots).filter(bid => bid.slate != at)
+  for extra in 1..=5 * ballots.size + 1 {
+    if not @admits(district, standing, extra) { continue }
+    bids = others + own.map(bid => Bid { ..bid, votes: bid.votes + extra })
+    if bids.count(bid => @sort_key(bid) < @sort_key(winner)) >= district.seats { return extra }
+  }
+
+  none
+}
+
+fn Law.challenger_fields(self, district: District, seat: Int, ballots: Ballots) -> Text {
+  seated = @seated(district, ballots)
+  var tries = List<(Int, Int)>()
+  for at in 0..district.slates.size {
+    if at == seated[seat].slate { continue }
+    tries.push((@need(district, at, seated[seat], ballots) else continue, at))
+  }
+
+  (needs, slate) = tries.min() else return "challenger=none"
+  held = seated.count(each => each.slate == slate)
+  empty = district.seats - seated.size
+  taken_first = seated[seat + 1..].count(each => each.slate != slate)
+  bid = @bids(district, slate, ballots)[held + empty + taken_first]
   "{bid.fields("challenger")} challenger-average={bid.votes}/{bid.divisor} challenger-needs={needs}"
 }
 
@@ -149,7 +198,7 @@ fn Law.award_rows(self, district: District, ballots: Ballots) -> List<Text> {
   List.filled_by(filled, seat => {
     (winner, unseated) = (queue[seat], queue[filled..])
     "region={district.id} seat={seat + 1} {winner.fields("winner")} "
-      + "average={winner.votes}/{winner.divisor} {@challenger_fields(winner, unseated)} "
+      + "average={winner.votes}/{winner.divisor} {@challenger_fields(district, seat, ballots)} "
       + district.rival_fields(winner, unseated, ballots)
   })
 }

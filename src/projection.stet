@@ -3,7 +3,7 @@ import ./election { Election, Region, parties_share_the_votes, positions_match_i
 import ./election_file { Id }
 import ./seats { Allocation, Contender, Rules, beats_next_bid, seats_of }
 import ./state { RegionTotal }
-import ./thresholds { reaches }
+import ./thresholds { covers, reaches }
 import ./votes { Tally, Votes }
 import ./winners { Nominee, Ranking, are_top_ranked, is_elected, is_ranking }
 
@@ -72,15 +72,21 @@ pub spec fn votes_across(regions: [Region], party: Id, totals: [RegionTotal]) ->
   regions.sum(region => region.votes_for_party(party, totals.get(region.position)?.tally else []))
 }
 
-// `contenders` and `rankings` are in the order of the region's lists, and `winners` is in the order
-// of the awards.
+// `winners` is in the order of the awards, and the other lists are in the order of the region's. A
+// party's shortfall is the fewest extra votes here with which it would qualify, if any would do.
 pub type RegionResult {
   pub readonly contenders: List<Contender>,
+  pub readonly shortfalls: List<Votes?>,
   pub readonly allocation: Allocation,
   pub readonly rankings: List<Ranking>,
   pub readonly winners: List<Nominee>,
 }
-  claim @allocation.won.size == @contenders.size == @rankings.size
+  claim @allocation.won.size == @contenders.size == @shortfalls.size == @rankings.size
+
+  // A party competes, with its whole list, exactly if it's short of no votes.
+  claim every party, contender in @contenders {
+    contender.seat_limit == if @shortfalls[party] == 0 { @rankings[party].size } else { 0 }
+  }
 
   // Each award names a winner from its party, and a party has as many seats as named winners.
   claim @winners.size == @allocation.awards.size == @allocation.won.sum()
@@ -147,29 +153,58 @@ pub fn project(
   // A party that qualifies may win a seat for each of its candidates, and any other wins none.
   claim every party, list in region.lists {
     contender = result.contenders[party]
-    if qualifies(election, nation, region, list.party, contender.votes, tally.sum()) {
+    if qualifies(election, nation, region, list.party, contender.votes, tally.sum(), extra: 0) {
       contender.seat_limit == list.candidates.size
     } else {
       contender.seat_limit == 0
     }
   }
 
+  claim every party, list in region.lists {
+    votes = result.contenders[party].votes
+    every extra: Votes {
+      qualifies(election, nation, region, list.party, votes, tally.sum(), extra)
+        == covers(extra, result.shortfalls[party])
+    }
+  }
+
   proof parties_share_the_votes(region, tally)
   region_votes: Votes = tally.sum()
-  contenders = region.lists.map(list => {
-    votes = list.party_votes(tally)
-    may_win = votes > 0
-      and region.threshold.is_reached(votes, region_votes)
-      and election.national_threshold.is_reached(nation.by_party[list.party], nation.total)
-    Contender { votes, seat_limit: if may_win { list.candidates.size } else { 0 } }
+  party_votes = region.lists.map(list => list.party_votes(tally))
+  shortfalls = List.filled_by(region.lists.size, at => {
+    shortfall(election, nation, region, region.lists[at].party, party_votes[at], region_votes)
+  })
+
+  contenders = List.filled_by(region.lists.size, at => Contender {
+    votes: party_votes[at],
+    seat_limit: if shortfalls[at] == 0 { region.lists[at].candidates.size } else { 0 },
   })
 
   allocation = seats.allocate(election.rules, contenders, region.seats)
   rankings = region.lists.map(list => winners.rank(list.personal_votes(tally)))
   elected = winners.fill_seats(allocation.awards, rankings)
-  RegionResult { contenders, allocation, rankings, winners: elected }
+  RegionResult { contenders, shortfalls, allocation, rankings, winners: elected }
 }
 
+fn shortfall(
+  election: Election,
+  nation: NationalVotes,
+  region: Region,
+  party: Id,
+  party_votes: Votes,
+  region_votes: Votes,
+) -> Votes? {
+  claim every extra: Votes {
+    qualifies(election, nation, region, party, party_votes, region_votes, extra)
+      == covers(extra, result)
+  }
+
+  regional = try region.threshold.shortfall(party_votes, region_votes)
+  national = try election.national_threshold.shortfall(nation.by_party[party], nation.total)
+  max(max(regional, national), if party_votes == 0 { 1 } else { 0 })
+}
+
+// The party's `extra` votes count in the region's and the nation's totals too.
 pub spec fn qualifies(
   election: Election,
   nation: NationalVotes,
@@ -177,8 +212,10 @@ pub spec fn qualifies(
   party: Id,
   party_votes: Int,
   region_votes: Int,
+  extra: Int,
 ) -> Bool {
-  party_votes > 0
-    and reaches(party_votes, region_votes, region.threshold)
-    and reaches(nation.by_party.get(party) else 0, nation.total, election.national_threshold)
+  nationwide = (nation.by_party.get(party) else 0) + extra
+  party_votes + extra > 0
+    and reaches(party_votes + extra, region_votes + extra, region.threshold)
+    and reaches(nationwide, nation.total + extra, election.national_threshold)
 }

@@ -91,6 +91,10 @@ pub fn Average.outranks(self, other: Average, rule: TieRule) -> Bool {
 // The fewest votes with which this bid would outrank `target`.
 pub fn Average.votes_to_outrank(self, target: Average, rule: TieRule) -> Int {
   claim Average { ..self, votes: result }.outranks(target, rule)
+  claim every more: Int {
+    if more > result { Average { ..self, votes: more }.outranks(target, rule) }
+  }
+
   claim every fewer in 0..result { not Average { ..self, votes: fewer }.outranks(target, rule) }
 
   // With these votes, the two are equal or this one is short by less than a vote.
@@ -100,36 +104,34 @@ pub fn Average.votes_to_outrank(self, target: Average, rule: TieRule) -> Int {
 
 // ## Awarding
 
-// Returns the highest of the parties' next bids, or none if none has a bid left. It leaves out the
-// party `except`.
-pub fn best_bid(
-  rules: Rules,
-  contenders: [Contender],
-  won: [Seats],
-  except: Size? = none,
-) -> Average? {
+pub fn Method.divisor(self, seats_won: Seats) -> Divisor {
+  claim result == divisor_after(self, seats_won)
+
+  step = if self is :dhondt { 1 } else { 2 }
+  1 + step * seats_won
+}
+
+// Returns the highest of the parties' next bids, or none if none has a bid left.
+fn best_bid(rules: Rules, contenders: [Contender], won: [Seats]) -> Average? {
   require won.size == contenders.size
 
-  claim (result is none) == every party, contender in contenders {
-    except == party or won[party] >= contender.seat_limit
-  }
+  claim (result is none)
+    == every party, contender in contenders { won[party] >= contender.seat_limit }
 
   claim if result is some(best) {
     best.party < contenders.size
-      and except != best.party
       and won[best.party] < contenders[best.party].seat_limit
       and best.votes == contenders[best.party].votes
       and best.divisor == divisor_after(rules.method, won[best.party])
       and every party, contender in contenders {
-        except == party or beats_next_bid(rules, best, party, contender, won[party])
+        beats_next_bid(rules, best, party, contender, won[party])
       }
   }
 
-  step = if rules.method is :dhondt { 1 } else { 2 }
   var best: Average? = none
   for party, contender in contenders {
-    if except == party or won[party] >= contender.seat_limit { continue }
-    bid = Average { party, votes: contender.votes, divisor: 1 + step * won[party] }
+    if won[party] >= contender.seat_limit { continue }
+    bid = Average { party, votes: contender.votes, divisor: rules.method.divisor(won[party]) }
     if best is some(leader) and leader.outranks(bid, rules.tie_rule) { continue }
     best = bid
   }

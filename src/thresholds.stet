@@ -17,3 +17,21 @@ pub fn Threshold.is_reached(self, party_votes: Votes, all_votes: Votes) -> Bool 
 
   i128(party_votes) * @of >= i128(all_votes) * @share
 }
+
+// The fewest extra votes with which the party would reach it. They count in the total too. Returns
+// none if no number of votes would do.
+pub fn Threshold.shortfall(self, party_votes: Votes, all_votes: Votes) -> Votes? {
+  claim every extra: Votes {
+    reaches(party_votes + extra, all_votes + extra, self) == covers(extra, result)
+  }
+
+  if @is_reached(party_votes, all_votes) { return 0 }
+  if @share == @of { return none }
+  gap = i128(all_votes) * @share - i128(party_votes) * @of
+  gain_per_vote = @of - @share
+  Votes.of((gap + gain_per_vote - 1) / gain_per_vote)
+}
+
+pub spec fn covers(extra: Int, shortfall: Votes?) -> Bool {
+  shortfall is some(least) and extra >= least
+}

@@ -101,8 +101,11 @@ fn Results.award_row(self, region: Region, projected: RegionResult, seat: Size) 
     and projected.has_rankings_of(region, @totals[region.position].tally)
 
   // The challenger and the rival are this seat's.
-  claim before challengers.from_other_party(rules, outcome, contested) {
-    rules == @election.rules and identical(outcome, projected) and contested == seat
+  claim before challengers.from_other_party(rules, seats, outcome, contested) {
+    rules == @election.rules
+      and seats == region.seats
+      and identical(outcome, projected)
+      and contested == seat
   }
 
   claim before challengers.from_same_party(_, tally, outcome, contested) {
@@ -113,7 +116,8 @@ fn Results.award_row(self, region: Region, projected: RegionResult, seat: Size) 
     "region={region.id} seat={seat + 1} {describe("winner", region, projected.winners[seat])} "
       + "average={projected.allocation.awards[seat]} "
 
-  if challengers.from_other_party(@election.rules, projected, seat) is some(challenger) {
+  if challengers.from_other_party(@election.rules, region.seats, projected, seat)
+      is some(challenger) {
     row.add("{describe("challenger", region, challenger.nominee)} ")
     row.add("challenger-average={challenger.average} challenger-needs={challenger.needs} ")
   } else {

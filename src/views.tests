@@ -73,14 +73,13 @@ test "the awards are listed in order with their challengers, for one region or f
     north = rows("reader", "AWARDS north")
     expect north == [
       `region=north seat=1 winner=heron/ben winner-name="Ben Marsh" average=500/1 `
-        + `challenger=otter/eli challenger-name="Éli Weir" challenger-average=300/2 `
-        + `challenger-needs=700 rival=heron/cleo rival-name="Cleo Reed" rival-needs=251`,
+        + `challenger=none rival=heron/cleo rival-name="Cleo Reed" rival-needs=251`,
       `region=north seat=2 winner=otter/dev winner-name="Dev Brook" average=300/1 `
         + `challenger=heron/cleo challenger-name="Cleo Reed" challenger-average=500/3 `
         + `challenger-needs=400 rival=otter/eli rival-name="Éli Weir" rival-needs=101`,
       `region=north seat=3 winner=heron/ada winner-name="Ada Quill" average=500/2 `
-        + `challenger=otter/eli challenger-name="Éli Weir" challenger-average=300/2 `
-        + `challenger-needs=201 rival=heron/cleo rival-name="Cleo Reed" rival-needs=151`,
+        + `challenger=wren/fay challenger-name="Fay Thorn" challenger-average=90/1 `
+        + `challenger-needs=161 rival=heron/cleo rival-name="Cleo Reed" rival-needs=151`,
     ]
     expect rows("reader", "AWARDS limit=2") + rows("reader", "AWARDS skip=2")
       == north + rows("reader", "AWARDS south")
@@ -88,7 +87,7 @@ test "the awards are listed in order with their challengers, for one region or f
   })
 }
 
-test "a party that has no candidate left, or is under a threshold, challenges nobody" {
+test "a party whose list is too short to reach a seat isn't its challenger" {
   with_server(() => {
     load_example()
     expect rows("reader", "AWARDS south")[0].contains(" challenger=none rival=otter/hana ")

@@ -6,6 +6,7 @@ import io
 import net
 import settings
 import tasks
+import server/listener
 import ./support/built_server { ask, start_server, token, with_client }
 import ./support/long_ballots {
   choices, election_json, for_every_choice, list_size, party, precinct,
@@ -45,12 +46,21 @@ fn check_results(port: net.Port) {
     ask(edit reader, "PARTIES r9 limit=1000", "seats=5\n")
     ask(edit reader, "CANDIDATES r9 skip=4000 limit=1000", "rows=1000 of=5000 next=none")
     ask(edit reader, "AWARDS skip=9000 limit=1000", "region=r9 seat=1000 winner={party(199)}/")
+    check_margins(edit reader)
     ask(edit reader, "PRECINCTS r9 limit=1000", "version=2 votes={190_000 * choices}")
     ask(edit reader, "PRECINCT {precinct(9, 19)} limit=1000", "version=2 rows=1000 of={choices} ")
     ask(edit reader, "ASSUME r0 {party(0)}=1000000000", "OK")
     ask(edit reader, "WHATIF PARTIES r0", "seats={list_size}\n")
     ask(edit reader, "CHANGES", "of=20 ")
   })
+}
+
+// A fifth more votes would win a party a sixth seat.
+fn check_margins(edit reader: listener.Connection) {
+  needs = 20 * 190_000 * (list_size + 1) / 5
+  began = Clock.monotonic()
+  ask(edit reader, "AWARDS limit=1000", "/6 challenger-needs={needs} ")
+  if Clock.monotonic() - began > 1s { panic("a full page of awards took over a second") }
 }
 
 fn main() {
