@@ -86,12 +86,13 @@ The proofs cover these parts of the way from a parsed request to the numbers in 
 - No change alters an earlier count. Unless the store fails, `PIN` gets the sums of any existing count that it's asked for, and published listings read that count.
 - Only `REPORT` changes the store. It needs a loader, and a connection becomes one only when the library's check accepts its token.
 
-**Seats and winners** (src/seats.stet, src/projection.stet, src/challengers.stet)
+**Seats and winners** (src/seats.stet, src/projection.stet, src/challengers.stet, src/recount.stet)
 - A party's votes are those for its list and its candidates. Each vote counts once, in its region and in the nation. A party competes exactly when it has votes and reaches both thresholds.
 - Each seat in turn goes to the highest average, compared exactly and by the tie rule. No competing party with a candidate left has a next average that outranks another party's seat.
 - A region awards no more seats than it has, and leaves one empty only if no party can take it.
 - A party's seats go to its candidates in the order of their personal votes, and then of its list. Nobody wins two seats.
-- With the votes that it needs, a challenger's party reaches both thresholds, and outranks the winner with a candidate for that seat, each later or empty one, and each earlier one of its own. No party does so with fewer votes, or with as many from earlier on the ballot. It's `none` only if no party does with 1,000,000,000.
+- Suppose that a region's seats are awarded again with extra list votes for one party, which put no other under a threshold. With `challenger-needs` for the challenger's party, that winner is out and the named challenger is elected. With fewer for any party but the winner's own, the winner stays. If the challenger is `none`, the winner stays with up to 1,000,000,000.
+- Equal needs go by ballot order, and a challenger isn't already elected.
 - A seat's rival is their party's first unelected candidate, and is `none` only if there isn't one. What they need is the fewest votes that would rank them above the winner.
 
 **The pages agree** (src/figures.stet), with or without a scenario
@@ -123,4 +124,4 @@ The proofs cover these parts of the way from a parsed request to the numbers in 
 - That no other connection sees a scenario, and that races, crashes, power failures and bad disks lose no confirmed report and count none twice.
 - That a reply isn't held back by later requests, and that a crowd of readers neither shuts out a loader nor uses up the memory (test/crowd.stet).
 
-src/model.tests compares every page of every listing with a plain model, on generated elections, for two analysts who also report. Simulations race loaders and readers, and add the faults. test/largest.stet runs the built server with the most precincts and candidates. By hand, the slowest listing took about 40 ms, which was `CHANGES` over 50,000 seats.
+src/model.tests compares every page of every listing with a plain model, on generated elections, for two analysts who also report. It also assumes the margins that `AWARDS` shows, and looks at who is then elected. Simulations race loaders and readers, and add the faults. test/largest.stet runs the built server with the most precincts and candidates. By hand, the slowest listing took about 40 ms, which was `CHANGES` over 50,000 seats. A full page of `AWARDS` takes less.

@@ -1,10 +1,15 @@
 // Who came nearest to each seat, among the candidates who won none.
-import ./election { Region, positions_match_ids }
-import ./projection { RegionResult }
-import ./seats { Average, Rules, Seats, divisor_after, is_ahead, seats_of }
+part recount
+
+import ./election { Election, Region, positions_match_ids }
+import ./election_file { Id }
+import ./projection { NationalVotes, RegionResult, project }
+import ./seats {
+  Average, Contender, Rules, Seats, divisor_after, is_ahead, is_right_award, seats_of,
+}
 import ./thresholds { covers }
 import ./votes { Tally, Votes }
-import ./winners { Nominee, is_elected, is_ranking, ranks_above }
+import ./winners { Nominee, Ranking, is_elected, is_next_in_line, is_ranking, ranks_above }
 
 // A party that needs more votes than this isn't a challenger.
 const max_needs = 1_000_000_000

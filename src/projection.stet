@@ -94,7 +94,7 @@ pub type RegionResult {
   claim every party, seats in @allocation.won {
     seats == seats_of(party, @allocation.awards)
       and seats == @winners.count(winner => winner.party == party)
-      and seats <= @rankings[party].size
+      and seats <= @contenders[party].seat_limit <= @rankings[party].size
   }
 
   // Nobody wins two seats, and a party's winners are the top of its ranking.

@@ -174,7 +174,7 @@ pub fn allocate(rules: Rules, contenders: [Contender], seats: Seats) -> Allocati
   Allocation { awards, won }
 }
 
-spec fn is_right_award(
+pub spec fn is_right_award(
   rules: Rules,
   contenders: [Contender],
   earlier: [Average],
