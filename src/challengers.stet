@@ -74,7 +74,6 @@ pub fn from_other_party(
 
   var nearest: Challenger? = none
   for party, kept in earlier_seats {
-    invariant is_nearest(nearest, rules, seats, outcome, seat, parties: party)
     invariant if nearest is some(leader) {
       leader.nominee.party < party
         and is_challenge(leader, rules, seats, outcome, seat)

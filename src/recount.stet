@@ -33,18 +33,6 @@ pub proof fn needs_are_the_margin(
   }
 
   recount_agrees(rules, seats, before, after, seat, party, extra)
-  kept = seats_of(winner.party, before.allocation.awards[..seat])
-  prove before.rankings[winner.party].get(kept) == winner.place
-  elects_by_rank(after, winner.party, kept)
-  elects_by_rank(after, party, rank_to_take(seats, before, seat, party))
-  prove is_elected(winner.party, winner.place, after.winners)
-    == not takes_seat(rules, seats, before, seat, party, extra)
-}
-
-proof fn elects_by_rank(outcome: RegionResult, party: Size, rank: Int) {
-  claim if outcome.rankings.get(party)?.get(rank) is some(place) {
-    is_elected(party, place, outcome.winners) == (rank < outcome.allocation.won[party])
-  }
 }
 
 // The server's own results meet those conditions, if the votes put no other party under a
@@ -72,6 +60,8 @@ pub proof fn list_votes_make_a_recount(
   claim is_awarded(election.rules, region.seats, after)
   claim is_recount(before, after, party, extra)
 
+  project_awards(election, nations.0, region, tallies.0, before)
+  project_awards(election, nations.1, region, tallies.1, after)
   prove every other in 0..region.lists.size {
     after.contenders[other].votes
       == before.contenders[other].votes + (if other == party { extra } else { 0 })
@@ -135,12 +125,7 @@ proof fn only_one_list_gains(
     == region.party_votes(list, tally) + (if other == party { extra } else { 0 })
 
   at = region.lists[party].first_choice
-  positions_match_ids(region, party, tally)
-  positions_match_ids(region, other, tally)
-  positions_match_ids(region, other, later)
   prove later == tally.with_item_at(at, later[at])
-  prove if other < party { list.first_choice + list.candidates.size < at }
-  prove if other > party { at < list.first_choice }
 }
 
 proof fn ranking_is_unique(one: Ranking, another: Ranking, votes: [Int], top: Size) {
@@ -152,7 +137,6 @@ proof fn ranking_is_unique(one: Ranking, another: Ranking, votes: [Int], top: Si
   if top > 0 {
     ranking_is_unique(one, another, votes, top - 1)
     prove another.has(one[top - 1]) and one.has(another[top - 1])
-    prove one[top - 1] == another[top - 1]
   }
 }
 
@@ -212,16 +196,6 @@ proof fn last_beats_next(
 
   if done > 0 {
     last_beats_next(rules, contenders, awards, done - 1, first, second)
-    prove is_right_award(rules, contenders, awards[..done - 1], awards[done - 1])
-    prove mine == seats_of(first, awards[..done - 1]) + Int(awards[done - 1].party == first)
-    prove theirs == seats_of(second, awards[..done - 1]) + Int(awards[done - 1].party == second)
-    bids_fall(
-      rules,
-      bid(contenders, first, mine - 1),
-      bid(contenders, second, theirs - 1),
-      mine - 1,
-      theirs,
-    )
   }
 }
 
@@ -275,31 +249,6 @@ proof fn first_seats_are_fair(rules: Rules, outcome: RegionResult, done: Size) {
   }
 }
 
-// Of two parties whose votes stay the same, one can't gain seats while the other loses some.
-proof fn move_together(
-  rules: Rules,
-  before: [Contender],
-  had: [Int],
-  after: [Contender],
-  won: [Int],
-  gainer: Int,
-  other: Int,
-) {
-  require is_fair(rules, before, had), is_fair(rules, after, won), before.size == after.size
-  require 0 <= gainer < before.size, 0 <= other < before.size
-  require before[gainer] == after[gainer], before[other] == after[other]
-
-  claim if won[gainer] > had[gainer] { won[other] >= had[other] }
-
-  bids_fall(
-    rules,
-    bid(after, gainer, won[gainer] - 1),
-    bid(after, other, won[other]),
-    had[gainer],
-    had[other] - 1,
-  )
-}
-
 spec fn differs_only_at(before: [Contender], after: [Contender], party: Int) -> Bool {
   before.size == after.size
     and 0 <= party < before.size
@@ -324,12 +273,9 @@ proof fn holder_gains(
   if won[holder] > had[holder] {
     prove every other in 0..won.size {
       if other != party { won[other] >= had[other] }
-    } by {
-      move_together(rules, before, had, after, won, holder, other)
     }
 
     least = had.with_item_at(party, won[party]).with_item_at(holder, won[holder])
-    prove every other in 0..won.size { least[other] <= won[other] }
     prove least.sum() <= won.sum()
   }
 }
@@ -346,6 +292,19 @@ spec fn is_awarded(rules: Rules, seats: Seats, outcome: RegionResult) -> Bool {
     and (outcome.winners.size == seats or every party, contender in outcome.contenders {
       outcome.allocation.won[party] == contender.seat_limit
     })
+}
+
+proof fn project_awards(
+  election: Election,
+  nation: NationalVotes,
+  region: Region,
+  tally: Tally,
+  outcome: RegionResult,
+) {
+  require tally.size == region.choices.size
+  require identical(outcome, project(election, nation, region, tally))
+
+  claim is_awarded(election.rules, region.seats, outcome)
 }
 
 // Whether `after` is the result with `extra` list votes for one party, while the others qualify or
@@ -395,6 +354,7 @@ proof fn recount_agrees(
   prove takes_seat(rules, seats, before, seat, party, extra)
     == (rank < after.contenders[party].seat_limit and not beats(rules, held, rising))
   if won[holder] > kept {
+    // The winner stays, and so do the other parties' earlier winners, which leaves too few seats.
     holder_gains(rules, before.contenders, without, after.contenders, won, party, holder)
     prove won[party] <= rank
     bids_fall(
@@ -404,11 +364,9 @@ proof fn recount_agrees(
       kept,
       rank,
     )
-    prove if rank < after.contenders[party].seat_limit { beats(rules, held, rising) }
   } else {
+    // The winner is out, and so are the other parties' later winners, so the party has their seats.
     holder_gains(rules, after.contenders, won, before.contenders, including, party, holder)
-    prove won[holder] < after.contenders[holder].seat_limit
-    prove won.sum() == seats
     prove won[party] > rank
     bids_fall(
       rules,
@@ -417,6 +375,5 @@ proof fn recount_agrees(
       rank,
       kept,
     )
-    prove not beats(rules, held, rising)
   }
 }
