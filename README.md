@@ -120,6 +120,7 @@ The proofs cover these parts of the way from a parsed request to the numbers in 
 - Parsing requests, `LOADERS` and the election file, and the text of replies, including a page's rows and its `next`.
 - Which listing and region a request gets, and the rows of `PRECINCTS`, `PRECINCT` and `ASSUMED`.
 - That `AWARDS` and `CHANGES` go through every seat and region, and that `CHANGES` compares the totals without and with the scenario.
+- That `ASSUME` makes just the regional and national totals that the proof of a seat's margin supposes.
 - That a valid report or assumption is never refused on its way to the rules above.
 - That no other connection sees a scenario, and that races, crashes, power failures and bad disks lose no confirmed report and count none twice.
 - That a reply isn't held back by later requests, and that a crowd of readers neither shuts out a loader nor uses up the memory (test/crowd.stet).
