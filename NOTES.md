@@ -1,19 +1,20 @@
 # Notes
 
 ## Open questions
-- **Should `WHATIF AWARDS` leave out a need that no longer fits in the scenario?** It shows needs of up to 1,000,000,000 on top of the scenario, which itself holds only that many in a region. After `ASSUME south wren=400000000` on the example's count 0, otter needs 800,000,000, and assuming those gets `ERR too-many-votes`.
-- **Should versions go past 9223372036854775807?** A precinct that has that version can't be corrected. It takes 922,338 reports for one precinct to get there, but a data folder from before jumps were limited may be there already, or close. Longer versions would change the saved format.
+None.
 
 ## Rules that must always hold
 1. A corrected precinct replaces its earlier report exactly once, however often, late or concurrently it's sent.
 2. A region's totals equal the sums of its precincts' reports.
 3. While I keep a count pinned, its vote totals, party seats and named winners agree on every page, and never change.
 4. Seats go to the highest averages, compared exactly and by the declared tie rule, and then to each party's candidates with the most personal votes.
-5. Hypothetical votes never enter the published count, and nobody else sees mine.
+5. Assumed, guessed and projected votes never enter the published count, or anyone else's scenario.
 6. A report that was confirmed is never lost, and only a loader can make one.
 7. No single report can leave a precinct impossible to correct.
 8. No loader's token is under 16 bytes.
 9. If the extra votes put no other party under a threshold, assuming `challenger-needs` for the challenger's party unseats that winner and elects the named challenger, and fewer list votes there for any one other party don't unseat them.
+10. My scenario counts each precinct at most once: by its report, else my guess, else the projection. Once all have reported, only `ASSUME` adds anything.
+11. While I keep a count pinned, later reports never change my scenario's pages.
 
 ## Other rules
 - The election file declares the method and the tie rule. There's no drawing of lots.
@@ -31,6 +32,12 @@
 - Count 0 has no reports. Every count is kept for good, so the data folder grows by a report and its region's totals each time.
 - A report may have 1,000,000,000 votes in all, and a scenario that many in each region. Assumed votes can't be negative.
 - `PIN` keeps the scenario, which then adds to the new count. An analyst has to `CLEAR` assumed votes that have since been reported.
+- A guess is kept after its precinct reports, and may be made for one that already has. It counts toward both limits even while it's unused, and one with no votes counts among the 1,000. Only `CLEAR` drops it.
+- The limits on guesses are tested without the guess that's being replaced, which stays if the new one is refused. A bad precinct or bad votes are named before `ERR too-many-guesses`.
+- A baseline's votes are whole numbers, 0 or more. A precinct may have none at all, but can't name a party that has no list there, even with 0.
+- The baseline isn't saved. After a start with another one, the same count projects differently.
+- The limit of 1,000,000,000 projected votes is for each party in each region.
+- `SOURCES` has rows only for the parties that have a list in that region.
 - `rival-needs` compares just those two candidates. The same votes may also move a threshold or win their party another seat, which `ASSUME` and `CHANGES` will show.
 - Someone who wins both with and without the scenario keeps their seat, even if its number changes. In each region, `CHANGES` lists swaps within a party first, and pairs the other losers and gainers in the order of their awards.
 - The server closes a connection after an unknown command (a blank line is one), a wrong token, `ERR try-later`, a line over 256 KiB, or 15 idle minutes.

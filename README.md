@@ -68,11 +68,13 @@ The other requests are listings, which need a pin. Each can end with `skip=N` an
 
 A seat's `challenger` is from the other party that needs the fewest extra list votes in that region to reach both thresholds and leave the winner with no seat. `challenger-needs` is that number, and equal needs go by ballot order. A party that couldn't do it with 1,000,000,000 votes is left out. As its votes grow, a party takes any empty seats, and then other parties' seats from the last awarded upward. `challenger` names its candidate who would take this one, and `challenger-average` is its present votes over that candidate's divisor.
 
-That margin has a limit: all other parties are taken to qualify, or not, as they do now, even where the extra votes would push one under a threshold. In the example, otter is shown as needing 40 for Ivo Hedge's seat, though 16 would put wren under the south's threshold. `ASSUME` and `CHANGES` show the whole effect.
+That margin has a limit: all other parties are taken to qualify, or not, as they do now, even where the extra votes would push one under a threshold. In the example, otter is shown as needing 40 for Ivo Hedge's seat, though 16 would put wren under the south's threshold. `ASSUME` and `CHANGES` show the whole effect. `WHATIF AWARDS` may also show a need that `ASSUME` has no room for, since a scenario holds at most 1,000,000,000 assumed votes in a region.
 
 A seat's `rival` is the first unelected candidate of the winner's own party, and `rival-needs` is the fewest extra personal votes that would rank them above the winner. A challenger or a rival can be `none`.
 
 A rejection is `ERR` and a word, sometimes with a detail, and changes nothing. src/rejection.stet lists them. `ERR stale N` means that version N is already in, and `ERR conflict` that this version is in with other numbers. `ERR version-jump N` means that the version is too far above N, the stored one or 0. `ERR unavailable` means that the store failed and saved nothing. After `ERR unconfirmed` or no reply, a report may have been saved. Sending it again is always safe.
+
+Versions end at 9223372036854775807, and a precinct that has that one can't be corrected. It takes 922,338 reports for one precinct to get there, but a data folder from before jumps were limited may be there already.
 
 ## How sure it is
 ### Proved
