@@ -171,6 +171,8 @@ pub fn Election.region_of(self, precinct: Id) -> read Region {
   @regions[@precinct_regions.get(precinct) else fail Rejection.no_such_precinct(precinct)]
 }
 
+pub fn Election.has_precinct(self, id: Id) -> Bool { @precinct_regions.has(id) }
+
 pub spec fn Election.has_region(self, region: Region) -> Bool {
   region.position < @regions.size and identical(@regions[region.position], region)
 }

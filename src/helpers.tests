@@ -3,9 +3,11 @@ import server/scenarios { write_bytes }
 import ./main
 
 pub const example_election: Str = embed "../example/election.json"
+pub const example_baseline: Str = embed "../example/baseline.json"
 
 const token = "made-up-token-for-tests"
 pub const loaders_setting = "LOADERS=desk:made-up-token-for-tests"
+pub const flags: List<Text> = ["--listen", "127.0.0.1:8090", "--election", "election.json"]
 
 // Starts the server, and signs in the connection called "loader".
 pub fn with_server(election: Str = example_election, scenario: fn()) {

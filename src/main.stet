@@ -1,4 +1,4 @@
-// LOADERS=NAME:TOKEN,… seats --listen HOST:PORT --election FILE [--data FOLDER]
+// LOADERS=NAME:TOKEN,… seats --listen HOST:PORT --election FILE [--baseline FILE] [--data FOLDER]
 //
 // An election results server with a line-based protocol. README.md lists the commands.
 import cli
@@ -10,6 +10,7 @@ import server/config
 import server/listener
 import server/saved_state
 import server/saved_state_disk
+import ./baseline { Baseline }
 import ./election { Election }
 import ./election_file
 import ./loading
@@ -23,12 +24,19 @@ claim before saved_state.Database.change inside loading.Loader.commit { true }
 data Options is cli.Cli {
   listen: net.Address,  // where clients connect
   election: cli.File,   // the JSON file that describes the election
+  baseline: cli.File?,  // the JSON file of each precinct's usual votes, for projections
   data: cli.File?,      // the folder that holds the count (data by default)
 }
 
 fn read_election(path: Path) -> Election {
   Election.parse(io.read(path)) catch election_file.Invalid(invalid) {
     fail config.exit_error(2, "can't use the election file: {invalid.problem}")
+  }
+}
+
+fn read_baseline(path: Path, election: Election) -> Baseline {
+  Baseline.parse(io.read(path), election) catch election_file.Invalid(invalid) {
+    fail config.exit_error(2, "can't use the baseline: {invalid.problem}")
   }
 }
 
@@ -44,12 +52,13 @@ fn serve(address: net.Address, context: talk.Context) {
   if not has_listened { tasks.quit(1) }
 }
 
-// The exit code is 2 for a bad setting or election, 3 if the data is in use, 4 if it's damaged, and
-// 1 for any other failure.
+// The exit code is 2 for a bad setting, election or baseline, 3 if the data is in use, 4 if it's
+// damaged, and 1 for any other failure.
 fn main() {
   system.private_file_modes()
   options = cli.read<Options>("seats")
   election = read_election(options.election.path())
+  baseline = options.baseline.map(file => read_baseline(file.path(), election))
   loader_tokens = tokens.from_env()
   data: Path = options.data?.path() else "data"
   with saved_state.Store = saved_state_disk.open_in(database, data) {
@@ -58,7 +67,7 @@ fn main() {
     }
 
     readers = talk.reader_limit(election)
-    context = talk.Context { election, loader_tokens, readers }
+    context = talk.Context { election, baseline, loader_tokens, readers }
     database.upkeep().run(() => serve(options.listen, context))
   }
 }

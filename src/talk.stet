@@ -4,6 +4,7 @@ import net
 import server/config
 import server/listener
 import server/slots
+import ./baseline { Baseline }
 import ./counts { Count }
 import ./election { Election }
 import ./loading { Loader }
@@ -38,7 +39,12 @@ pub fn reader_limit(election: Election) -> slots.Limit {
 }
 
 // What all connections share. None of it changes.
-pub data Context { election: Election, loader_tokens: config.Tokens, readers: slots.Limit }
+pub data Context {
+  election: Election,
+  baseline: Baseline?,
+  loader_tokens: config.Tokens,
+  readers: slots.Limit,
+}
 
 // What the server knows of one connection.
 type Session { loader: Loader? = none, pinned: Count? = none, scenario: Scenario = Scenario() }
