@@ -14,7 +14,7 @@ pub fn Baseline.parse(source: [u8], election: Election) -> Baseline {
   var written = Map<Text, Str>()
   var members = members_of("the file", file.text())
   while members.next_member() is some((precinct, named_votes)) {
-    if not (Id.of(precinct) is some(id) and election.has_precinct(id)) {
+    if election.locate(precinct) is none {
       fail Invalid { problem: "{precinct} isn't among the precincts" }
     }
 

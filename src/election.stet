@@ -12,10 +12,10 @@ pub type Election {
   pub readonly parties: List<Party>,
   pub readonly regions: List<Region>,
   region_positions: Map<Id, Size>,
-  precinct_regions: Map<Id, Size>,
+  precinct_locations: Map<Id, Location>,
 }
   claim indexes_regions(@region_positions, @regions)
-  claim indexes_precincts(@precinct_regions, @regions)
+  claim indexes_precincts(@precinct_locations, @regions)
 
 // A voter chooses either a party's list as a whole, or one of its candidates. `choices` has the
 // position of each on the ballot, where a party is followed by its candidates.
@@ -32,6 +32,9 @@ pub type Region {
 
 pub data PartyList { party: Id, first_choice: Size, candidates: List<Candidate> }
 
+// The position of a precinct's region, and its own among that region's precincts.
+pub data Location { region: Size, precinct: Size }
+
 // ## What the indexes hold
 
 spec fn indexes_regions(positions: Map<Id, Size>, regions: [Region]) -> Bool {
@@ -40,13 +43,14 @@ spec fn indexes_regions(positions: Map<Id, Size>, regions: [Region]) -> Bool {
 }
 
 // Each precinct is listed once, in one region.
-spec fn indexes_precincts(positions: Map<Id, Size>, regions: [Region]) -> Bool {
+spec fn indexes_precincts(locations: Map<Id, Location>, regions: [Region]) -> Bool {
   (every at, region in regions {
-    region.precincts.all_distinct(id => id)
-      and every precinct in region.precincts { positions.get(precinct) == at }
+    region.precincts.all_distinct(id => id) and every precinct, id in region.precincts {
+      locations.get(id) == Location { region: at, precinct }
+    }
   })
-    and every precinct, at in positions {
-      at < regions.size and regions[at].precincts.has(precinct)
+    and every id, at in locations {
+      at.region < regions.size and regions[at.region].precincts.get(at.precinct) == id
     }
 }
 
@@ -72,15 +76,15 @@ spec fn is_numbered(choices: Map<Id, Size>) -> Bool {
 pub fn Election.parse(source: [u8]) -> Election {
   file = election_file.parse(source)
   var regions = List<Region>()
-  var region_positions = Map<Id, Size>(), precinct_regions = Map<Id, Size>()
+  var region_positions = Map<Id, Size>(), precinct_locations = Map<Id, Location>()
   for position, region in file.regions {
     invariant regions.size == position
     invariant indexes_regions(region_positions, regions)
-    invariant indexes_precincts(precinct_regions, regions)
+    invariant indexes_precincts(precinct_locations, regions)
 
     regions.push(Region(region, position))
     add_id(edit region_positions, region.id, position)
-    add_precincts(edit precinct_regions, region.precincts, position)
+    add_precincts(edit precinct_locations, region.precincts, position)
   }
 
   Election {
@@ -90,25 +94,26 @@ pub fn Election.parse(source: [u8]) -> Election {
     parties: file.parties,
     regions,
     region_positions,
-    precinct_regions,
+    precinct_locations,
   }
 }
 
-fn add_precincts(edit positions: Map<Id, Size>, precincts: [Id], position: Size) {
+fn add_precincts(edit locations: Map<Id, Location>, precincts: [Id], region: Size) {
   claim precincts.all_distinct(id => id)
-  claim every precinct in precincts { not (old positions).has(precinct) }
+  claim every id in precincts { not (old locations).has(id) }
+  claim every precinct, id in precincts { locations.get(id) == Location { region, precinct } }
   claim every id: Id {
-    positions.get(id) == if precincts.has(id) { some(position) } else { (old positions).get(id) }
+    precincts.has(id) or locations.get(id) == (old locations).get(id)
   }
 
-  for precinct in precincts {
-    invariant every id, _ in old positions { positions.has(id) }
+  for precinct, id in precincts {
+    invariant every earlier, _ in old locations { locations.has(earlier) }
 
-    add_id(edit positions, precinct, position)
+    add_id(edit locations, id, Location { region, precinct })
   }
 }
 
-fn add_id(edit positions: Map<Id, Size>, id: Id, position: Size) {
+fn add_id<T: Plain>(edit positions: Map<Id, T>, id: Id, position: T) {
   if positions.has(id) { panic("the election file's ids were checked to be unique") }
   positions[id] = position
 }
@@ -168,10 +173,10 @@ pub fn Election.region_of(self, precinct: Id) -> read Region {
       and every region in @regions { region.precincts.has(precinct) == (region.id == result.id) }
   }
 
-  @regions[@precinct_regions.get(precinct) else fail Rejection.no_such_precinct(precinct)]
+  @regions[(@locate(precinct) else fail Rejection.no_such_precinct(precinct)).region]
 }
 
-pub fn Election.has_precinct(self, id: Id) -> Bool { @precinct_regions.has(id) }
+pub fn Election.locate(self, precinct: Str) -> Location? { @precinct_locations.get(precinct) }
 
 pub spec fn Election.has_region(self, region: Region) -> Bool {
   region.position < @regions.size and identical(@regions[region.position], region)

@@ -12,6 +12,9 @@ import ./votes { Tally }
 // This is enough for a first version that's a time in milliseconds.
 const max_version_jump = 10_000_000_000_000
 
+// Reading this many keys from an index takes about as long as seeking to the first of them.
+const keys_per_seek = 32
+
 pub type CountNumber = Int where it >= 0
 pub type Version = Int where it >= 1
 
@@ -23,9 +26,16 @@ pub type State {
   election_fingerprint: Text? = none,
   pub readonly latest: CountNumber = 0,
   // Each precinct's reports, by the count that they entered.
-  reports: store.Table<(Text, Int), Report, store.OnDisk> = store.Table(),
+  reports: store.Table<(Text, Int), Report, store.OnDisk, ReportIndexes> = store.Table(),
   // Each region's totals, by the count that changed them.
   totals: store.Table<(Text, Int), RegionTotal, store.OnDisk> = store.Table(),
+}
+
+// The index tells who has reported without reading the reports, which may take gigabytes.
+data ReportIndexes { region: store.Index<Text> }
+
+ReportIndexes is store.Indexes<(Text, Int), Report> {
+  fn add_keys(edit self, _key: (Text, Int), report: Report) { @region.add(report.region) }
 }
 
 pub State is store.Tables
@@ -132,6 +142,27 @@ pub fn State.totals_at(self, election: Election, count: CountNumber) -> List<Reg
   }
 
   totals
+}
+
+// Returns whether each of the region's precincts had reported by that count.
+pub fn State.reported_at(
+  self,
+  election: Election,
+  region: Region,
+  count: CountNumber,
+) -> List<Bool> {
+  var reported = List.filled(region.precincts.size, false), done = ""
+  loop {
+    // Each batch skips the rest of the last precinct's corrections, which may be any number.
+    rest = @reports.all_with_key(it => it.region, region.id).after((done, Int.max_value()))
+    keys = rest.limit(keys_per_seek).keys()
+    for (precinct, entered) in keys {
+      location = election.locate(precinct) else panic("the store holds another election")
+      if entered <= count { reported[location.precinct] = true }
+    }
+
+    done = keys.last()?.0 else return reported
+  }
 }
 
 // ## Committing
