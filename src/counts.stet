@@ -13,6 +13,9 @@ pub type Count { pub readonly number: Int, pub readonly totals: List<RegionTotal
 
 pub type Listing = results(View) | precincts(region: Id) | precinct(Id)
 
+// Whether each precinct has reported, for some of the regions, which are keyed by their position.
+pub type Reported = Map<Size, List<Bool>>
+
 // Pins the latest count, unless it's given a number.
 pub fn pin(election: Election, wanted: Int?) -> Count {
   claim before State.totals_at(state, _, count) {
@@ -41,6 +44,24 @@ pub fn pin(election: Election, wanted: Int?) -> Count {
 }
 
 pub fn Count.heading(self) -> Text { "count={@number} view=published" }
+
+// PIN leaves this for the listings that need it, so that other readers don't wait for it.
+pub fn Count.reported(self, election: Election, regions: [Size]) -> Reported {
+  var reported = Reported()
+  for position in regions {
+    precincts = store.read_state(database.state(), state => {
+      state.reported_at(election, election.regions[position], @number)
+    })
+
+    if precincts.count(each => each) != @totals[position].precincts_reported {
+      panic("the index of reports disagrees with the region's totals")
+    }
+
+    reported[position] = precincts
+  }
+
+  reported
+}
 
 // This is never given a scenario, so nothing that it returns can depend on one.
 pub fn Count.list(self, election: Election, listing: Listing, page: Page) -> Text {

@@ -28,6 +28,11 @@ pub fn send(connection: Str, request: Str) -> Text {
   write_bytes(connection, "{request}\n", 10s).bytes().utf8_lossy().trim_end()
 }
 
+// Each request has to get a plain OK.
+pub fn send_all(connection: Str, requests: [Text]) {
+  for request in requests { expect send(connection, request) == "OK" }
+}
+
 pub fn sign_in(connection: Str) { expect send(connection, "AUTH {token}") == "OK" }
 
 pub fn report(arguments: Str) {

@@ -13,6 +13,7 @@ pub type Request =
   | report(precinct: Id, version: Version, named_votes: Map<Id, Votes>)
   | pin(count: Int?)
   | assume(region: Id, named_votes: Map<Id, Votes>)
+  | guess(precinct: Id, named_votes: Map<Id, Votes>)
   | clear
   | list_published(counts.Listing, Page)
   | list_scenario(scenario.Listing, Page)
@@ -27,6 +28,7 @@ pub fn parse(line: [u8]) -> Request {
     ["PIN"] => :pin(none)
     ["PIN", count] => :pin(parse_number(count))
     ["ASSUME", region, ..] => :assume(parse_id(region), parse_votes(words[2..]))
+    ["GUESS", precinct, ..] => :guess(parse_id(precinct), parse_votes(words[2..]))
     ["CLEAR"] => :clear
     [word, ..] if is_command(word) => {
       first_option = words.find_where(each => each.has('=')) else words.size
@@ -42,7 +44,8 @@ pub fn is_sign_in(line: [u8]) -> Bool {
 
 fn is_command(word: Str) -> Bool {
   word is "AUTH" | "REPORT" | "PIN" | "PRECINCTS" | "PRECINCT" | "REGIONS" | "PARTIES"
-    | "CANDIDATES" | "AWARDS" | "ASSUME" | "CLEAR" | "ASSUMED" | "WHATIF" | "CHANGES"
+    | "CANDIDATES" | "AWARDS" | "ASSUME" | "CLEAR" | "ASSUMED" | "WHATIF" | "CHANGES" | "GUESS"
+    | "GUESSES"
 }
 
 fn parse_listing(words: [Str], page: Page) -> Request {
@@ -51,6 +54,7 @@ fn parse_listing(words: [Str], page: Page) -> Request {
     ["PRECINCT", precinct] => :list_published(:precinct(parse_id(precinct)), page)
     ["WHATIF", ..] => :list_scenario(:results(parse_view(words[1..])), page)
     ["ASSUMED"] => :list_scenario(:assumed, page)
+    ["GUESSES"] => :list_scenario(:guesses, page)
     ["CHANGES"] => :list_scenario(:changes(none), page)
     ["CHANGES", region] => :list_scenario(:changes(parse_id(region)), page)
     else => :list_published(:results(parse_view(words)), page)

@@ -8,6 +8,7 @@ pub type Rejection =
   | try_later
   | not_a_loader
   | too_many_votes
+  | too_many_guesses
   | not_pinned
   | not_reported
   | no_such_count
@@ -27,6 +28,7 @@ pub fn Rejection.reply(self) -> Text {
     :try_later => "ERR try-later"
     :not_a_loader => "ERR not-a-loader"
     :too_many_votes => "ERR too-many-votes"
+    :too_many_guesses => "ERR too-many-guesses"
     :not_pinned => "ERR not-pinned"
     :not_reported => "ERR not-reported"
     :no_such_count => "ERR no-such-count"

@@ -1,25 +1,35 @@
-// One analyst's assumed votes. A scenario is a plain value that its connection owns, and it's never
-// saved.
+// One analyst's hypothetical votes. A scenario is a plain value that its connection owns, and it's
+// never saved.
 import tasks
-import ./counts { Count }
+import ./counts { Count, Reported }
 import ./election { Election, Region }
 import ./election_file { Id }
+import ./guesses { Guesses }
 import ./paging { Page }
 import ./rejection { Rejection }
 import ./state { RegionTotal }
 import ./views { Results, View }
-import ./votes { Tally }
+import ./votes { Tally, Votes }
 
 // The most votes that a scenario may assume in one region.
 const max_assumed_votes = 1_000_000_000
 
 // The tallies are keyed by their region's position.
-pub type Scenario { assumed: Map<Size, Tally> = Map() }
+type Tallies = Map<Size, Tally>
 
-pub type Listing = results(View) | assumed | changes(region: Id?)
+pub type Scenario { assumed: Tallies = Map(), guesses: Guesses = Guesses() }
+
+// The votes that a scenario gives the precincts that one count lacks.
+data Estimate { guessed: Tallies }
+
+pub type Listing = results(View) | assumed | guesses | changes(region: Id?)
+
+spec fn votes_in(tallies: Tallies, region: Size, choice: Int) -> Int {
+  tallies.get(region)?.get(choice) else 0
+}
 
 pub spec fn Scenario.votes_at(self, region: Size, choice: Int) -> Int {
-  @assumed.get(region)?.get(choice) else 0
+  votes_in(@assumed, region, choice)
 }
 
 pub spec fn Scenario.is_empty(self) -> Bool {
@@ -52,50 +62,93 @@ pub fn Scenario.assume(edit self, region: Region, tally: Tally) uses nothing {
   @assumed[region.position] = combined
 }
 
-// Returns a copy of the published totals with the assumed votes added.
-fn Scenario.applied_to(self, published: [RegionTotal]) -> List<RegionTotal> {
-  claim result.size == published.size
-  claim every position, total in published { @is_added(position, total, result[position]) }
+pub fn Scenario.guess(edit self, election: Election, precinct: Id, named_votes: Map<Id, Votes>)
+    uses nothing {
+  location = election.locate(precinct) else fail Rejection.no_such_precinct(precinct)
+  @guesses.set(location, election.regions[location.region].tally_of(named_votes))
+}
 
-  var totals = copy published
-  for position, tally in @assumed {
-    totals[position].tally = votes.added(published[position].tally, tally)
+// The positions of the regions where this listing has to know which precincts have reported.
+pub fn Scenario.regions_to_fill(self, listing: Listing) -> List<Size> {
+  if listing is :assumed { [] } else { @guesses.regions() }
+}
+
+fn Scenario.estimate(self, election: Election, reported: Reported) -> Estimate {
+  sources = @guesses.sources(reported)
+  var guessed = Tallies()
+  for position, precincts in sources {
+    guessed[position] = @guesses.total(election.regions[position], precincts)
+  }
+
+  Estimate { guessed }
+}
+
+// Returns a copy of the published totals with the estimated and the assumed votes added.
+fn Scenario.applied_to(self, published: [RegionTotal], estimate: Estimate) -> List<RegionTotal> {
+  claim result.size == published.size
+  claim every position, total in published {
+    @is_added(estimate, position, total, result[position])
+  }
+
+  with_votes(with_votes(copy published, estimate.guessed), @assumed)
+}
+
+fn with_votes(take totals: List<RegionTotal>, extra: Tallies) -> List<RegionTotal> {
+  for position, tally in extra {
+    totals[position].tally = votes.added(totals[position].tally, tally)
   }
 
   totals
 }
 
-spec fn Scenario.is_added(self, region: Size, published: RegionTotal, total: RegionTotal) -> Bool {
+spec fn Scenario.is_added(
+  self,
+  estimate: Estimate,
+  region: Size,
+  published: RegionTotal,
+  total: RegionTotal,
+) -> Bool {
   total.precincts_reported == published.precincts_reported
     and total.tally.size == published.tally.size
     and every choice, count in published.tally {
-      total.tally[choice] == count + @votes_at(region, choice)
+      total.tally[choice]
+        == count + votes_in(estimate.guessed, region, choice) + @votes_at(region, choice)
     }
 }
 
 // Its one port can't keep or send anything, so only the connection that asks sees these votes.
-pub fn Scenario.list(self, election: Election, count: Count, listing: Listing, page: Page) -> Text
-    uses tasks {
-  // Assumed votes are never shown as published.
+pub fn Scenario.list(
+  self,
+  election: Election,
+  count: Count,
+  reported: Reported,
+  listing: Listing,
+  page: Page,
+) -> Text uses tasks {
+  // A scenario's votes are never shown as published.
   claim before Page.reply(used, shown, _, _) {
     used == page and shown == "count={count.number} view=scenario"
   }
 
   // WHATIF shows the pinned count with this scenario's votes added.
   claim before Results.new(_, totals, _) {
-    if listing is :results(_) { totals == @applied_to(count.totals) }
+    if listing is :results(_) {
+      totals == @applied_to(count.totals, @estimate(election, reported))
+    }
   }
 
   heading = "count={count.number} view=scenario"
   match listing {
     :assumed => @list_assumed(election, heading, page)
+    :guesses =>
+      views.compute(() => @guesses.list(election, @guesses.sources(reported), heading, page))
     :results(view) => views.compute(() => {
-      totals = @applied_to(count.totals)
+      totals = @applied_to(count.totals, @estimate(election, reported))
       Results(election, totals, heading).list(view, page)
     })
     :changes(region) => views.compute(() => {
       published = Results(election, count.totals, count.heading())
-      totals = @applied_to(count.totals)
+      totals = @applied_to(count.totals, @estimate(election, reported))
       Results(election, totals, heading).list_changes(published, region, page)
     })
   }

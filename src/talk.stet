@@ -7,6 +7,7 @@ import server/slots
 import ./baseline { Baseline }
 import ./counts { Count }
 import ./election { Election }
+import ./guesses
 import ./loading { Loader }
 import ./paging
 import ./protocol { Request }
@@ -19,8 +20,8 @@ const max_line_size = 256 << 10
 // The longest row is an award's, which names three candidates.
 const max_reply_size = paging.max_rows * 1_100
 
-// A connection holds a line, a pinned count and a scenario, and works on a third copy of the votes.
-// It holds a reply until its client has read it.
+// A connection holds a pinned count and a scenario, and works on a third copy of the votes. It also
+// holds either a line, or a reply until its client has read it.
 pub fn options(election: Election) -> listener.Options {
   choice_count = election.regions.sum(region => region.choices.size)
   listener.Options {
@@ -28,7 +29,9 @@ pub fn options(election: Election) -> listener.Options {
     request_read_timeout: 30s,
     shutdown_timeout: 4s,
     files_per_connection: 0,
-    memory_per_connection: max_line_size + max_reply_size + 3 * 8 * choice_count,
+    memory_per_connection: max(max_line_size, max_reply_size)
+      + guesses.max_memory
+      + 3 * 8 * choice_count,
   }
 }
 
@@ -68,7 +71,7 @@ fn next_line(edit connection: listener.Connection) -> List<u8> {
 fn converse(edit connection: listener.Connection, context: Context, edit line: List<u8>) {
   var session = Session {}
   loop {
-    var reply = session.respond(context, connection.socket, protocol.parse(line)) catch e {
+    var reply = session.respond(context, connection.socket, take_request(edit line)) catch e {
       match e {
         Rejection(reason) if reason.closes_connection() =>
           return connection.send("{reason.reply()}\n")
@@ -81,7 +84,7 @@ fn converse(edit connection: listener.Connection, context: Context, edit line: L
     }
 
     reply.push('\n')
-    connection.send(reply)
+    connection.send(replace(edit reply, ""))  // It's freed before the next line is read.
 
     // Otherwise the reply is held back while the requests behind it wait for the disk.
     connection.flush()
@@ -89,12 +92,17 @@ fn converse(edit connection: listener.Connection, context: Context, edit line: L
   }
 }
 
+// Frees the line, so that it isn't held along with the reply.
+fn take_request(edit line: List<u8>) -> Request { protocol.parse(replace(edit line, [])) }
+
 fn Session.respond(edit self, context: Context, socket: net.Conn, request: Request) -> Text {
-  // Only a report reaches the published count, only PIN moves the pin, and only ASSUME and CLEAR
-  // change the scenario.
+  // Only a report reaches the published count, only PIN moves the pin, and only ASSUME, GUESS and
+  // CLEAR change the scenario.
   claim if request is not :report(_, _, _) { Loader.commit never called }
   claim if request is not :pin(_) { identical(@pinned, old @pinned) }
-  claim if request is not :assume(_, _) | :clear { identical(@scenario, old @scenario) }
+  claim if request is not :assume(_, _) | :guess(_, _) | :clear {
+    identical(@scenario, old @scenario)
+  }
 
   // A connection becomes a loader only by signing in.
   claim if not identical(@loader, old @loader) { loading.authenticate returned _ }
@@ -148,7 +156,7 @@ fn Session.respond(edit self, context: Context, socket: net.Conn, request: Reque
   }
 
   // A scenario's listings use this connection's scenario and pin.
-  claim before Scenario.list(assumed, _, count, listing, page) {
+  claim before Scenario.list(assumed, _, count, _, listing, page) {
     identical(assumed, old @scenario)
       and identical(old @pinned, some(count))
       and identical(request, :list_scenario(listing, page))
@@ -195,12 +203,19 @@ fn Session.respond(edit self, context: Context, socket: net.Conn, request: Reque
       @scenario.assume(region, region.tally_of(named_votes))
       "OK"
     }
+    :guess(precinct, named_votes) => {
+      @scenario.guess(election, precinct, named_votes)
+      "OK"
+    }
     :clear => {
       @scenario = Scenario()
       "OK"
     }
     :list_published(listing, page) => @count().list(election, listing, page)
-    :list_scenario(listing, page) => @scenario.list(election, @count(), listing, page)
+    :list_scenario(listing, page) => {
+      reported = @count().reported(election, @scenario.regions_to_fill(listing))
+      @scenario.list(election, @count(), reported, listing, page)
+    }
   }
 }
 

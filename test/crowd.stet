@@ -7,7 +7,7 @@ import settings
 import tasks
 import server/listener
 import ./support/built_server { ask, start_server, token, with_client }
-import ./support/long_ballots { election_json, for_every_choice, precinct }
+import ./support/long_ballots { election_json, for_every_choice, party, precinct }
 
 // The connection stays open until this is dropped.
 type Client { socket: net.Conn, connection: listener.Connection }
@@ -22,8 +22,15 @@ fn full_report(version: Int) -> Text {
   "REPORT {precinct(0, 0)} {version} {for_every_choice(0, 7)}"
 }
 
-// If they were all let in, the replies that they don't read would take all the memory. They arrive
-// once the other clients are connected.
+fn fill_with_guesses(edit reader: Client) {
+  votes = List.filled_by(10, number => "{party(number)}=1").join(" ")
+  for number in 0..1_000 {
+    ask(edit reader.connection, "GUESS {precinct(0, number)} {votes}", "OK")
+  }
+}
+
+// If they were all let in, their guesses and the replies that they don't read would take all the
+// memory. They arrive once the other clients are connected.
 fn outlast_stalled_readers(port: net.Port) {
   var clients = List.filled_by(4, _ => sign_in_and_report(port))
   for edit client in clients { ask(edit client.connection, "PIN", "count=1") }
@@ -31,8 +38,10 @@ fn outlast_stalled_readers(port: net.Port) {
   var stalled = List<Client>()
   for _ in 0..64 {
     var reader = connect(port)
-    reader.connection.send("PIN\n{"AWARDS limit=1000\n".repeat(20)}")
+    reader.connection.send("PIN\n")
     if reader.connection.read_line(100) == "ERR full" { break }
+    fill_with_guesses(edit reader)
+    reader.connection.send("AWARDS limit=1000\n".repeat(20))
     stalled.push(reader)
   }
 
@@ -97,7 +106,7 @@ fn with_small_server<E>(port: net.Port, work: fn() fails E) {
 
 fn main() {
   port = settings.port("PORT") else panic("PORT isn't set")
-  io.save("big.json", election_json(1, precincts_each: 1))
+  io.save("big.json", election_json(1, precincts_each: 1_000))
 
   for request in ["PIN", "ASSUME r0", "CLEAR", "REGIONS", "CHANGES", "REPORT r0 1", "AUTH"] {
     with_small_server(port, () => report_while_full(port, request))
