@@ -45,7 +45,7 @@ pub fn is_sign_in(line: [u8]) -> Bool {
 fn is_command(word: Str) -> Bool {
   word is "AUTH" | "REPORT" | "PIN" | "PRECINCTS" | "PRECINCT" | "REGIONS" | "PARTIES"
     | "CANDIDATES" | "AWARDS" | "ASSUME" | "CLEAR" | "ASSUMED" | "WHATIF" | "CHANGES" | "GUESS"
-    | "GUESSES"
+    | "GUESSES" | "SOURCES"
 }
 
 fn parse_listing(words: [Str], page: Page) -> Request {
@@ -55,6 +55,7 @@ fn parse_listing(words: [Str], page: Page) -> Request {
     ["WHATIF", ..] => :list_scenario(:results(parse_view(words[1..])), page)
     ["ASSUMED"] => :list_scenario(:assumed, page)
     ["GUESSES"] => :list_scenario(:guesses, page)
+    ["SOURCES", region] => :list_scenario(:sources(parse_id(region)), page)
     ["CHANGES"] => :list_scenario(:changes(none), page)
     ["CHANGES", region] => :list_scenario(:changes(parse_id(region)), page)
     else => :list_published(:results(parse_view(words)), page)

@@ -22,7 +22,7 @@ pub type Scenario { assumed: Tallies = Map(), guesses: Guesses = Guesses() }
 // The votes that a scenario gives the precincts that one count lacks.
 data Estimate { guessed: Tallies }
 
-pub type Listing = results(View) | assumed | guesses | changes(region: Id?)
+pub type Listing = results(View) | assumed | guesses | sources(region: Id) | changes(region: Id?)
 
 spec fn votes_in(tallies: Tallies, region: Size, choice: Int) -> Int {
   tallies.get(region)?.get(choice) else 0
@@ -142,6 +142,13 @@ pub fn Scenario.list(
     :assumed => @list_assumed(election, heading, page)
     :guesses =>
       views.compute(() => @guesses.list(election, @guesses.sources(reported), heading, page))
+    :sources(region) => views.compute(() => {
+      rows = @source_rows(election.region(region), count.totals, @estimate(election, reported))
+      page.reply(heading, rows, row => {
+        "party={row.party} counted={row.counted} guessed={row.guessed} "
+          + "projected={row.projected} assumed={row.assumed} votes={row.votes()}"
+      })
+    })
     :results(view) => views.compute(() => {
       totals = @applied_to(count.totals, @estimate(election, reported))
       Results(election, totals, heading).list(view, page)
@@ -152,6 +159,31 @@ pub fn Scenario.list(
       Results(election, totals, heading).list_changes(published, region, page)
     })
   }
+}
+
+data SourceRow { party: Id, counted: Votes, guessed: Votes, projected: Votes, assumed: Votes }
+
+fn SourceRow.votes(self) -> Int { @counted + @guessed + @projected + @assumed }
+
+fn Scenario.source_rows(
+  self,
+  region: Region,
+  published: [RegionTotal],
+  estimate: Estimate,
+) -> List<SourceRow> {
+  guessed = tally_in(estimate.guessed, region)
+  assumed = tally_in(@assumed, region)
+  region.lists.map(list => SourceRow {
+    party: list.party,
+    counted: list.party_votes(published[region.position].tally),
+    guessed: list.party_votes(guessed),
+    projected: 0,
+    assumed: list.party_votes(assumed),
+  })
+}
+
+fn tally_in(tallies: Tallies, region: Region) -> Tally {
+  tallies.get(region.position) else region.empty_tally()
 }
 
 fn Scenario.list_assumed(self, election: Election, heading: Str, page: Page) -> Text {

@@ -1,6 +1,6 @@
 import tasks
 import server/scenarios { close, kill, start }
-import ./helpers { load_example, report, rows, send, with_server }
+import ./helpers { load_example, report, rows, send, send_all, with_server }
 
 with scenarios
 
@@ -36,6 +36,7 @@ test "every listing is headed with its count and its view, and starts where it's
     load_example()
     expect send("reader", "ASSUME north otter=1 eli=400 cleo=300") == "OK"
     expect send("reader", "ASSUME south hana=30 otter=10") == "OK"
+    send_all("reader", ["GUESS n1 ada=1", "GUESS s2"])
     for view in [
       "REGIONS", "PARTIES", "PARTIES north", "CANDIDATES north", "AWARDS", "AWARDS south",
     ] {
@@ -43,7 +44,7 @@ test "every listing is headed with its count and its view, and starts where it's
       expect_second_row("WHATIF {view}", "view=scenario")
     }
 
-    for listing in ["CHANGES", "CHANGES north", "ASSUMED"] {
+    for listing in ["CHANGES", "CHANGES north", "ASSUMED", "GUESSES", "SOURCES north"] {
       expect_second_row(listing, "view=scenario")
     }
 
@@ -58,6 +59,25 @@ fn expect_second_row(listing: Str, heading: Str) {
   expect whole[0] != whole[1]
   expect send("reader", "{listing} skip=1 limit=1")
     == "OK count=2 {heading} rows=1 of={whole.size} next={next}\n{whole[1]}"
+}
+
+test "SOURCES splits each party's votes, in ballot order" {
+  with_server(() => {
+    expect send("reader", "SOURCES south") == "ERR not-pinned"
+    load_example()
+    send_all("reader", [
+      "GUESS s1 gus=9",
+      "GUESS s2 wren=100 ivo=200",
+      "ASSUME south otter=1 hana=2",
+    ])
+    expect rows("reader", "SOURCES south") == [
+      "party=otter counted=60 guessed=0 projected=0 assumed=3 votes=63",
+      "party=wren counted=50 guessed=300 projected=0 assumed=0 votes=350",
+    ]
+    expect send("reader", "SOURCES") == "ERR bad-arguments"
+    expect send("reader", "SOURCES west") == "ERR no-such-region west"
+    expect send("reader", "WHATIF SOURCES south") == "ERR bad-arguments"
+  })
 }
 
 test "a rejected assumption leaves the scenario as it was" {
