@@ -22,6 +22,20 @@ pub fn with_server(election: Str = example_election, scenario: fn()) {
   )
 }
 
+// Like `with_server`, but with a baseline.
+pub fn with_baseline(
+  election: Str = example_election,
+  baseline: Str = example_baseline,
+  scenario: fn(),
+) {
+  files = [("election.json", election.bytes), ("baseline.json", baseline.bytes)]
+  scenarios.run(main.main, autostart: false, settings: [loaders_setting], files: files, () => {
+    scenarios.start(flags + ["--baseline", "baseline.json"])
+    sign_in("loader")
+    scenario()
+  })
+}
+
 // Sends a request on the named connection, which stays open. Returns the reply, which is empty if
 // there wasn't one.
 pub fn send(connection: Str, request: Str) -> Text {

@@ -58,7 +58,7 @@ fn main() {
   system.private_file_modes()
   options = cli.read<Options>("seats")
   election = read_election(options.election.path())
-  baseline = options.baseline.map(file => read_baseline(file.path(), election))
+  baseline = options.baseline.map(file => Frozen.of(read_baseline(file.path(), election)))
   loader_tokens = tokens.from_env()
   data: Path = options.data?.path() else "data"
   with saved_state.Store = saved_state_disk.open_in(database, data) {

@@ -14,6 +14,7 @@ pub type Request =
   | pin(count: Int?)
   | assume(region: Id, named_votes: Map<Id, Votes>)
   | guess(precinct: Id, named_votes: Map<Id, Votes>)
+  | project(is_on: Bool)
   | clear
   | list_published(counts.Listing, Page)
   | list_scenario(scenario.Listing, Page)
@@ -29,6 +30,8 @@ pub fn parse(line: [u8]) -> Request {
     ["PIN", count] => :pin(parse_number(count))
     ["ASSUME", region, ..] => :assume(parse_id(region), parse_votes(words[2..]))
     ["GUESS", precinct, ..] => :guess(parse_id(precinct), parse_votes(words[2..]))
+    ["PROJECT", "on"] => :project(true)
+    ["PROJECT", "off"] => :project(false)
     ["CLEAR"] => :clear
     [word, ..] if is_command(word) => {
       first_option = words.find_where(each => each.has('=')) else words.size
@@ -45,7 +48,7 @@ pub fn is_sign_in(line: [u8]) -> Bool {
 fn is_command(word: Str) -> Bool {
   word is "AUTH" | "REPORT" | "PIN" | "PRECINCTS" | "PRECINCT" | "REGIONS" | "PARTIES"
     | "CANDIDATES" | "AWARDS" | "ASSUME" | "CLEAR" | "ASSUMED" | "WHATIF" | "CHANGES" | "GUESS"
-    | "GUESSES" | "SOURCES"
+    | "GUESSES" | "SOURCES" | "PROJECT"
 }
 
 fn parse_listing(words: [Str], page: Page) -> Request {

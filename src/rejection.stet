@@ -9,6 +9,7 @@ pub type Rejection =
   | not_a_loader
   | too_many_votes
   | too_many_guesses
+  | no_baseline
   | not_pinned
   | not_reported
   | no_such_count
@@ -29,6 +30,7 @@ pub fn Rejection.reply(self) -> Text {
     :not_a_loader => "ERR not-a-loader"
     :too_many_votes => "ERR too-many-votes"
     :too_many_guesses => "ERR too-many-guesses"
+    :no_baseline => "ERR no-baseline"
     :not_pinned => "ERR not-pinned"
     :not_reported => "ERR not-reported"
     :no_such_count => "ERR no-such-count"

@@ -1,9 +1,11 @@
 // One analyst's hypothetical votes. A scenario is a plain value that its connection owns, and it's
 // never saved.
 import tasks
+import ./baseline { Baseline }
 import ./counts { Count, Reported }
 import ./election { Election, Region }
 import ./election_file { Id }
+import ./forecast
 import ./guesses { Guesses }
 import ./paging { Page }
 import ./rejection { Rejection }
@@ -17,10 +19,14 @@ const max_assumed_votes = 1_000_000_000
 // The tallies are keyed by their region's position.
 type Tallies = Map<Size, Tally>
 
-pub type Scenario { assumed: Tallies = Map(), guesses: Guesses = Guesses() }
+pub type Scenario {
+  assumed: Tallies = Map(),
+  guesses: Guesses = Guesses(),
+  baseline: Frozen<Baseline>? = none,  // This is none while projection is off.
+}
 
 // The votes that a scenario gives the precincts that one count lacks.
-data Estimate { guessed: Tallies }
+data Estimate { guessed: Tallies, projected: Tallies }
 
 pub type Listing = results(View) | assumed | guesses | sources(region: Id) | changes(region: Id?)
 
@@ -68,19 +74,28 @@ pub fn Scenario.guess(edit self, election: Election, precinct: Id, named_votes: 
   @guesses.set(location, election.regions[location.region].tally_of(named_votes))
 }
 
+pub fn Scenario.project_from(edit self, baseline: Frozen<Baseline>?) { @baseline = baseline }
+
 // The positions of the regions where this listing has to know which precincts have reported.
-pub fn Scenario.regions_to_fill(self, listing: Listing) -> List<Size> {
-  if listing is :assumed { [] } else { @guesses.regions() }
+pub fn Scenario.regions_to_fill(self, election: Election, listing: Listing) -> List<Size> {
+  if listing is :assumed { return [] }
+  if @baseline is none { @guesses.regions() } else { election.regions.map(each => each.position) }
 }
 
-fn Scenario.estimate(self, election: Election, reported: Reported) -> Estimate {
+fn Scenario.estimate(self, election: Election, count: Count, reported: Reported) -> Estimate {
   sources = @guesses.sources(reported)
-  var guessed = Tallies()
+  var guessed = Tallies(), projected = Tallies()
   for position, precincts in sources {
     guessed[position] = @guesses.total(election.regions[position], precincts)
   }
 
-  Estimate { guessed }
+  if @baseline is some(baseline) {
+    for position, tally in take forecast.project(election, baseline, count.totals, sources) {
+      projected[position] = tally
+    }
+  }
+
+  Estimate { guessed, projected }
 }
 
 // Returns a copy of the published totals with the estimated and the assumed votes added.
@@ -90,7 +105,8 @@ fn Scenario.applied_to(self, published: [RegionTotal], estimate: Estimate) -> Li
     @is_added(estimate, position, total, result[position])
   }
 
-  with_votes(with_votes(copy published, estimate.guessed), @assumed)
+  estimated = with_votes(with_votes(copy published, estimate.guessed), estimate.projected)
+  with_votes(estimated, @assumed)
 }
 
 fn with_votes(take totals: List<RegionTotal>, extra: Tallies) -> List<RegionTotal> {
@@ -112,7 +128,10 @@ spec fn Scenario.is_added(
     and total.tally.size == published.tally.size
     and every choice, count in published.tally {
       total.tally[choice]
-        == count + votes_in(estimate.guessed, region, choice) + @votes_at(region, choice)
+        == count
+          + votes_in(estimate.guessed, region, choice)
+          + votes_in(estimate.projected, region, choice)
+          + @votes_at(region, choice)
     }
 }
 
@@ -133,7 +152,7 @@ pub fn Scenario.list(
   // WHATIF shows the pinned count with this scenario's votes added.
   claim before Results.new(_, totals, _) {
     if listing is :results(_) {
-      totals == @applied_to(count.totals, @estimate(election, reported))
+      totals == @applied_to(count.totals, @estimate(election, count, reported))
     }
   }
 
@@ -143,19 +162,20 @@ pub fn Scenario.list(
     :guesses =>
       views.compute(() => @guesses.list(election, @guesses.sources(reported), heading, page))
     :sources(region) => views.compute(() => {
-      rows = @source_rows(election.region(region), count.totals, @estimate(election, reported))
+      rows =
+        @source_rows(election.region(region), count.totals, @estimate(election, count, reported))
       page.reply(heading, rows, row => {
         "party={row.party} counted={row.counted} guessed={row.guessed} "
           + "projected={row.projected} assumed={row.assumed} votes={row.votes()}"
       })
     })
     :results(view) => views.compute(() => {
-      totals = @applied_to(count.totals, @estimate(election, reported))
+      totals = @applied_to(count.totals, @estimate(election, count, reported))
       Results(election, totals, heading).list(view, page)
     })
     :changes(region) => views.compute(() => {
       published = Results(election, count.totals, count.heading())
-      totals = @applied_to(count.totals, @estimate(election, reported))
+      totals = @applied_to(count.totals, @estimate(election, count, reported))
       Results(election, totals, heading).list_changes(published, region, page)
     })
   }
@@ -172,12 +192,13 @@ fn Scenario.source_rows(
   estimate: Estimate,
 ) -> List<SourceRow> {
   guessed = tally_in(estimate.guessed, region)
+  projected = tally_in(estimate.projected, region)
   assumed = tally_in(@assumed, region)
   region.lists.map(list => SourceRow {
     party: list.party,
     counted: list.party_votes(published[region.position].tally),
     guessed: list.party_votes(guessed),
-    projected: 0,
+    projected: list.party_votes(projected),
     assumed: list.party_votes(assumed),
   })
 }

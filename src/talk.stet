@@ -44,7 +44,7 @@ pub fn reader_limit(election: Election) -> slots.Limit {
 // What all connections share. None of it changes.
 pub data Context {
   election: Election,
-  baseline: Baseline?,
+  baseline: Frozen<Baseline>?,
   loader_tokens: config.Tokens,
   readers: slots.Limit,
 }
@@ -96,11 +96,11 @@ fn converse(edit connection: listener.Connection, context: Context, edit line: L
 fn take_request(edit line: List<u8>) -> Request { protocol.parse(replace(edit line, [])) }
 
 fn Session.respond(edit self, context: Context, socket: net.Conn, request: Request) -> Text {
-  // Only a report reaches the published count, only PIN moves the pin, and only ASSUME, GUESS and
-  // CLEAR change the scenario.
+  // Only a report reaches the published count, only PIN moves the pin, and only ASSUME, GUESS,
+  // PROJECT and CLEAR change the scenario.
   claim if request is not :report(_, _, _) { Loader.commit never called }
   claim if request is not :pin(_) { identical(@pinned, old @pinned) }
-  claim if request is not :assume(_, _) | :guess(_, _) | :clear {
+  claim if request is not :assume(_, _) | :guess(_, _) | :project(_) | :clear {
     identical(@scenario, old @scenario)
   }
 
@@ -207,13 +207,18 @@ fn Session.respond(edit self, context: Context, socket: net.Conn, request: Reque
       @scenario.guess(election, precinct, named_votes)
       "OK"
     }
+    :project(is_on) => {
+      if is_on and context.baseline is none { fail Rejection.no_baseline }
+      @scenario.project_from(if is_on { context.baseline } else { none })
+      "OK"
+    }
     :clear => {
       @scenario = Scenario()
       "OK"
     }
     :list_published(listing, page) => @count().list(election, listing, page)
     :list_scenario(listing, page) => {
-      reported = @count().reported(election, @scenario.regions_to_fill(listing))
+      reported = @count().reported(election, @scenario.regions_to_fill(election, listing))
       @scenario.list(election, @count(), reported, listing, page)
     }
   }
