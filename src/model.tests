@@ -3,7 +3,7 @@
 // be. Votes are few, so ties and thresholds come up all the time.
 import sim
 import server/scenarios { kill, start }
-import ./helpers { field, send, sign_in, with_server }
+import ./helpers { field, send, sign_in, with_baseline, with_server }
 
 with scenarios
 
@@ -243,8 +243,8 @@ fn swap_partner(bids: [Bid], at: Int, others: [Bid]) -> Bid? {
   others.filter(other => other.party == bids[at].party).get(nth)
 }
 
-fn Law.change_rows(self, district: District, ballots: Ballots, assumed: Ballots) -> List<Text> {
-  (before, after) = (@seated(district, ballots), @seated(district, ballots + assumed))
+fn Law.change_rows(self, district: District, ballots: Ballots, added: Ballots) -> List<Text> {
+  (before, after) = (@seated(district, ballots), @seated(district, ballots + added))
   (losers, gainers) = (without(before, after), without(after, before))
   var from = List<Bid>(), to = List<Bid>()
   for at, gainer in gainers {
@@ -266,10 +266,111 @@ fn District.assumed_rows(self, assumed: Ballots) -> List<Text> {
     .map(choice => "region={@id} choice={choice} votes={@votes_for(choice, assumed)}")
 }
 
-// ## The comparison
+// ## The model's scenario
 
-// A connection, and what the model remembers of it.
-data Reader { name: Text, count: Int = 0, assumed: Ballots = [] }
+// Each precinct's usual votes, as list votes.
+type Usual = Map<Text, Ballots>
+
+// A party often has no votes in one of a district's precincts, so that every kind of pace is used.
+fn Law.random_baseline(self) -> Usual {
+  var usual = Usual()
+  for district in @districts {
+    for slate in district.slates {
+      counts = [[0, 3], [2, 0], [3, 1], [2, 3]][Sim.below(4)]
+      for at, precinct in district.precincts() {
+        usual.get_or_insert(precinct, []).grow_by(counts[at], "{district.id}/{slate.party}")
+      }
+    }
+  }
+
+  usual
+}
+
+fn Law.baseline_json(self, usual: Usual) -> Text {
+  members = @districts.flat_map(district => district.precincts().map(precinct => {
+    counts = district.slates.map(slate => {
+      "\"{slate.party}\":{district.votes_for(slate.party, usual[precinct])}"
+    })
+
+    "\"{precinct}\":\{{counts.reversed().join(",")}}"
+  }))
+
+  "\{{members.reversed().join(",")}}"
+}
+
+// A connection, and what the model remembers of it. It has a baseline while it's projecting.
+data Reader {
+  name: Text,
+  count: Int = 0,
+  assumed: Ballots = [],
+  guesses: Map<Text, Ballots> = Map(),
+  baseline: Usual? = none,
+}
+
+fn ballots_where(precincts: Map<Text, Ballots>, is_wanted: fn(Text) -> Bool) -> Ballots {
+  precincts.keys().filter(is_wanted).flat_map(precinct => precincts[precinct])
+}
+
+fn Reader.guessed(self, filings: Filings) -> Ballots {
+  ballots_where(@guesses, precinct => not filings.has(precinct))
+}
+
+fn Law.projected(self, reader: Reader, filings: Filings) -> Ballots {
+  usual = reader.baseline else return []
+  published = ballots_in(filings)
+  behind = ballots_where(usual, id => filings.has(id))
+  ahead = ballots_where(usual, id => not filings.has(id) and not reader.guesses.has(id))
+  var ballots = Ballots()
+  for district in @districts {
+    for Slate { party, candidates } in district.slates {
+      counted = district.party_votes(party, published)
+      paces = [
+        (counted, district.party_votes(party, behind)),
+        (@party_votes(party, published), @party_votes(party, behind)),
+      ]
+      (votes, divisor) = paces.first_where(pace => pace.1 != 0) else (1, 1)
+      projected = district.party_votes(party, ahead) * votes / divisor
+      end = ballots.size + projected
+      for id in candidates {
+        own = district.votes_for(id, published)
+        if own > 0 {
+          ballots.grow_by(projected * own / counted, "{district.id}/{id}")
+        }
+      }
+
+      ballots.grow_to(end, "{district.id}/{party}")
+    }
+  }
+
+  ballots
+}
+
+fn Law.added_by(self, reader: Reader, filings: Filings) -> Ballots {
+  reader.guessed(filings) + @projected(reader, filings) + reader.assumed
+}
+
+fn Law.source_rows(self, district: District, reader: Reader, filings: Filings) -> List<Text> {
+  sources: List<Ballots> = [
+    ballots_in(filings),
+    reader.guessed(filings),
+    @projected(reader, filings),
+    reader.assumed,
+  ]
+  district.slates.map(slate => {
+    votes = sources.map(ballots => district.party_votes(slate.party, ballots))
+    "party={slate.party} counted={votes[0]} guessed={votes[1]} projected={votes[2]} "
+      + "assumed={votes[3]} votes={votes.sum()}"
+  })
+}
+
+fn Law.guess_rows(self, reader: Reader, filings: Filings) -> List<Text> {
+  @districts.flat_map(district => district.precincts()).filter_map(id => {
+    reader.guesses.get(id)
+      .map(ballots => "precinct={id} votes={ballots.size} used={not filings.has(id)}")
+  })
+}
+
+// ## The comparison
 
 // Follows a listing to its end in pages of a random size, and compares each whole reply.
 fn Reader.expect_pages(self, listing: Str, view: Str, expected: [Text]) {
@@ -284,7 +385,12 @@ fn Reader.expect_pages(self, listing: Str, view: Str, expected: [Text]) {
 
 fn Law.expect_results(self, reader: Reader, filings: Filings, is_scenario: Bool) {
   (prefix, view) = if is_scenario { ("WHATIF ", "scenario") } else { ("", "published") }
-  ballots = if is_scenario { ballots_in(filings) + reader.assumed } else { ballots_in(filings) }
+  ballots = if is_scenario {
+    ballots_in(filings) + @added_by(reader, filings)
+  } else {
+    ballots_in(filings)
+  }
+
   var listings: List<(Text, List<Text>)> = [
     ("REGIONS", @districts.map(district => @region_row(district, filings, ballots))),
     ("PARTIES", parties.map(party => @national_party_row(party, ballots))),
@@ -302,11 +408,18 @@ fn Law.expect_results(self, reader: Reader, filings: Filings, is_scenario: Bool)
 fn Law.expect_scenario(self, reader: Reader, filings: Filings) {
   assumed_rows = @districts.flat_map(district => district.assumed_rows(reader.assumed))
   reader.expect_pages("ASSUMED", "scenario", assumed_rows)
+  reader.expect_pages("GUESSES", "scenario", @guess_rows(reader, filings))
 
-  changes = @districts.map(district => @change_rows(district, ballots_in(filings), reader.assumed))
+  added = @added_by(reader, filings)
+  changes = @districts.map(district => @change_rows(district, ballots_in(filings), added))
   reader.expect_pages("CHANGES", "scenario", changes.flat_map(rows => rows))
   for at, district in @districts {
     reader.expect_pages("CHANGES {district.id}", "scenario", changes[at])
+    reader.expect_pages(
+      "SOURCES {district.id}",
+      "scenario",
+      @source_rows(district, reader, filings),
+    )
   }
 }
 
@@ -367,9 +480,22 @@ fn Reader.assume_at_random(edit self, law: Law) {
   @assumed.append(ballots)
 }
 
+fn Reader.guess_at_random(edit self, law: Law) {
+  district = law.districts[Sim.below(2)]
+  precinct = district.precincts()[Sim.below(2)]
+  (ballots, words) = district.random_votes()
+  expect send(@name, "GUESS {precinct}{words}") == "OK"
+  @guesses[precinct] = ballots
+}
+
+fn Reader.project(edit self, baseline: Usual?) {
+  expect send(@name, if baseline is none { "PROJECT off" } else { "PROJECT on" }) == "OK"
+  @baseline = baseline
+}
+
 fn Reader.clear(edit self) {
   expect send(@name, "CLEAR") == "OK"
-  @assumed.clear()
+  self = Reader { name: @name, count: @count }
 }
 
 test "any count, with or without a scenario, agrees with the model" (
@@ -409,6 +535,35 @@ test "any count, with or without a scenario, agrees with the model" (
 
     readers[0].pin(history.size - 1)
     law.expect_results(readers[0], history[history.size - 1], is_scenario: false)
+  })
+}
+
+test "an early count, with guesses and a projection, agrees with the model" (
+  is_dhondt: Bool,
+  favors_votes: Bool,
+) {
+  set_time_limit(120s)
+  districts: List<District> = [random_district("a"), random_district("b")]
+  law = Law { is_dhondt, favors_votes, tenths: Sim.below(4), districts }
+  usual = law.random_baseline()
+  with_baseline(law.as_json(), law.baseline_json(usual), () => {
+    var history: List<Filings> = [Filings()], reader = Reader { name: "loader" }
+    reader.project(usual)
+    for _ in 0..Sim.below(4) { law.report_at_random(reader.name, edit history) }
+    reader.pin(history.size - 1)
+    for _ in 0..5 {
+      match Sim.below(20) {
+        0 => reader.clear()
+        1 => reader.project(none)
+        2..=5 => reader.project(usual)
+        6..=9 => reader.guess_at_random(law)
+        10..=12 => reader.assume_at_random(law)
+        13..=15 => reader.pin(sim.one_of([history.size - 1, Sim.below(history.size)]))
+        else => law.report_at_random(reader.name, edit history)
+      }
+    }
+
+    law.expect_every_listing(reader, history[reader.count])
   })
 }
 

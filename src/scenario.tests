@@ -1,6 +1,6 @@
 import tasks
 import server/scenarios { close, kill, start }
-import ./helpers { load_example, report, rows, send, send_all, with_server }
+import ./helpers { load_example, report, rows, send, send_all, with_baseline, with_server }
 
 with scenarios
 
@@ -178,17 +178,20 @@ const scenario_requests: List<Text> = [
   "ASSUME north fay=1",
   "WHATIF AWARDS",
   "CHANGES",
+  "SOURCES north",
+  "GUESSES",
   "CLEAR",
 ]
 
 test "a full scenario changes no published reply or refusal, and none that others get" {
-  with_server(() => {
+  with_baseline(() => {
     load_example()
     own = replies_to("loader", published_requests)
     others = replies_to("reader", published_requests + scenario_requests)
     expect send("loader", "ASSUME north eli=1000000000") == "OK"
     expect send("loader", "ASSUME south ivo=1000000000") == "OK"
     expect rows("loader", "CHANGES").size == 3
+    send_all("loader", ["GUESS n2 ada=1000000000", "PROJECT on"])
 
     expect replies_to("loader", published_requests) == own
     expect replies_to("reader", published_requests + scenario_requests) == others
