@@ -23,9 +23,14 @@ pub fn with_client<E>(port: net.Port, work: fn(edit listener.Connection) fails E
 }
 
 // The election has to be in big.json.
-pub fn start_server(port: net.Port, settings: List<exec.EnvVar> = []) -> exec.Child {
+pub fn start_server(
+  port: net.Port,
+  settings: List<exec.EnvVar> = [],
+  flags: List<Text> = [],
+) -> exec.Child {
   program = Env.get("PROGRAM") else panic("PROGRAM isn't set")
-  command = exec.any_program(program, ["--listen", "127.0.0.1:{port}", "--election", "big.json"])
+  required: List<Text> = ["--listen", "127.0.0.1:{port}", "--election", "big.json"]
+  command = exec.any_program(program, required + flags)
   loaders = exec.EnvVar { name: "LOADERS", value: "desk:made-up-token-for-tests" }
   :started(server) = exec.start(command, exec.Start {
     output: :pipe,

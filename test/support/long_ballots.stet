@@ -1,6 +1,6 @@
 // Elections whose regions have the most seats and the longest ballot, ids and names allowed.
 
-const parties = 200
+pub const parties = 200
 pub const list_size = 25
 pub const choices = parties * (list_size + 1)
 
