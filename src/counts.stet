@@ -47,6 +47,8 @@ pub fn Count.heading(self) -> Text { "count={@number} view=published" }
 
 // PIN leaves this for the listings that need it, so that other readers don't wait for it.
 pub fn Count.reported(self, election: Election, regions: [Size]) -> Reported {
+  claim before State.reported_at(_, _, _, count) { count == @number }
+
   var reported = Reported()
   for position in regions {
     precincts = store.read_state(database.state(), state => {

@@ -39,15 +39,40 @@ pub spec fn Scenario.votes_at(self, region: Size, choice: Int) -> Int {
 }
 
 pub spec fn Scenario.is_empty(self) -> Bool {
-  every region: Size, choice: Size { @votes_at(region, choice) == 0 }
+  @guesses.is_empty()
+    and @baseline is none
+    and every region: Size, choice: Size { @votes_at(region, choice) == 0 }
 }
 
 // Whether this is `before` with just those votes added.
 pub spec fn Scenario.extends(self, before: Scenario, region: Region, tally: Tally) -> Bool {
-  every position: Size, choice: Size {
+  identical(self, Scenario { ..before, assumed: @assumed }) and every position: Size, choice: Size {
     extra = if position == region.position { tally.get(choice) else 0 } else { 0 }
     @votes_at(position, choice) == before.votes_at(position, choice) + extra
   }
+}
+
+// Whether this is `before`, but with those votes as that precinct's guess.
+pub spec fn Scenario.adds_guess(
+  self,
+  before: Scenario,
+  election: Election,
+  precinct: Id,
+  named_votes: Map<Id, Votes>,
+) -> Bool {
+  at = election.locate(precinct) else return false
+  region = election.regions.get(at.region) else return false
+  region.precincts.get(at.precinct) == precinct
+    and identical(self, Scenario { ..before, guesses: @guesses })
+    and @guesses.has(at)
+    and @guesses.differs_only_at(before.guesses, at)
+    and every choice, position in region.choices {
+      @guesses.votes_at(at, position) == (named_votes.get(choice) else 0)
+    }
+}
+
+pub spec fn Scenario.sets_baseline(self, before: Scenario, baseline: Frozen<Baseline>?) -> Bool {
+  identical(self, Scenario { ..before, baseline })
 }
 
 pub fn Scenario.new() -> Scenario {
@@ -70,6 +95,12 @@ pub fn Scenario.assume(edit self, region: Region, tally: Tally) uses nothing {
 
 pub fn Scenario.guess(edit self, election: Election, precinct: Id, named_votes: Map<Id, Votes>)
     uses nothing {
+  claim if succeeds {
+    @adds_guess(old self, election, precinct, named_votes)
+  } else {
+    identical(self, old self)
+  }
+
   location = election.locate(precinct) else fail Rejection.no_such_precinct(precinct)
   @guesses.set(location, election.regions[location.region].tally_of(named_votes))
 }
@@ -83,6 +114,14 @@ pub fn Scenario.regions_to_fill(self, election: Election, listing: Listing) -> L
 }
 
 fn Scenario.estimate(self, election: Election, count: Count, reported: Reported) -> Estimate {
+  // Once all of a region's precincts have reported, nothing is guessed or projected there.
+  claim every region, precincts in reported {
+    precincts.has(false) or every choice: Size {
+      votes_in(result.guessed, region, choice) == 0
+        and votes_in(result.projected, region, choice) == 0
+    }
+  }
+
   sources = @guesses.sources(reported)
   var guessed = Tallies(), projected = Tallies()
   for position, precincts in sources {
@@ -105,16 +144,37 @@ fn Scenario.applied_to(self, published: [RegionTotal], estimate: Estimate) -> Li
     @is_added(estimate, position, total, result[position])
   }
 
-  estimated = with_votes(with_votes(copy published, estimate.guessed), estimate.projected)
-  with_votes(estimated, @assumed)
+  var totals = copy published
+  add_votes(edit totals, estimate.guessed)
+  add_votes(edit totals, estimate.projected)
+  add_votes(edit totals, @assumed)
+  totals
 }
 
-fn with_votes(take totals: List<RegionTotal>, extra: Tallies) -> List<RegionTotal> {
+fn add_votes(edit totals: List<RegionTotal>, extra: Tallies) {
+  claim totals.size == (old totals).size
+  claim every region, was in old totals { is_raised(totals[region], was, extra, region) }
+
   for position, tally in extra {
+    invariant totals.size == (old totals).size
+    invariant every region, was in old totals {
+      if _rest.has(region) {
+        totals[region] == was
+      } else {
+        is_raised(totals[region], was, extra, region)
+      }
+    }
+
     totals[position].tally = votes.added(totals[position].tally, tally)
   }
+}
 
-  totals
+spec fn is_raised(total: RegionTotal, was: RegionTotal, extra: Tallies, region: Size) -> Bool {
+  total.precincts_reported == was.precincts_reported
+    and total.tally.size == was.tally.size
+    and every choice, count in was.tally {
+      total.tally[choice] == count + votes_in(extra, region, choice)
+    }
 }
 
 spec fn Scenario.is_added(

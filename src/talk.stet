@@ -162,6 +162,8 @@ fn Session.respond(edit self, context: Context, socket: net.Conn, request: Reque
       and identical(request, :list_scenario(listing, page))
   }
 
+  claim before Count.reported(count, _, _) { identical(old @pinned, some(count)) }
+
   claim before Scenario.assume(_, region, tally) {
     request is :assume(id, named_votes)
       and region.id == id
@@ -179,6 +181,17 @@ fn Session.respond(edit self, context: Context, socket: net.Conn, request: Reque
     }
   }
 
+  claim if request is :guess(precinct, named_votes) and succeeds {
+    @scenario.adds_guess(old @scenario, context.election, precinct, named_votes)
+  }
+
+  claim if request is :project(is_on) {
+    fails == (is_on and context.baseline is none)
+      and (fails
+        or @scenario.sets_baseline(old @scenario, if is_on { context.baseline } else { none }))
+  }
+
+  claim if fails { identical(@scenario, old @scenario) }
   claim if request is :clear { succeeds and @scenario.is_empty() }
 
   election = context.election
