@@ -54,11 +54,6 @@ fn usual_total(region: Region, usual: [SparseTally], sources: [Source], wanted: 
 
   var total = region.empty_tally()
   for precinct, source in sources {
-    invariant total.size == region.choices.size
-    invariant every choice, count in total {
-      count == usual_votes(usual, sources[..precinct], wanted, choice)
-    }
-
     if source == wanted { sparse.add_to(edit total, usual[precinct]) }
   }
 

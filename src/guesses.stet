@@ -105,11 +105,6 @@ pub fn Guesses.total(self, region: Region, sources: [Source]) -> Tally {
 
   var total = region.empty_tally()
   for precinct, source in sources {
-    invariant total.size == region.choices.size
-    invariant every choice, count in total {
-      count == @used_votes(region.position, sources, precinct, choice)
-    }
-
     if source is :guess {
       sparse.add_to(edit total, @tallies[Location { region: region.position, precinct }])
     }

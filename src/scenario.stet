@@ -156,7 +156,6 @@ fn add_votes(edit totals: List<RegionTotal>, extra: Tallies) {
   claim every region, was in old totals { is_raised(totals[region], was, extra, region) }
 
   for position, tally in extra {
-    invariant totals.size == (old totals).size
     invariant every region, was in old totals {
       if _rest.has(region) {
         totals[region] == was

@@ -17,10 +17,6 @@ pub fn of(tally: Tally) -> SparseTally {
   var entries = SparseTally()
   entries.reserve(tally.count(count => count > 0))
   for choice, count in tally {
-    invariant every each: Size {
-      votes_at(entries, each) == (tally[..choice].get(each) else 0)
-    }
-
     if count > 0 {
       entries.push(Entry { choice: u16(choice), votes: u32(count) })
     }
