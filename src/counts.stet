@@ -1,6 +1,7 @@
 // A published count that a reader has pinned, and the precinct reports behind it.
 import server/saved_state
 import server/store
+import ./arrivals { Arrivals }
 import ./election { Election }
 import ./election_file { Id }
 import ./paging { Page }
@@ -47,14 +48,13 @@ pub fn Count.heading(self) -> Text { "count={@number} view=published" }
 
 // PIN leaves this for the listings that need it, so that other readers don't wait for it.
 pub fn Count.reported(self, election: Election, regions: [Size]) -> Reported {
-  claim before State.reported_at(_, _, _, count) { count == @number }
+  claim before Arrivals.reported(_, count) { count == @number }
+
+  if not regions.is_empty() { arrivals.catch_up(election, @number) }
 
   var reported = Reported()
   for position in regions {
-    precincts = store.read_state(database.state(), state => {
-      state.reported_at(election, election.regions[position], @number)
-    })
-
+    precincts = Arrivals.reported(position, @number)
     if precincts.count(each => each) != @totals[position].precincts_reported {
       panic("the index of reports disagrees with the region's totals")
     }

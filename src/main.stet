@@ -10,6 +10,7 @@ import server/config
 import server/listener
 import server/saved_state
 import server/saved_state_disk
+import ./arrivals { Arrivals, FirstCounts }
 import ./baseline { Baseline }
 import ./election { Election }
 import ./election_file
@@ -68,6 +69,8 @@ fn main() {
 
     readers = talk.reader_limit(election)
     context = talk.Context { election, baseline, loader_tokens, readers }
-    database.upkeep().run(() => serve(options.listen, context))
+    with Arrivals = FirstCounts(election) {
+      database.upkeep().run(() => serve(options.listen, context))
+    }
   }
 }

@@ -110,7 +110,8 @@ pub fn Scenario.project_from(edit self, baseline: Frozen<Baseline>?) { @baseline
 // The positions of the regions where this listing has to know which precincts have reported.
 pub fn Scenario.regions_to_fill(self, election: Election, listing: Listing) -> List<Size> {
   if listing is :assumed { return [] }
-  if @baseline is none { @guesses.regions() } else { election.regions.map(each => each.position) }
+  if listing is :guesses or @baseline is none { return @guesses.regions() }
+  election.regions.map(region => region.position)
 }
 
 fn Scenario.estimate(self, election: Election, count: Count, reported: Reported) -> Estimate {

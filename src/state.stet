@@ -12,9 +12,6 @@ import ./votes { Tally }
 // This is enough for a first version that's a time in milliseconds.
 const max_version_jump = 10_000_000_000_000
 
-// Reading this many keys from an index takes about as long as seeking to the first of them.
-const keys_per_seek = 32
-
 pub type CountNumber = Int where it >= 0
 pub type Version = Int where it >= 1
 
@@ -32,10 +29,10 @@ pub type State {
 }
 
 // The index tells who has reported without reading the reports, which may take gigabytes.
-data ReportIndexes { region: store.Index<Text> }
+data ReportIndexes { count: store.Index<Int> }
 
 ReportIndexes is store.Indexes<(Text, Int), Report> {
-  fn add_keys(edit self, _key: (Text, Int), report: Report) { @region.add(report.region) }
+  fn add_keys(edit self, key: (Text, Int), _report: Report) { @count.add(key.1) }
 }
 
 pub State is store.Tables
@@ -144,25 +141,9 @@ pub fn State.totals_at(self, election: Election, count: CountNumber) -> List<Reg
   totals
 }
 
-// Returns whether each of the region's precincts had reported by that count.
-pub fn State.reported_at(
-  self,
-  election: Election,
-  region: Region,
-  count: CountNumber,
-) -> List<Bool> {
-  var reported = List.filled(region.precincts.size, false), done = ""
-  loop {
-    // Each batch skips the rest of the last precinct's corrections, which may be any number.
-    rest = @reports.all_with_key(it => it.region, region.id).after((done, Int.max_value()))
-    keys = rest.limit(keys_per_seek).keys()
-    for (precinct, entered) in keys {
-      location = election.locate(precinct) else panic("the store holds another election")
-      if entered <= count { reported[location.precinct] = true }
-    }
-
-    done = keys.last()?.0 else return reported
-  }
+// Returns the precinct that reported in each count after that one, for up to `limit` counts.
+pub fn State.precincts_after(self, count: CountNumber, limit: Size) -> List<Text> {
+  @reports.all_by(it => it.count).after(count).limit(limit).keys().map(key => key.0)
 }
 
 // ## Committing

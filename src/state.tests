@@ -1,4 +1,3 @@
-import sim
 import ./helpers { example_election }
 
 fn commit_south(edit state: State, precinct: Id, version: Version, tally: Tally) {
@@ -91,24 +90,5 @@ test "a huge version from before jumps were limited can be repeated and correcte
   expect state.commit(election, "s1", largest, [7]).effect == :replaced
 }
 
-test "in every count, the precincts that have reported are those with a report" (is_busy: Bool) {
-  set_time_limit(120s)
-  ids = List.filled_by(2 * keys_per_seek, number => "\"s{number}\"").join(",")
-  election = Election.parse(example_election.replace(`"s1", "s2"`, ids))
-  precincts = election.regions.flat_map(region => region.precincts)
-  var state = State {}
-
-  // A busy precinct's corrections fill more than a batch of keys.
-  busy = sim.one_of(precincts)
-  for version in 1..=3 * keys_per_seek {
-    precinct = if is_busy and version % 2 == 0 { busy } else { sim.one_of(precincts) }
-    _ = state.commit(election, precinct, version, [0])
-  }
-
-  for region in election.regions {
-    for count in 0..=state.latest {
-      expect state.reported_at(election, region, count)
-        == region.precincts.map(precinct => state.report_at(precinct, count) is not none)
-    }
-  }
-}
+// Other modules' tests can't build one.
+pub fn empty() -> State { State {} }
