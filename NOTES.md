@@ -1,7 +1,7 @@
 # Notes
 
 ## Open questions
-None.
+- **Should an emptied report set a pace?** The ticket says that it counts as reported, so it does. If it's the only report in its region, every party with baseline votes in that precinct is projected no votes there. If it's the only one in the nation, they're projected none anywhere.
 
 ## Rules that must always hold
 1. A corrected precinct replaces its earlier report exactly once, however often, late or concurrently it's sent.
@@ -35,6 +35,7 @@ None.
 - A guess is kept after its precinct reports, and may be made for one that already has. It counts toward both limits even while it's unused, and one with no votes counts among the 1,000. Only `CLEAR` drops it.
 - The limits on guesses are tested without the guess that's being replaced, which stays if the new one is refused. A bad precinct or bad votes are named before `ERR too-many-guesses`.
 - A baseline's votes are whole numbers, 0 or more. A precinct may have none at all, but can't name a party that has no list there, even with 0.
+- A baseline file that can't be read stops the server with code 1, as an election file does.
 - The baseline isn't saved. After a start with another one, the same count projects differently.
 - The limit of 1,000,000,000 projected votes is for each party in each region.
 - `SOURCES` has rows only for the parties that have a list in that region.

@@ -1,11 +1,11 @@
 # Election seat projection views
 
-A results server with a line-based protocol over TCP. Loaders commit precinct reports. Readers pin a count, and get its votes, its seats by highest averages, and its winners by personal votes. Analysts privately add assumed votes, and see which seats change hands.
+A results server with a line-based protocol over TCP. Loaders commit precinct reports. Readers pin a count, and get its votes, its seats by highest averages, and its winners by personal votes. Analysts privately add assumed votes, guess or project the precincts that haven't reported, and see which seats change hands.
 
 ## Running it
 
     stet build
-    LOADERS=desk:change-this-made-up-token tmp/main --listen 127.0.0.1:7400 --election example/election.json --data data
+    LOADERS=desk:change-this-made-up-token tmp/main --listen 127.0.0.1:7400 --election example/election.json --baseline example/baseline.json --data data
 
 `LOADERS` lists `name:token` pairs, with commas between them, or is a JSON object such as `{"TOKEN":"name"}`. If any token is under 16 bytes, the server exits with code 2. Make them at random, since guesses from a local or private address aren't slowed down. There's no TLS, so keep the server on a trusted network. Connect with any line client, such as `nc 127.0.0.1 7400`. Here, `>` marks what you send:
 
@@ -41,6 +41,15 @@ The server takes as many connections as fit in its file descriptors and in half 
 
 There may be 200 parties, 1,000 regions, 500,000 precincts and 50,000 candidates. A region may have 1,000 seats and 5,000 candidates.
 
+## The baseline
+`--baseline FILE` is optional, and only `PROJECT on` needs it. It gives every precinct's usual votes by party, as [example/baseline.json](example/baseline.json) does. A party that's left out has none. The file may change between starts on the same data folder. The server names the problem and exits with code 2 if the file:
+- is malformed, or lacks a precinct;
+- has an unknown or repeated precinct or party, or a party with no list there;
+- gives a precinct over 1,000,000,000 votes;
+- gives some list no votes in its whole region. A new party needs an estimate.
+
+The baseline takes about 10 bytes of memory for each non-zero number, and twice the file's size as well while it's being read.
+
 ## The protocol
 A request is one line. A *choice* is the id of a party or of a candidate, whose votes count for their party too.
 
@@ -50,7 +59,9 @@ A request is one line. A *choice* is the id of a party or of a candidate, whose 
 | `REPORT precinct version choice=votes…` | Commits a precinct's whole report, in which a choice that's left out has no votes. A higher version replaces the earlier one. A version may be at most 10,000,000,000,000 above the precinct's stored one, or above 0 if it has none, so a time in milliseconds will do. The reply comes once it's on disk, and says `added`, `replaced` or `repeated`. |
 | `PIN [count]` | Pins the latest count, or any earlier one. Each new report makes a count. A site keeps its pages consistent by pinning the same number on each connection. |
 | `ASSUME region choice=votes…` | Adds votes to this connection's scenario. |
-| `CLEAR` | Empties the scenario. |
+| `GUESS precinct choice=votes…` | Sets the scenario's whole result for one precinct, replacing any earlier guess. It's checked like a report, and used only while that precinct is unreported in the pinned count. Over 1,000 guesses, or 10,000 non-zero numbers among them, gets `ERR too-many-guesses`. |
+| `PROJECT on`, `PROJECT off` | Says whether the scenario projects the precincts that are neither reported nor guessed. It starts off. Without a baseline, `on` gets `ERR no-baseline`. |
+| `CLEAR` | Drops the assumed votes and the guesses, and turns projection off. |
 
 The other requests are listings, which need a pin. Each can end with `skip=N` and `limit=N` (100 by default, 1,000 at most). The reply's first line has the number of `rows` that follow, the size `of` the whole list, and the `skip` for the `next` page. Names are JSON strings.
 
@@ -63,6 +74,8 @@ The other requests are listings, which need a pin. Each can end with `skip=N` an
 | `WHATIF` and any of those four | the same, with the scenario's votes added |
 | `CHANGES [region]` | seat that changes hands in the scenario |
 | `ASSUMED` | choice that has assumed votes |
+| `GUESSES` | guess, in the election file's order, with its votes and whether it's `used` |
+| `SOURCES region` | party, in ballot order, with its `counted`, `guessed`, `projected` and `assumed` votes, and their sum |
 | `PRECINCTS region` | precinct, with its version (0 if it hasn't reported) and votes |
 | `PRECINCT precinct` | choice in that precinct's report |
 
@@ -75,6 +88,18 @@ A seat's `rival` is the first unelected candidate of the winner's own party, and
 A rejection is `ERR` and a word, sometimes with a detail, and changes nothing. src/rejection.stet lists them. `ERR stale N` means that version N is already in, and `ERR conflict` that this version is in with other numbers. `ERR version-jump N` means that the version is too far above N, the stored one or 0. `ERR unavailable` means that the store failed and saved nothing. After `ERR unconfirmed` or no reply, a report may have been saved. Sending it again is always safe.
 
 Versions end at 9223372036854775807, and a precinct that has that one can't be corrected. It takes 922,338 reports for one precinct to get there, but a data folder from before jumps were limited may be there already.
+
+## Projections
+**A projection is an estimate, and it's unsteady while few precincts are in.** One unusual precinct can set a party's pace for the whole nation.
+
+A scenario counts each precinct at most once: by its report, else by its guess, else by the projection. Assumed votes go on top. For each party in each region:
+- Its *pace* is its published votes there, over its baseline votes in that region's reported precincts. If that divisor is 0, it's the same ratio for the nation, and if that one's is 0 too, it's 1. An emptied report counts as reported. Guessed and assumed votes never affect the pace.
+- Its projected votes are its baseline votes in the precincts that are neither reported nor guessed, times its pace, rounded down once, up to 1,000,000,000.
+- Each candidate gets the same fraction of those as they have of its published votes there, rounded down. The rest are list votes.
+
+`reported`, `ASSUMED` and `ASSUME`'s limit ignore guessed and projected votes.
+
+`PIN` does no work for any of this. A listing with a guess or a projection first reads which precincts have reported since anyone last asked for one, which takes about a second for each million reports, counting corrections. By hand, the rest took about 0.25 s with 500,000 precincts and 200 parties in each one's baseline. A data folder from before projections is indexed at its first start, which took about 25 s for 450,000 reports on the longest ballot.
 
 ## How sure it is
 ### Proved
@@ -105,9 +130,14 @@ The proofs cover these parts of the way from a parsed request to the numbers in 
 
 **Scenarios** (src/talk.stet, src/scenario.stet, src/handovers.stet)
 - The report that's committed, the count that's pinned, and a published listing or its refusal all come from code that's given no scenario.
-- Only `PIN` moves the pin, and only `ASSUME` and `CLEAR` change the scenario. An assumption that's accepted adds just its votes, and one that's over the limit adds none. `CLEAR` leaves none. Applying a scenario to a count adds just the assumed votes, and `WHATIF` works from those totals.
+- Only `PIN` moves the pin, and only `ASSUME`, `GUESS`, `PROJECT` and `CLEAR` change the scenario. A refused request leaves it alone. An assumption that's accepted adds just its votes, and one that's over the limit adds none. `CLEAR` leaves none, no guesses and projection off. Applying a scenario to a count adds just the assumed votes and those worked out as guessed and projected, and leaves `reported` alone. `WHATIF` works from those totals.
 - A scenario's listings are given the heading `view=scenario`. The compiler also checks that the code that makes them can't save, log or send anything.
 - Given a region's winners with and without the scenario, `CHANGES` names exactly those who lose or gain a seat. Swaps within a party come first, and the rest are paired in the order of their awards.
+
+**Guesses and projections** (src/guesses.stet, src/forecast.stet, src/scenario.stet)
+- An accepted `GUESS` sets just that precinct's guess, to the votes that were sent. The limits refuse a guess exactly when it would exceed one. `PROJECT` is refused exactly when it's `on` with no baseline.
+- Given which precincts have reported, each has one source: its report, else its guess, else the projection. The sums of guesses and of baseline votes each take just the precincts with one source. Nothing is guessed or projected in a region where all have reported. Finding which have reported is only tested.
+- Given a party's published and baseline votes, its pace, its projected votes and its candidates' shares are exactly as above, and sharing them out neither loses a vote nor makes one up. That each party is given its own figures, and that the results reach its lines of the ballot, is only tested.
 
 ### Where the proofs stop
 - They don't rule out a panic, which would end that connection.
@@ -117,14 +147,16 @@ The proofs cover these parts of the way from a parsed request to the numbers in 
 ### Checked as it runs
 - **At the start:** no loader's token is under 16 bytes, the election file's ids are unique, and it's the file that the data folder was made with.
 - **On every change,** which isn't saved otherwise: earlier counts never change, a new count has one new report with a higher version, and its region's totals move by exactly the difference from the report before. Those are proved too. That a correction is stored under the same region as the report before is also checked.
+- **On every listing with a guess or a projection:** as many precincts are taken as reported as the pinned count has.
 
 ### Only tested
-- Parsing requests, `LOADERS` and the election file, and the text of replies, including a page's rows and its `next`.
-- Which listing and region a request gets, and the rows of `PRECINCTS`, `PRECINCT` and `ASSUMED`.
+- Parsing requests, `LOADERS`, the election file and the baseline, and the text of replies, including a page's rows and its `next`.
+- Which listing and region a request gets, and the rows of `PRECINCTS`, `PRECINCT`, `ASSUMED`, `GUESSES` and `SOURCES`.
+- That every guess in use and every region's projection are added, and that later reports don't change them while a count is pinned.
 - That `AWARDS` and `CHANGES` go through every seat and region, and that `CHANGES` compares the totals without and with the scenario.
 - That `ASSUME` makes just the regional and national totals that the proof of a seat's margin supposes.
-- That a valid report or assumption is never refused on its way to the rules above.
+- That a valid report, assumption or guess is never refused on its way to the rules above.
 - That no other connection sees a scenario, and that races, crashes, power failures and bad disks lose no confirmed report and count none twice.
 - That a reply isn't held back by later requests, and that a crowd of readers neither shuts out a loader nor uses up the memory (test/crowd.stet).
 
-src/model.tests compares every page of every listing with a plain model, on generated elections, for two analysts who also report. It also assumes the margins that `AWARDS` shows, and looks at who is then elected. Simulations race loaders and readers, and add the faults. test/largest.stet runs the built server with the most precincts and candidates. By hand, the slowest listing took about 40 ms, which was `CHANGES` over 50,000 seats. A full page of `AWARDS` takes less.
+src/model.tests compares every page of every listing with a plain model, on generated elections, for two analysts who also report, and for one who guesses and projects. It also assumes the margins that `AWARDS` shows, and looks at who is then elected. Simulations race loaders and readers, and add the faults. test/largest.stet runs the built server with the most precincts and candidates, and test/projected.stet times its projections. By hand, the slowest listing without guesses or a projection took about 40 ms, which was `CHANGES` over 50,000 seats. A full page of `AWARDS` takes less.
