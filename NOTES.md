@@ -1,20 +1,22 @@
 # Notes
 
 ## Open questions
-- **Should an emptied report set a pace?** The ticket says that it counts as reported, so it does. If it's the only report in its region, every party with baseline votes in that precinct is projected no votes there. If it's the only one in the nation, they're projected none anywhere.
+- **May a withdrawn report be added again by sending it again?** The ticket says that the precinct is as if it had never reported, but then a late retry would undo a withdrawal, or apply a correction twice, against rule 1. So a report with the same version and numbers as one from before a withdrawal is refused. Every other report is treated as the ticket says.
+- **Should a report after a withdrawal need a higher version?** It doesn't, as the ticket says, so the precinct's real version 1 gets in. The price is that a late copy of `WITHDRAW` takes back a new report that reuses the version, and that a mistaken report that first arrives after the withdrawal is added. The server can't tell either from a request that's meant.
 
 ## Rules that must always hold
-1. A corrected precinct replaces its earlier report exactly once, however often, late or concurrently it's sent.
+1. A corrected precinct replaces its earlier report exactly once, however often, late or concurrently it's sent. No report enters the count twice, even after a withdrawal.
 2. A region's totals equal the sums of its precincts' reports.
 3. While I keep a count pinned, its vote totals, party seats and named winners agree on every page, and never change.
 4. Seats go to the highest averages, compared exactly and by the declared tie rule, and then to each party's candidates with the most personal votes.
 5. Assumed, guessed and projected votes never enter the published count, or anyone else's scenario.
-6. A report that was confirmed is never lost, and only a loader can make one.
+6. A report or a withdrawal that was confirmed is never lost, and only a loader can make one.
 7. No single report can leave a precinct impossible to correct.
 8. No loader's token is under 16 bytes.
 9. If the extra votes put no other party under a threshold, assuming `challenger-needs` for the challenger's party unseats that winner and elects the named challenger, and fewer list votes there for any one other party don't unseat them.
 10. My scenario counts each precinct at most once: by its report, else my guess, else the projection. Once all have reported, only `ASSUME` adds anything.
-11. While I keep a count pinned, later reports never change my scenario's pages.
+11. While I keep a count pinned, later reports and withdrawals never change my scenario's pages.
+12. A withdrawal takes out exactly that precinct's votes, and leaves it unreported, even if it had been corrected.
 
 ## Other rules
 - The election file declares the method and the tie rule. There's no drawing of lots.
@@ -28,8 +30,8 @@
 - A party wins no more seats than it has candidates. Its other seats go to the next averages, or stay empty if there are none.
 - A report's version is 1 or more, and may skip numbers. Any loader may report for any precinct.
 - A repeated report makes no new count, and its reply names the count that it first entered. Once it's been replaced, it's `stale`.
-- A report can't be withdrawn, but a higher version with no votes empties it. The precinct still counts as reported.
-- Count 0 has no reports. Every count is kept for good, so the data folder grows by a report and its region's totals each time.
+- A withdrawn report stays in the counts before its withdrawal, where anyone can still pin and read it. Withdrawing every report doesn't free the data folder for another election.
+- Count 0 has no reports. Every count is kept for good, so the data folder grows by a report or a withdrawal and its region's totals each time.
 - A report may have 1,000,000,000 votes in all, and a scenario that many in each region. Assumed votes can't be negative.
 - `PIN` keeps the scenario, which then adds to the new count. An analyst has to `CLEAR` assumed votes that have since been reported.
 - A guess is kept after its precinct reports, and may be made for one that already has. It counts toward both limits even while it's unused, and one with no votes counts among the 1,000. Only `CLEAR` drops it.
