@@ -19,6 +19,7 @@ pub type Rejection =
   | repeated_choice(Id)
   | stale(current_version: Int)
   | version_jump(current_version: Int)
+  | wrong_version(current_version: Int)
   | conflict
 
 pub fn Rejection.reply(self) -> Text {
@@ -40,6 +41,7 @@ pub fn Rejection.reply(self) -> Text {
     :repeated_choice(id) => "ERR repeated-choice {id}"
     :stale(current_version) => "ERR stale {current_version}"
     :version_jump(current_version) => "ERR version-jump {current_version}"
+    :wrong_version(current_version) => "ERR wrong-version {current_version}"
     :conflict => "ERR conflict"
   }
 }

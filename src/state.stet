@@ -1,5 +1,5 @@
-// The published count, as it's stored. Each accepted report makes a new count, and they're numbered
-// from 1. Rows are only ever added, so every earlier count can still be read.
+// The published count, as it's stored. Each accepted report or withdrawal makes a new count, and
+// they're numbered from 1. Rows are only ever added, so every earlier count can still be read.
 part history
 
 import server/saved_state
@@ -16,6 +16,7 @@ pub type CountNumber = Int where it >= 0
 pub type Version = Int where it >= 1
 
 pub data Report { region: Id, version: Version, tally: Tally }
+data Withdrawal { region: Id }
 pub data RegionTotal { precincts_reported: Size, tally: Tally }
 
 pub type State {
@@ -24,6 +25,9 @@ pub type State {
   pub readonly latest: CountNumber = 0,
   // Each precinct's reports, by the count that they entered.
   reports: store.Table<(Text, Int), Report, store.OnDisk, ReportIndexes> = store.Table(),
+  // The counts in which each precinct's report was taken back.
+  withdrawals: store.Table<(Text, Int), Withdrawal, store.OnDisk, WithdrawalIndexes> =
+    store.Table(),
   // Each region's totals, by the count that changed them.
   totals: store.Table<(Text, Int), RegionTotal, store.OnDisk> = store.Table(),
 }
@@ -35,6 +39,12 @@ ReportIndexes is store.Indexes<(Text, Int), Report> {
   fn add_keys(edit self, key: (Text, Int), _report: Report) { @count.add(key.1) }
 }
 
+data WithdrawalIndexes { count: store.Index<Int> }
+
+WithdrawalIndexes is store.Indexes<(Text, Int), Withdrawal> {
+  fn add_keys(edit self, key: (Text, Int), _withdrawal: Withdrawal) { @count.add(key.1) }
+}
+
 pub State is store.Tables
 
 pub const database = saved_state.Database<State>.new()
@@ -43,13 +53,16 @@ pub State is saved_state.Stored {
   // This runs after every change, and nothing is saved if a rule is broken.
   fn rules(before: State, after: State, edit tx: saved_state.Tx) {
     new_counts = after.latest - before.latest
+    new_reports = after.reports.total_change(before.reports, _ => 1)
+    new_withdrawals = after.withdrawals.total_change(before.withdrawals, _ => 1)
     adds_only_a_count = 0 <= new_counts <= 1
-      and after.reports.total_change(before.reports, _ => 1) == new_counts
+      and new_reports + new_withdrawals == new_counts
       and after.totals.total_change(before.totals, _ => 1) == new_counts
       and after.reports.all_changes(before.reports, (key, _, _) => key.1 > before.latest)
+      and after.withdrawals.all_changes(before.withdrawals, (key, _, _) => key.1 > before.latest)
       and after.totals.all_changes(before.totals, (key, _, _) => key.1 > before.latest)
     kept_history = tx.keeps_rule(
-      "a count has one new report, and earlier counts never change",
+      "a count has one new report or withdrawal, and earlier counts never change",
       adds_only_a_count,
     )
     proved require kept_history
@@ -62,13 +75,27 @@ pub State is saved_state.Stored {
       tx.keeps_rule("a report replaces the earlier one in its region's totals", totals_follow)
     proved require kept_totals
 
-    // Otherwise a correction would be taken out of totals that it was never in.
+    totals_fall = after.withdrawals.all_changes(before.withdrawals, (key, _, row) => {
+      row is some(withdrawal) and is_taken_out(before, after, key.0, withdrawal)
+    })
+
+    kept_withdrawals =
+      tx.keeps_rule("a withdrawal takes just that report out of its region's totals", totals_fall)
+    proved require kept_withdrawals
+
+    // Otherwise a report would be taken out of totals that it was never in.
     stays_in_region = after.reports.all_changes(before.reports, (key, _, report) => {
       earlier = before.report_at(key.0, before.latest) else return true
       report?.region == earlier.report.region
     })
 
     tx.guard_rule("a correction is for the same region as the report before", stays_in_region)
+
+    leaves_its_region = after.withdrawals.all_changes(before.withdrawals, (key, _, withdrawal) => {
+      withdrawal?.region == before.report_at(key.0, before.latest)?.report.region
+    })
+
+    tx.guard_rule("a withdrawal is for the same region as its report", leaves_its_region)
   }
 }
 
@@ -86,6 +113,17 @@ fn is_counted_once(before: State, after: State, precinct: Text, later: Report) -
     }
 }
 
+fn is_taken_out(before: State, after: State, precinct: Text, withdrawal: Withdrawal) -> Bool {
+  report = before.report_at(precinct, before.latest)?.report else return false
+  old_total = before.total_at(withdrawal.region, before.latest) else return false
+  new_total = after.totals.get((withdrawal.region, after.latest)) else return false
+  new_total.precincts_reported == old_total.precincts_reported - 1
+    and new_total.tally.size == report.tally.size
+    and every i in 0..report.tally.size {
+      new_total.tally[i] == old_total.tally[i] - report.tally[i]
+    }
+}
+
 // ## Reading
 
 // Until the first report, the store can be used for any election.
@@ -96,19 +134,26 @@ pub fn State.suits(self, election: Election) -> Bool {
 // `count` is the first count that includes the report.
 pub data CountedReport { count: Int, report: Report }
 
-// Returns none if the precinct hadn't reported by that count.
+// Returns none if the precinct hadn't reported by that count, or not since its last withdrawal.
 pub fn State.report_at(self, precinct: Text, count: CountNumber) -> CountedReport? {
   claim result?.report == @report_in(precinct, count)
   claim if result is some(found) { @reports.row((precinct, found.count)) == found.report }
 
-  var rows = @reports.all().from((precinct, 1)).through((precinct, count)).reversed()
+  withdrawn = @last_withdrawal(precinct, count) else 0
+  var rows = @reports.all().after((precinct, withdrawn)).through((precinct, count)).reversed()
   row = rows.next() else {
-    proof report_stays(self, precinct, 0, count)
+    proof report_stays(self, precinct, withdrawn, count)
     return none
   }
 
   proof report_stays(self, precinct, row.key().1, count)
   CountedReport { count: row.key().1, report: row.value() }
+}
+
+// Returns the last count, up to that one, in which the precinct's report was withdrawn.
+fn State.last_withdrawal(self, precinct: Text, count: CountNumber) -> CountNumber? {
+  var rows = @withdrawals.all().from((precinct, 1)).through((precinct, count)).reversed()
+  (try rows.next()).key().1
 }
 
 // Returns none if none of the region's precincts had reported by that count.
@@ -237,5 +282,33 @@ fn corrected(was: RegionTotal?, earlier: Report?, later: Report) -> RegionTotal 
   RegionTotal {
     precincts_reported: (was?.precincts_reported else 0) + if earlier is none { 1 } else { 0 },
     tally: votes.replaced(was?.tally else zeros, earlier?.tally else zeros, later.tally),
+  }
+}
+
+// ## Withdrawing
+
+// Returns the new count, in which the precinct has no report.
+pub fn State.withdraw(
+  edit self,
+  election: Election,
+  precinct: Id,
+  version: Version,
+) -> CountNumber {
+  region = election.region_of(precinct).id
+  report = @report_at(precinct, @latest)?.report else fail Rejection.not_reported
+  if version != report.version { fail Rejection.wrong_version(report.version) }
+
+  was = @total_at(region, @latest) else panic("a region with a report has no totals")
+  total = without(was, report)
+  @latest += 1
+  @withdrawals.insert((precinct, @latest), Withdrawal { region })
+  @totals.insert((region, @latest), total)
+  @latest
+}
+
+fn without(was: RegionTotal, report: Report) -> RegionTotal {
+  RegionTotal {
+    precincts_reported: was.precincts_reported - 1,
+    tally: votes.replaced(was.tally, report.tally, List.filled(report.tally.size, 0)),
   }
 }

@@ -68,6 +68,48 @@ test "the rules refuse a correction that moves a precinct to another region" {
   })
 }
 
+test "a withdrawal takes a corrected precinct out of the new count alone" {
+  var state = State {}
+  commit_south(edit state, "s1", 1, [1, 2])
+  commit_south(edit state, "s2", 1, [10, 20])
+  commit_south(edit state, "s1", 2, [3, 4])
+  expect state.withdraw(Election.parse(example_election), "s1", 2) == 4
+  commit_south(edit state, "s1", 1, [5, 6])
+
+  expect state.total_at("south", 3) == south(2, [13, 24])
+  expect state.total_at("south", 4) == south(1, [10, 20])
+  expect state.total_at("south", 5) == south(2, [15, 26])
+  expect List.filled_by(6, count => state.report_at("s1", count)?.count) == [none, 1, 1, 3, none, 5]
+  expect state.report_at("s2", 4)?.count == 2
+}
+
+fn withdraw_by_hand(edit state: State, precinct: Text, total: RegionTotal) {
+  state.latest = 2
+  state.withdrawals.put((precinct, 2), Withdrawal { region: "south" })
+  state.totals.put(("south", 2), total)
+}
+
+test "the rules refuse a withdrawal that leaves anything behind, has no report or is backdated" {
+  expect is_allowed(state => withdraw_by_hand(edit state, "s1", south(0, [0])))
+  expect not is_allowed(state => withdraw_by_hand(edit state, "s1", south(0, [1])))
+  expect not is_allowed(state => withdraw_by_hand(edit state, "s1", south(1, [0])))
+  expect not is_allowed(state => withdraw_by_hand(edit state, "s2", south(0, [0])))
+  expect not is_allowed(state => state.withdrawals.put(("s1", 1), Withdrawal { region: "south" }))
+}
+
+test "the rules refuse a withdrawal from another region that has the same votes" {
+  var before = State {}
+  commit_south(edit before, "s1", 1, [5])
+  _ = before.commit(Election.parse(example_election), "n1", 1, [5])
+
+  var after = copy before, tx = saved_state.fake_tx("", Moment.epoch())
+  after.latest = 3
+  after.withdrawals.put(("n1", 3), Withdrawal { region: "south" })
+  after.totals.put(("south", 3), south(0, [0]))
+  saved_state.run_rules(before, after, edit tx)
+  expect tx.broken_rule is not none
+}
+
 test "a precinct's rows aren't mixed up with those of one whose id begins the same" {
   election = Election.parse(example_election.replace(`"s2"`, `"s10"`).replace("north", "south-2"))
   var state = State {}
