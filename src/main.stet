@@ -10,7 +10,7 @@ import server/config
 import server/listener
 import server/saved_state
 import server/saved_state_disk
-import ./arrivals { Arrivals, FirstCounts }
+import ./arrivals { Arrivals, Timelines }
 import ./baseline { Baseline }
 import ./election { Election }
 import ./election_file
@@ -69,7 +69,7 @@ fn main() {
 
     readers = talk.reader_limit(election)
     context = talk.Context { election, baseline, loader_tokens, readers }
-    with Arrivals = FirstCounts(election) {
+    with Arrivals = Timelines(election) {
       database.upkeep().run(() => serve(options.listen, context))
     }
   }

@@ -186,9 +186,21 @@ pub fn State.totals_at(self, election: Election, count: CountNumber) -> List<Reg
   totals
 }
 
-// Returns the precinct that reported in each count after that one, for up to `limit` counts.
-pub fn State.precincts_after(self, count: CountNumber, limit: Size) -> List<Text> {
-  @reports.all_by(it => it.count).after(count).limit(limit).keys().map(key => key.0)
+// What made a count: a report for this precinct, or else a withdrawal.
+pub data Cause { precinct: Text, is_report: Bool }
+
+// Returns the cause of each count after that one, for up to `limit` counts.
+pub fn State.causes_after(self, count: CountNumber, limit: Size) -> List<Cause> {
+  reported = @reports.all_by(it => it.count).after(count).through(count + limit).keys()
+  withdrawn = @withdrawals.all_by(it => it.count).after(count).through(count + limit).keys()
+  var causes = reported.map(key => Cause { precinct: key.0, is_report: true })
+
+  // Both are in the order of their counts, so each withdrawal fills the next gap.
+  for (precinct, at) in withdrawn {
+    causes.insert(at - count - 1, Cause { precinct, is_report: false })
+  }
+
+  causes
 }
 
 // ## Committing
