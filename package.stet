@@ -5,7 +5,7 @@ limits src/main.stet
   may listen on $--listen
   may read $--election, $--baseline, $BACKUP_SENT
   may edit $--data, data
-  // Only a loader's report changes the published count.
+  // Only a loader's report or withdrawal changes the published count.
   only src/loading may use saved_state.Database.change
   // Tokens are read only where their length is checked.
   only src/tokens may use config.tokens_from_env

@@ -1,22 +1,8 @@
 import tasks
 import server/scenarios { close, main_host, start }
-import ./helpers { field, load_example, report, rows, send, send_all, with_baseline }
+import ./helpers { columns, load_example, report, rows, send, send_all, sources_of, with_baseline }
 
 with scenarios
-
-// Returns each row of SOURCES as "party counted+guessed+projected+assumed".
-fn sources_of(region: Str, connection: Str = "loader") -> List<Text> {
-  rows(connection, "SOURCES {region}").map(row => {
-    parts = ["counted", "guessed", "projected", "assumed"].filter_map(name => field(row, name))
-    expect field(row, "votes")?.to_int() == parts.filter_map(part => part.to_int()).sum()
-    "{field(row, "party") else ""} {parts.join("+")}"
-  })
-}
-
-// Returns just those fields of each row.
-fn columns(request: Str, names: [Str]) -> List<Text> {
-  rows("loader", request).map(row => names.filter_map(name => field(row, name)).join(" "))
-}
 
 fn pin(count: Int) { expect send("loader", "PIN {count}") == "OK count={count}" }
 

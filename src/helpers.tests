@@ -65,6 +65,20 @@ pub fn field(row: Str, name: Str) -> Text? {
   row.words().filter_map(word => word.strip_prefix("{name}=")).first().map(value => "{value}")
 }
 
+// Returns each row of SOURCES as "party counted+guessed+projected+assumed".
+pub fn sources_of(region: Str, connection: Str = "loader") -> List<Text> {
+  rows(connection, "SOURCES {region}").map(row => {
+    parts = ["counted", "guessed", "projected", "assumed"].filter_map(name => field(row, name))
+    expect field(row, "votes")?.to_int() == parts.filter_map(part => part.to_int()).sum()
+    "{field(row, "party") else ""} {parts.join("+")}"
+  })
+}
+
+// Returns just those fields of each row.
+pub fn columns(request: Str, names: [Str]) -> List<Text> {
+  rows("loader", request).map(row => names.filter_map(name => field(row, name)).join(" "))
+}
+
 // Loads the reports from README.md, and pins them on the connection called "reader".
 pub fn load_example() {
   report("n1 1 heron=100 ada=150 ben=250 dev=200 eli=100 fay=90")

@@ -7,10 +7,11 @@ import server/saved_state
 import ./election { Election }
 import ./election_file { Id }
 import ./rejection { Rejection }
-import ./state { database, Receipt, State, Version }
+import ./state { CountNumber, database, Receipt, State, Version }
 import ./votes { Votes }
 
-// Only `authenticate` makes one, and `commit` needs one. Tokens don't change while the server runs.
+// Only `authenticate` makes one, and `commit` and `withdraw` need one. Tokens don't change while
+// the server runs.
 pub type Loader { pub readonly name: Text }
 
 pub fn authenticate(socket: net.Conn, token: Str, tokens: config.Tokens) -> Loader {
@@ -86,4 +87,14 @@ pub fn Loader.commit(
     :accepted(receipt) => receipt
     :rejected(reason) => fail reason
   }
+}
+
+// Returns the new count, once it's safely on disk.
+pub fn Loader.withdraw(self, election: Election, precinct: Id, version: Version) -> CountNumber {
+  _ = election.region_of(precinct)  // As for a report, this is refused even if the store is down.
+  database.change(rules.no_caller(), (state, tx) => {
+    count = state.withdraw(election, precinct, version)
+    tx.log_after_commit("count {count}: {@name} withdrew {precinct}, version {version}")
+    count
+  })
 }

@@ -1,6 +1,6 @@
 import tasks
-import server/scenarios { DiskFault, power_loss, set_disk_fault, start, write_bytes }
-import ./helpers { send, sign_in, with_server }
+import server/scenarios { DiskFault, kill, power_loss, set_disk_fault, start, write_bytes }
+import ./helpers { columns, report, rows, send, sign_in, sources_of, with_baseline, with_server }
 
 with scenarios
 
@@ -134,5 +134,124 @@ test "a token that's nearly right is refused" {
     for guess in ["four", "Four made up words", "four  made up words", "four made up words too"] {
       expect send(guess, "AUTH {guess}") == "ERR bad-token"
     }
+  })
+}
+
+// ## Withdrawals
+
+// Each of these makes the next count, with that word in its reply.
+const mistakes: List<(Text, Text)> = [
+  ("REPORT n1 1 heron=100 ada=150 ben=250 dev=200 eli=100 fay=90", "added"),
+  ("REPORT n2 1 ada=100 dev=900 fay=60", "added"),
+  ("WITHDRAW n2 1", "withdrawn"),
+  ("REPORT n2 2 ada=40 dev=600 fay=30", "added"),
+  ("REPORT s1 1 gus=40", "added"),
+  ("REPORT s1 2 gus=45", "replaced"),
+  ("WITHDRAW s1 2", "withdrawn"),
+  ("REPORT s2 1", "added"),
+  ("WITHDRAW s2 1", "withdrawn"),
+]
+
+// Makes those counts, and pins the last.
+fn make_counts(first: Int, last: Int) {
+  for count in first..=last {
+    (request, effect) = mistakes[count - 1]
+    expect send("loader", request) == "OK count={count} report={effect}"
+  }
+
+  expect send("loader", "PIN") == "OK count={last}"
+}
+
+test "a withdrawn report leaves the totals, but stays in the counts before" {
+  with_server(() => {
+    make_counts(1, 3)
+    expect columns("REGIONS", ["reported", "votes"]) == ["1 890", "0 0"]
+    expect columns("PARTIES north", ["votes", "seats"]) == ["500 2", "300 1", "90 0"]
+    expect rows("loader", "PRECINCTS north")[1] == "precinct=n2 version=0 votes=0"
+    expect send("loader", "PRECINCT n2") == "ERR not-reported"
+
+    expect send("loader", "PIN 2") == "OK count=2"
+    expect columns("REGIONS", ["reported", "votes"]) == ["2 1950", "0 0"]
+    expect rows("loader", "PRECINCTS north")[1] == "precinct=n2 version=1 votes=1060"
+  })
+}
+
+test "a withdrawn precinct is projected or guessed until it reports again" {
+  with_baseline(() => {
+    make_counts(1, 3)
+    expect send("loader", "PROJECT on") == "OK"
+    expect sources_of("north") == ["heron 500+0+378+0", "otter 300+0+900+0", "wren 90+0+110+0"]
+    expect send("loader", "GUESS n2 cleo=700 otter=100") == "OK"
+    expect sources_of("north")[0] == "heron 500+700+128+0"
+    expect rows("loader", "GUESSES") == ["precinct=n2 votes=800 used=true"]
+
+    make_counts(4, 4)
+    expect columns("REGIONS", ["reported", "votes"])[0] == "2 1560"
+    expect sources_of("north") == ["heron 540+0+92+0", "otter 900+0+300+0", "wren 120+0+40+0"]
+    expect rows("loader", "GUESSES") == ["precinct=n2 votes=800 used=false"]
+  })
+}
+
+test "a bad withdrawal is told the first reason, and makes no count" {
+  with_server(() => {
+    make_counts(1, 4)
+    for (connection, request, reply) in [
+      ("loader", "WITHDRAW n2 3", "wrong-version 2"),
+      ("loader", "WITHDRAW n2 1", "wrong-version 2"),
+      ("loader", "WITHDRAW n2 9223372036854775807", "wrong-version 2"),
+      ("loader", "WITHDRAW n3 1", "not-reported"),
+      ("loader", "WITHDRAW zz 1", "no-such-precinct zz"),
+      ("loader", "WITHDRAW", "bad-arguments"),
+      ("loader", "WITHDRAW n2", "bad-arguments"),
+      ("loader", "WITHDRAW n2 0", "bad-arguments"),
+      ("loader", "WITHDRAW N2 2", "bad-arguments"),
+      ("loader", "WITHDRAW n2 2 ada=40", "bad-arguments"),
+      ("loader", "WITHDRAW n2 2 limit=1", "bad-arguments"),
+      ("stranger", "WITHDRAW n2 2", "not-a-loader"),
+      ("stranger", "WITHDRAW zz 1", "not-a-loader"),
+      ("stranger", "WITHDRAW zz 0", "bad-arguments"),
+    ] {
+      expect send(connection, request) == "ERR {reply}"
+      expect not write_bytes(connection, "", 1s).is_closed()
+    }
+
+    expect send("loader", "PIN") == "OK count=4"
+  })
+}
+
+test "withdrawing a correction doesn't bring back the report before it" {
+  with_server(() => {
+    make_counts(1, 7)
+    expect rows("loader", "REGIONS")[1]
+      == "region=south precincts=2 reported=0 seats=2 filled=0 votes=0"
+    for version in 1..=2 {
+      expect send("loader", "WITHDRAW s1 {version}") == "ERR not-reported"
+    }
+  })
+}
+
+test "an empty report sets a pace until it's withdrawn" {
+  with_baseline(() => {
+    expect send("loader", "PROJECT on") == "OK"
+    make_counts(1, 8)
+    expect sources_of("south") == ["otter 0+0+0+0", "wren 0+0+0+0"]
+    make_counts(9, 9)
+    expect sources_of("south") == ["otter 0+0+135+0", "wren 0+0+160+0"]
+  })
+}
+
+test "a confirmed withdrawal survives a kill or a power failure" {
+  loses_power = each(false, true)
+  with_baseline(() => {
+    make_counts(1, 9)
+    if loses_power { power_loss() } else { kill() }
+    start([])
+    expect send("after", "PIN") == "OK count=9"
+    expect rows("after", "REGIONS") == [
+      "region=north precincts=3 reported=2 seats=3 filled=3 votes=1560",
+      "region=south precincts=2 reported=0 seats=2 filled=0 votes=0",
+    ]
+    expect send("after", "PROJECT on") == "OK"
+    expect sources_of("south", "after") == ["otter 0+0+135+0", "wren 0+0+160+0"]
   })
 }

@@ -19,8 +19,10 @@ import ./state { database }
 import ./talk
 import ./tokens
 
-// The count changes in only one place, which is proved to keep its sums and its history.
-claim before saved_state.Database.change inside loading.Loader.commit { true }
+// The count changes in only two places, which are proved to keep its sums and its history.
+claim before saved_state.Database.change inside loading.Loader.commit, loading.Loader.withdraw {
+  true
+}
 
 data Options is cli.Cli {
   listen: net.Address,  // where clients connect

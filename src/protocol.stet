@@ -11,6 +11,7 @@ import ./votes { Votes }
 pub type Request =
   | sign_in(token: Text)
   | report(precinct: Id, version: Version, named_votes: Map<Id, Votes>)
+  | withdraw(precinct: Id, version: Version)
   | pin(count: Int?)
   | assume(region: Id, named_votes: Map<Id, Votes>)
   | guess(precinct: Id, named_votes: Map<Id, Votes>)
@@ -26,6 +27,7 @@ pub fn parse(line: [u8]) -> Request {
     ["AUTH", _, ..] => :sign_in(text.trim().trim_prefix("AUTH").trim_start())
     ["REPORT", precinct, version, ..] =>
       :report(parse_id(precinct), parse_version(version), parse_votes(words[3..]))
+    ["WITHDRAW", precinct, version] => :withdraw(parse_id(precinct), parse_version(version))
     ["PIN"] => :pin(none)
     ["PIN", count] => :pin(parse_number(count))
     ["ASSUME", region, ..] => :assume(parse_id(region), parse_votes(words[2..]))
@@ -48,7 +50,7 @@ pub fn is_sign_in(line: [u8]) -> Bool {
 fn is_command(word: Str) -> Bool {
   word is "AUTH" | "REPORT" | "PIN" | "PRECINCTS" | "PRECINCT" | "REGIONS" | "PARTIES"
     | "CANDIDATES" | "AWARDS" | "ASSUME" | "CLEAR" | "ASSUMED" | "WHATIF" | "CHANGES" | "GUESS"
-    | "GUESSES" | "SOURCES" | "PROJECT"
+    | "GUESSES" | "SOURCES" | "PROJECT" | "WITHDRAW"
 }
 
 fn parse_listing(words: [Str], page: Page) -> Request {

@@ -205,6 +205,11 @@ fn Session.respond(edit self, context: Context, socket: net.Conn, request: Reque
       receipt = loader.commit(election, precinct, version, named_votes)
       "OK count={receipt.count} report={receipt.effect.name}"
     }
+    :withdraw(precinct, version) => {
+      loader = @loader else fail Rejection.not_a_loader
+      count = loader.withdraw(election, precinct, version)
+      "OK count={count} report=withdrawn"
+    }
     :pin(wanted) => {
       count = counts.pin(election, wanted)
       reply = "OK count={count.number}"
