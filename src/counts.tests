@@ -145,3 +145,45 @@ test "whatever fails, a report that two loaders send at once is kept if either i
     expect total == 20 or (total == 0 and not replies.any(reply => reply.starts_with("OK")))
   })
 }
+
+test "when a withdrawal races a correction and a retry, the correction is what stays" {
+  with_server(() => {
+    report("n1 1 ada=1")
+    report("n2 1 dev=300")
+    requests = ["WITHDRAW n1 1", "REPORT n1 2 ada=20", "REPORT n1 1 ada=1"]
+    for each in requests { sign_in(each) }
+    (replies, _) = simulate(only: [], () => {
+      tasks.all(
+        () => tasks.map(requests, each => send(each, each)),
+        () => checked_north_total("reader"),
+      )
+    })
+
+    expect replies[..2] == ["OK count=3 report=withdrawn", "OK count=4 report=added"]
+      or replies[..2] == ["ERR wrong-version 2", "OK count=3 report=replaced"]
+    expect checked_north_total("reader") == 320
+  })
+}
+
+// The second loader is refused from a row that the first one's change may still be saving.
+test "whatever fails, a report stays out once either of two loaders is told that it's out" {
+  with_server(() => {
+    report("n1 1 ada=1")
+    report("n2 1 dev=300")
+    for i in 0..2 { sign_in("loader-{i}") }
+    replies = simulate(() => tasks.map_index(2, i => send("loader-{i}", "WITHDRAW n1 1")))
+    power_loss()
+    start([])
+
+    total = checked_north_total("reader")
+    was_told = replies.any(reply => reply is "OK count=3 report=withdrawn" | "ERR not-reported")
+    expect total == 300 or (total == 301 and not was_told)
+    if replies.all(reply => reply == "ERR unavailable") { expect total == 301 }
+
+    sign_in("retry")
+    expect send("retry", "WITHDRAW n1 1")
+      == if total == 300 { "ERR not-reported" } else { "OK count=3 report=withdrawn" }
+    expect send("retry", "REPORT n1 1 ada=1") == "ERR stale 1"
+    expect checked_north_total("reader") == 300
+  })
+}

@@ -255,3 +255,28 @@ test "a confirmed withdrawal survives a kill or a power failure" {
     expect sources_of("south", "after") == ["otter 0+0+135+0", "wren 0+0+160+0"]
   })
 }
+
+test "after a withdrawal, any new report is added, but no old one comes back" {
+  with_server(() => {
+    for (request, reply) in [
+      ("REPORT n2 1 ada=1", "OK count=1 report=added"),
+      ("REPORT n2 5 ada=2", "OK count=2 report=replaced"),
+      ("WITHDRAW n2 5", "OK count=3 report=withdrawn"),
+      ("REPORT n2 5 ada=2 dev=0", "ERR stale 5"),
+      ("REPORT n2 1 ada=1", "ERR stale 5"),
+      ("REPORT n2 10000000000001 ada=3", "ERR version-jump 0"),
+      ("REPORT n2 1 ada=3", "OK count=4 report=added"),
+      ("REPORT n2 1 ada=3", "OK count=4 report=repeated"),
+      ("REPORT n2 1 ada=1", "ERR conflict"),
+      ("REPORT n2 5 ada=2", "ERR stale 5"),
+      ("WITHDRAW n2 5", "ERR wrong-version 1"),
+      ("WITHDRAW n2 1", "OK count=5 report=withdrawn"),
+      ("REPORT n2 5 ada=2", "ERR stale 5"),
+      ("REPORT n2 1 ada=3", "ERR stale 5"),
+      ("REPORT n2 6 ada=2", "OK count=6 report=added"),
+      ("REPORT n3 5 ada=2", "OK count=7 report=added"),
+    ] {
+      expect send("loader", request) == reply
+    }
+  })
+}

@@ -278,6 +278,7 @@ pub fn State.commit(
     return Receipt { effect, count: first.count }
   }
 
+  @refuse_if_withdrawn(precinct, report)
   total = corrected(@total_at(region, @latest), earlier?.report, report)
   @election_fingerprint = election.fingerprint
   @latest += 1
@@ -285,6 +286,19 @@ pub fn State.commit(
   @totals.insert((region, @latest), total)
   proof correction_adds_up(old self, self, election, precinct, region)
   Receipt { effect, count: @latest }
+}
+
+// Otherwise a late retry would bring back a report that a withdrawal took out of the count.
+fn State.refuse_if_withdrawn(self, precinct: Text, report: Report) {
+  withdrawn = @last_withdrawal(precinct, @latest) else return
+  var is_copy = false, highest = report.version
+  for row in @reports.all().from((precinct, 1)).through((precinct, withdrawn)) {
+    past = row.value()
+    if past.version == report.version and past.tally == report.tally { is_copy = true }
+    highest = max(highest, past.version)
+  }
+
+  if is_copy { fail Rejection.stale(highest) }
 }
 
 fn corrected(was: RegionTotal?, earlier: Report?, later: Report) -> RegionTotal {
