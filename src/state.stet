@@ -139,10 +139,13 @@ pub fn State.report_at(self, precinct: Text, count: CountNumber) -> CountedRepor
   claim result?.report == @report_in(precinct, count)
   claim if result is some(found) { @reports.row((precinct, found.count)) == found.report }
 
-  withdrawn = @last_withdrawal(precinct, count) else 0
-  var rows = @reports.all().after((precinct, withdrawn)).through((precinct, count)).reversed()
+  var rows = @reports.all().from((precinct, 1)).through((precinct, count)).reversed()
   row = rows.next() else {
-    proof report_stays(self, precinct, withdrawn, count)
+    proof report_stays(self, precinct, 0, count)
+    return none
+  }
+
+  if @last_withdrawal(precinct, count) is some(withdrawn) and withdrawn >= row.key().1 {
     return none
   }
 
@@ -152,6 +155,7 @@ pub fn State.report_at(self, precinct: Text, count: CountNumber) -> CountedRepor
 
 // Returns the last count, up to that one, in which the precinct's report was withdrawn.
 fn State.last_withdrawal(self, precinct: Text, count: CountNumber) -> CountNumber? {
+  if @withdrawals.size() == 0 { return none }  // Even an empty table takes time to search.
   var rows = @withdrawals.all().from((precinct, 1)).through((precinct, count)).reversed()
   (try rows.next()).key().1
 }
