@@ -82,6 +82,18 @@ test "a report takes a guess's place only once it's pinned" {
   })
 }
 
+test "a withdrawal changes a scenario only once it's pinned" {
+  projecting_at(2, () => {
+    send_all("loader", guess_and_assume)
+    expect send("loader", "WITHDRAW n1 1") == "OK count=3 report=withdrawn"
+    expect_guess_in_use()
+    pin(3)
+    expect sources_of("north") == ["heron 0+700+503+0", "otter 0+100+600+0", "wren 0+0+140+10"]
+    pin(2)
+    expect_guess_in_use()
+  })
+}
+
 test "PROJECT off, an empty guess and CLEAR each stop the projection" {
   projecting_at(2, () => {
     send_all("loader", guess_and_assume + ["PROJECT off"])

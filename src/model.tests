@@ -446,16 +446,45 @@ fn Law.expect_every_listing(self, reader: Reader, filings: Filings) {
   for district in @districts { district.expect_precincts(reader, filings) }
 }
 
-// Sends a report of any version. `history` has the reports in each count so far.
+// Sends a report of any version, and then perhaps a withdrawal and a late copy of an earlier
+// report. `history` has the reports in each count so far.
 fn Law.report_at_random(self, loader: Str, edit history: List<Filings>) {
   district = @districts[Sim.below(2)]
-  (precinct, version) = (district.precincts()[Sim.below(2)], 1 + Sim.below(3))
-  (ballots, words) = district.random_votes()
-  reply = send(loader, "REPORT {precinct} {version}{words}")
+  filed = Filed { version: 1 + Sim.below(3), ballots: district.random_votes().0 }
+  district.report(loader, sim.one_of(district.precincts()), filed, edit history)
+
+  precinct = sim.one_of(district.precincts())
+  if Sim.below(3) == 0 { withdraw_at_random(loader, precinct, edit history) }
+
+  past = history.filter_map(filings => filings.get(precinct))
+  if not past.is_empty() {
+    district.report(loader, precinct, sim.one_of(past), edit history)
+  }
+}
+
+fn withdraw_at_random(loader: Str, precinct: Str, edit history: List<Filings>) {
+  var filings = copy history[history.size - 1]
+  present = filings.swap_remove(precinct)?.version else 0
+  version = sim.one_of([max(present, 1), 1 + Sim.below(3)])
+  reply = send(loader, "WITHDRAW {precinct} {version}")
+  if version == present {
+    expect reply == "OK count={history.size} report=withdrawn"
+    history.push(filings)
+  } else {
+    expect reply == if present == 0 { "ERR not-reported" } else { "ERR wrong-version {present}" }
+  }
+}
+
+fn District.report(self, loader: Str, precinct: Str, filed: Filed, edit history: List<Filings>) {
+  words = @choices().map(choice => "{choice}={@votes_for(choice, filed.ballots)}")
+  reply = send(loader, "REPORT {precinct} {filed.version} {words.join(" ")}")
 
   var filings = copy history[history.size - 1]
-  (earlier, filed) = (filings.get(precinct)?.version else 0, Filed { version, ballots })
-  if version > earlier {
+  (earlier, version) = (filings.get(precinct)?.version else 0, filed.version)
+  past = history.filter_map(each => each.get(precinct))
+  if version > earlier and past.has(filed) {
+    expect reply == "ERR stale {past.map(each => each.version).max() else 0}"
+  } else if version > earlier {
     effect = if earlier == 0 { "added" } else { "replaced" }
     expect reply == "OK count={history.size} report={effect}"
     filings[precinct] = filed

@@ -14,7 +14,7 @@ import ./support/long_ballots {
 
 const regions = 10
 
-// Each of 20 precincts is reported and then corrected.
+// Each of 20 precincts is reported and then corrected. One more is reported and then withdrawn.
 fn load(port: net.Port, region: Int) {
   with_client(port, loader => {
     ask(edit loader, "AUTH {token}", "OK")
@@ -24,6 +24,10 @@ fn load(port: net.Port, region: Int) {
         ask(edit loader, "REPORT {precinct(region, number)} {version} {tally}", effect)
       }
     }
+
+    mistaken = precinct(region, 20)
+    ask(edit loader, "REPORT {mistaken} 1 {for_every_choice(region, 190_000)}", "added")
+    ask(edit loader, "WITHDRAW {mistaken} 1", "withdrawn")
   })
 }
 
@@ -40,7 +44,7 @@ fn analyze(port: net.Port, region: Int) {
 // All the parties tie, so each wins five seats in each region, and the last goes to the last party.
 fn check_results(port: net.Port) {
   with_client(port, reader => {
-    ask(edit reader, "PIN", "count=400")
+    ask(edit reader, "PIN", "count=420")
     ask(edit reader, "REGIONS", "reported=20 seats=1000 filled=1000 votes={20 * 190_000 * choices}")
     ask(edit reader, "PARTIES limit=1000", "seats=50\n")
     ask(edit reader, "PARTIES r9 limit=1000", "seats=5\n")

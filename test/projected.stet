@@ -10,6 +10,7 @@ import ./support/long_ballots { election_json, parties, party, precinct }
 
 const regions = 10
 const reported_each = 800
+const withdrawn_each = 100
 const loaders_each = 4
 
 // The parties take turns to have a precinct's 10 votes.
@@ -21,12 +22,18 @@ fn baseline_json(precincts_each: Size) -> Text {
   "\{{members.join(",")}}"
 }
 
-// Every party gets twice its usual votes.
+// Every party gets twice its usual votes. More precincts are then reported and withdrawn.
 fn load(port: net.Port, region: Int, first: Int) {
   with_client(port, loader => {
     ask(edit loader, "AUTH {token}", "OK")
     for number in first..reported_each by loaders_each {
       ask(edit loader, "REPORT {precinct(region, number)} 1 {party(number % parties)}=20", "added")
+    }
+
+    for number in first..withdrawn_each by loaders_each {
+      mistaken = precinct(region, reported_each + number)
+      ask(edit loader, "REPORT {mistaken} 1 {party(1)}=999", "added")
+      ask(edit loader, "WITHDRAW {mistaken} 1", "withdrawn")
     }
   })
 }
@@ -45,7 +52,7 @@ fn check_projection(port: net.Port, precincts_each: Size, limit: Duration) {
       ("GUESSES", "used=true"),
     ] {
       began = Clock.monotonic()
-      ask(edit analyst, "PIN", "count={regions * reported_each}")
+      ask(edit analyst, "PIN", "count={regions * (reported_each + 2 * withdrawn_each)}")
       ask(edit analyst, request, expected)
       if Clock.monotonic() - began > limit { panic("{request} took over {limit}") }
     }
