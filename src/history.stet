@@ -6,7 +6,23 @@ pub spec fn State.report_in(self, precinct: Text, count: CountNumber) -> Report?
   decreases count
 
   if count == 0 { return none }
-  @reports.row((precinct, count)) else @report_in(precinct, count - 1)
+  if @is_untouched(precinct, count) { return @report_in(precinct, count - 1) }
+  @reports.row((precinct, count))  // This is none if the count was a withdrawal.
+}
+
+// Whether that count was made by a report for the precinct, with this version and these numbers.
+spec fn State.entered(self, count: Int, precinct: Text, version: Version, tally: Tally) -> Bool {
+  @reports.row((precinct, count)) is some(report)
+    and report.version == version
+    and report.tally == tally
+}
+
+// Whether such a report entered a count before one of the precinct's withdrawals.
+spec fn State.was_withdrawn(self, precinct: Text, version: Version, tally: Tally) -> Bool {
+  any withdrawn in 1..=@latest {
+    @withdrawals.row((precinct, withdrawn)) is not none
+      and any count in 1..=withdrawn { @entered(count, precinct, version, tally) }
+  }
 }
 
 pub spec fn State.total_in(self, region: Text, count: CountNumber) -> RegionTotal? {
@@ -41,8 +57,12 @@ pub spec fn State.adds_up(self, election: Election) -> Bool {
 
 spec fn State.has_no_later_rows(self) -> Bool {
   every id: Text, count: CountNumber {
-    count <= @latest or (@reports.row((id, count)) is none and @totals.row((id, count)) is none)
+    count <= @latest or (@is_untouched(id, count) and @totals.row((id, count)) is none)
   }
+}
+
+spec fn State.is_untouched(self, precinct: Text, count: Int) -> Bool {
+  @reports.row((precinct, count)) is none and @withdrawals.row((precinct, count)) is none
 }
 
 // Whether every count that `before` had is still the same.
@@ -56,11 +76,29 @@ pub spec fn State.keeps_counts_of(self, before: State) -> Bool {
 
 pub proof fn empty_state_adds_up(election: Election) { claim State {}.adds_up(election) }
 
+// Every report that has ever entered a count would be known again: it was withdrawn, or its
+// precinct has that version or a higher one.
+pub spec fn State.knows_its_reports(self) -> Bool {
+  @has_no_later_rows() and every precinct: Text, count: CountNumber {
+    if count >= 1 and @reports.row((precinct, count)) is some(past) {
+      past.version <= (@report_in(precinct, @latest)?.version else 0)
+        or any later in count..=@latest { @withdrawals.row((precinct, later)) is not none }
+    }
+  }
+}
+
+pub proof fn empty_state_knows_its_reports() { claim State {}.knows_its_reports() }
+
 // ## Lemmas
 
 proof fn report_stays(state: State, precinct: Text, from: CountNumber, to: CountNumber) {
-  require from <= to, every count in from + 1..=to { state.reports.row((precinct, count)) is none }
+  require from <= to, every count in from + 1..=to { state.is_untouched(precinct, count) }
   claim state.report_in(precinct, to) == state.report_in(precinct, from)
+}
+
+proof fn stays_unreported(state: State, precinct: Text, to: CountNumber) {
+  require every count in 1..=to { state.reports.row((precinct, count)) is none }
+  claim state.report_in(precinct, to) is none
 }
 
 proof fn total_stays(state: State, region: Text, from: CountNumber, to: CountNumber) {
@@ -72,6 +110,7 @@ proof fn total_stays(state: State, region: Text, from: CountNumber, to: CountNum
 spec fn State.follows(self, before: State, precinct: Text, region: Text) -> Bool {
   @latest == before.latest + 1
     and @reports.differs_only_at(before.reports, (precinct, @latest))
+    and @withdrawals.differs_only_at(before.withdrawals, (precinct, @latest))
     and @totals.differs_only_at(before.totals, (region, @latest))
 }
 
@@ -150,12 +189,13 @@ proof fn correction_adds_up(
 
   require after.follows(before, precinct, home)
   require every region in election.regions { region.precincts.has(precinct) == (region.id == home) }
-  require is_corrected(
-    after.total_in(home, now),
-    before.total_in(home, was),
-    before.report_in(precinct, was),
-    after.report_in(precinct, now),
-  )
+  require not before.has_no_later_rows()
+    or is_corrected(
+      after.total_in(home, now),
+      before.total_in(home, was),
+      before.report_in(precinct, was),
+      after.report_in(precinct, now),
+    )
 
   claim if before.adds_up(election) { after.adds_up(election) }
 
@@ -173,4 +213,19 @@ proof fn correction_adds_up(
       }
     }
   }
+}
+
+proof fn reports_stay_known(before: State, after: State, precinct: Text, region: Text) {
+  spec now = after.latest
+
+  require after.follows(before, precinct, region)
+  require if before.has_no_later_rows() {
+    after.withdrawals.row((precinct, now)) is not none
+      or (after.reports.row((precinct, now))?.version else 0)
+        > (before.report_in(precinct, before.latest)?.version else 0)
+  }
+
+  claim if before.knows_its_reports() { after.knows_its_reports() }
+
+  new_count_changes_one_row(before, after, precinct, region)
 }

@@ -59,6 +59,7 @@ pub fn Loader.commit(
   tally = election.region_of(precinct).tally_of(named_votes)
   outcome = database.change(rules.no_caller(), (state, tx) => {
     claim if (old state).adds_up(election) { state.adds_up(election) }
+    claim if (old state).knows_its_reports() { state.knows_its_reports() }
     claim state.keeps_counts_of(old state)
 
     // A report that's accepted is in the state that gets saved. Only `State.commit` refuses one.
@@ -91,8 +92,31 @@ pub fn Loader.commit(
 
 // Returns the new count, once it's safely on disk.
 pub fn Loader.withdraw(self, election: Election, precinct: Id, version: Version) -> CountNumber {
+  claim before State.withdraw(_, for_election, for_precinct, for_version) {
+    identical(for_election, election) and for_precinct == precinct and for_version == version
+  }
+
+  // There's one change, and the count is one that the store has saved.
+  claim saved_state.Database.change.calls.size <= 1
+  claim if succeeds {
+    any saved_state.Database<State>.change<CountNumber>(_, _) returned saved { saved == result }
+  }
+
   _ = election.region_of(precinct)  // As for a report, this is refused even if the store is down.
   database.change(rules.no_caller(), (state, tx) => {
+    claim if (old state).adds_up(election) { state.adds_up(election) }
+    claim if (old state).knows_its_reports() { state.knows_its_reports() }
+    claim state.keeps_counts_of(old state)
+
+    // The state that gets saved has no report for the precinct. Only `State.withdraw` refuses.
+    claim succeeds == (State.withdraw returned _)
+    claim State.withdraw.calls.size == 1
+    claim if succeeds {
+      saved_state.Tx.rollback never called
+        and result == state.latest
+        and if (old state).adds_up(election) { state.report_in(precinct, result) is none }
+    }
+
     count = state.withdraw(election, precinct, version)
     tx.log_after_commit("count {count}: {@name} withdrew {precinct}, version {version}")
     count

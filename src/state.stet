@@ -139,22 +139,46 @@ pub fn State.report_at(self, precinct: Text, count: CountNumber) -> CountedRepor
   claim result?.report == @report_in(precinct, count)
   claim if result is some(found) { @reports.row((precinct, found.count)) == found.report }
 
+  last = @last_report(precinct, count) else {
+    proof stays_unreported(self, precinct, count)
+    return none
+  }
+
+  withdrawn = @last_withdrawal(precinct, count) else 0
+  proof report_stays(self, precinct, max(last.count, withdrawn), count)
+  if withdrawn > last.count { none } else { last }
+}
+
+// Returns the precinct's last report up to that count, even if it was withdrawn.
+fn State.last_report(self, precinct: Text, count: CountNumber) -> CountedReport? {
+  claim if result is some(last) {
+    1 <= last.count <= count and @reports.row((precinct, last.count)) == last.report
+  }
+
+  claim every later in (result?.count else 0) + 1..=count {
+    @reports.row((precinct, later)) is none
+  }
+
   var rows = @reports.all().from((precinct, 1)).through((precinct, count)).reversed()
-  row = rows.next() else {
-    proof report_stays(self, precinct, 0, count)
-    return none
+  spec left = rows.rows_left()
+  prove every at in 1..=count {
+    left.has((precinct, at)) == (@reports.row((precinct, at)) is not none)
   }
 
-  if @last_withdrawal(precinct, count) is some(withdrawn) and withdrawn >= row.key().1 {
-    return none
-  }
-
-  proof report_stays(self, precinct, row.key().1, count)
+  row = try rows.next()
+  prove row.key().0 == precinct
+  prove every at in row.key().1 + 1..=count { not left.has((precinct, at)) }
   CountedReport { count: row.key().1, report: row.value() }
 }
 
 // Returns the last count, up to that one, in which the precinct's report was withdrawn.
 fn State.last_withdrawal(self, precinct: Text, count: CountNumber) -> CountNumber? {
+  claim if result is some(last) {
+    1 <= last <= count and @withdrawals.row((precinct, last)) is not none
+  }
+
+  claim every later in (result else 0) + 1..=count { @withdrawals.row((precinct, later)) is none }
+
   if @withdrawals.size() == 0 { return none }  // Even an empty table takes time to search.
   var rows = @withdrawals.all().from((precinct, 1)).through((precinct, count)).reversed()
   (try rows.next()).key().1
@@ -244,12 +268,20 @@ pub fn State.commit(
   spec held = (old self).report_in(precinct, old @latest)
   spec is_known = any region in election.regions { region.precincts.has(precinct) }
 
-  // A report makes a count exactly when its version is higher, by no more than README.md allows.
-  // Any other changes nothing.
-  spec is_new = is_known and 1 <= version - (held?.version else 0) <= 10_000_000_000_000
+  // A report makes a count exactly when its version is higher, by no more than README.md allows,
+  // and it isn't a copy of a withdrawn one. Any other changes nothing.
+  spec is_new = is_known
+    and 1 <= version - (held?.version else 0) <= 10_000_000_000_000
+    and not (old self).was_withdrawn(precinct, version, tally)
   claim is_new == (succeeds and result.effect is not :repeated)
   claim if is_new { @latest == old @latest + 1 } else { identical(self, old self) }
   claim succeeds == (is_new or (is_known and held?.version == version and held?.tally == tally))
+  claim if succeeds { (result.effect is :added) == (held is none) }
+
+  // No report enters the count twice, however late it's sent again.
+  claim if (old self).knows_its_reports() and @latest != old @latest {
+    every count in 1..=old @latest { not (old self).entered(count, precinct, version, tally) }
+  }
 
   // A report leaves a higher version for its correction, unless they had all but run out before it.
   claim if succeeds and (held?.version else 0) <= 9_223_000_000_000_000_000 {
@@ -273,6 +305,7 @@ pub fn State.commit(
 
   claim @keeps_counts_of(old self)
   claim if (old self).adds_up(election) { @adds_up(election) }
+  claim if (old self).knows_its_reports() { @knows_its_reports() }
 
   region = election.region_of(precinct).id
   report = Report { region, version, tally }
@@ -289,14 +322,22 @@ pub fn State.commit(
   @reports.insert((precinct, @latest), report)
   @totals.insert((region, @latest), total)
   proof correction_adds_up(old self, self, election, precinct, region)
+  proof reports_stay_known(old self, self, precinct, region)
   Receipt { effect, count: @latest }
 }
 
 // Otherwise a late retry would bring back a report that a withdrawal took out of the count.
 fn State.refuse_if_withdrawn(self, precinct: Text, report: Report) {
+  claim fails == @was_withdrawn(precinct, report.version, report.tally)
+
   withdrawn = @last_withdrawal(precinct, @latest) else return
   var is_copy = false, highest = report.version
   for row in @reports.all().from((precinct, 1)).through((precinct, withdrawn)) {
+    invariant is_copy == any count in 1..=withdrawn {
+      not _rest.rows_left().has((precinct, count))
+        and @entered(count, precinct, report.version, report.tally)
+    }
+
     past = row.value()
     if past.version == report.version and past.tally == report.tally { is_copy = true }
     highest = max(highest, past.version)
@@ -324,6 +365,28 @@ pub fn State.withdraw(
   precinct: Id,
   version: Version,
 ) -> CountNumber {
+  spec held = (old self).report_in(precinct, old @latest)
+  spec is_known = any region in election.regions { region.precincts.has(precinct) }
+
+  // A withdrawal makes a count exactly when it names the present version. Any other changes
+  // nothing.
+  claim succeeds == (is_known and held?.version == version)
+  claim if succeeds { result == @latest == old @latest + 1 } else { identical(self, old self) }
+
+  // The precinct is left with no report, and not with one that had been corrected.
+  claim if succeeds and (old self).adds_up(election) { @report_in(precinct, @latest) is none }
+
+  // No other precinct is touched, and no earlier count.
+  claim if (old self).adds_up(election) {
+    every other: Text {
+      other == precinct or @report_in(other, @latest) == (old self).report_in(other, old @latest)
+    }
+  }
+
+  claim @keeps_counts_of(old self)
+  claim if (old self).adds_up(election) { @adds_up(election) }
+  claim if (old self).knows_its_reports() { @knows_its_reports() }
+
   region = election.region_of(precinct).id
   report = @report_at(precinct, @latest)?.report else fail Rejection.not_reported
   if version != report.version { fail Rejection.wrong_version(report.version) }
@@ -333,10 +396,14 @@ pub fn State.withdraw(
   @latest += 1
   @withdrawals.insert((precinct, @latest), Withdrawal { region })
   @totals.insert((region, @latest), total)
+  proof correction_adds_up(old self, self, election, precinct, region)
+  proof reports_stay_known(old self, self, precinct, region)
   @latest
 }
 
 fn without(was: RegionTotal, report: Report) -> RegionTotal {
+  claim is_corrected(result, was, report, none)
+
   RegionTotal {
     precincts_reported: was.precincts_reported - 1,
     tally: votes.replaced(was.tally, report.tally, List.filled(report.tally.size, 0)),

@@ -96,9 +96,10 @@ fn converse(edit connection: listener.Connection, context: Context, edit line: L
 fn take_request(edit line: List<u8>) -> Request { protocol.parse(replace(edit line, [])) }
 
 fn Session.respond(edit self, context: Context, socket: net.Conn, request: Request) -> Text {
-  // Only a report reaches the published count, only PIN moves the pin, and only ASSUME, GUESS,
-  // PROJECT and CLEAR change the scenario.
+  // Only REPORT and WITHDRAW reach the published count, only PIN moves the pin, and only ASSUME,
+  // GUESS, PROJECT and CLEAR change the scenario.
   claim if request is not :report(_, _, _) { Loader.commit never called }
+  claim if request is not :withdraw(_, _) { Loader.withdraw never called }
   claim if request is not :pin(_) { identical(@pinned, old @pinned) }
   claim if request is not :assume(_, _) | :guess(_, _) | :project(_) | :clear {
     identical(@scenario, old @scenario)
@@ -120,6 +121,16 @@ fn Session.respond(edit self, context: Context, socket: net.Conn, request: Reque
   claim if request is :report(_, _, _) {
     Loader.commit.calls.size == (if old @loader is none { 0 } else { 1 })
       and succeeds == (Loader.commit returned _)
+  }
+
+  // The same goes for a withdrawal.
+  claim before Loader.withdraw(_, election, precinct, version) {
+    identical(election, context.election) and identical(request, :withdraw(precinct, version))
+  }
+
+  claim if request is :withdraw(_, _) {
+    Loader.withdraw.calls.size == (if old @loader is none { 0 } else { 1 })
+      and succeeds == (Loader.withdraw returned _)
   }
 
   // The pin and a published listing come from code that's given no scenario. So does a refusal.
