@@ -96,11 +96,6 @@ proof fn report_stays(state: State, precinct: Text, from: CountNumber, to: Count
   claim state.report_in(precinct, to) == state.report_in(precinct, from)
 }
 
-proof fn stays_unreported(state: State, precinct: Text, to: CountNumber) {
-  require every count in 1..=to { state.reports.row((precinct, count)) is none }
-  claim state.report_in(precinct, to) is none
-}
-
 proof fn total_stays(state: State, region: Text, from: CountNumber, to: CountNumber) {
   require from <= to, every count in from + 1..=to { state.totals.row((region, count)) is none }
   claim state.total_in(region, to) == state.total_in(region, from)
@@ -226,6 +221,4 @@ proof fn reports_stay_known(before: State, after: State, precinct: Text, region:
   }
 
   claim if before.knows_its_reports() { after.knows_its_reports() }
-
-  new_count_changes_one_row(before, after, precinct, region)
 }

@@ -139,11 +139,7 @@ pub fn State.report_at(self, precinct: Text, count: CountNumber) -> CountedRepor
   claim result?.report == @report_in(precinct, count)
   claim if result is some(found) { @reports.row((precinct, found.count)) == found.report }
 
-  last = @last_report(precinct, count) else {
-    proof stays_unreported(self, precinct, count)
-    return none
-  }
-
+  last = @last_report(precinct, count) else return none
   withdrawn = @last_withdrawal(precinct, count) else 0
   proof report_stays(self, precinct, max(last.count, withdrawn), count)
   if withdrawn > last.count { none } else { last }
