@@ -1,6 +1,6 @@
 # Election seat projection views
 
-A results server with a line-based protocol over TCP. Loaders commit precinct reports. Readers pin a count, and get its votes, its seats by highest averages, and its winners by personal votes. Analysts privately add assumed votes, guess or project the precincts that haven't reported, and see which seats change hands.
+A results server with a line-based protocol over TCP. Loaders commit precinct reports, and withdraw mistaken ones. Readers pin a count, and get its votes, its seats by highest averages, and its winners by personal votes. Analysts privately add assumed votes, guess or project the precincts that haven't reported, and see which seats change hands.
 
 ## Running it
 
@@ -57,7 +57,8 @@ A request is one line. A *choice* is the id of a party or of a candidate, whose 
 |-|-|
 | `AUTH token` | Signs in as a loader. The token is the rest of the line. |
 | `REPORT precinct version choice=votes…` | Commits a precinct's whole report, in which a choice that's left out has no votes. A higher version replaces the earlier one. A version may be at most 10,000,000,000,000 above the precinct's stored one, or above 0 if it has none, so a time in milliseconds will do. The reply comes once it's on disk, and says `added`, `replaced` or `repeated`. |
-| `PIN [count]` | Pins the latest count, or any earlier one. Each new report makes a count. A site keeps its pages consistent by pinning the same number on each connection. |
+| `WITHDRAW precinct version` | Takes back the precinct's present report, which must have that version. The reply comes once that's on disk, and says `withdrawn`. It's for loaders, and needs no pin. |
+| `PIN [count]` | Pins the latest count, or any earlier one. Each new report or withdrawal makes a count. A site keeps its pages consistent by pinning the same number on each connection. |
 | `ASSUME region choice=votes…` | Adds votes to this connection's scenario. |
 | `GUESS precinct choice=votes…` | Sets the scenario's whole result for one precinct, replacing any earlier guess. It's checked like a report, and used only while that precinct is unreported in the pinned count. Over 1,000 guesses, or 10,000 non-zero numbers among them, gets `ERR too-many-guesses`. |
 | `PROJECT on`, `PROJECT off` | Says whether the scenario projects the precincts that are neither reported nor guessed. It starts off. Without a baseline, `on` gets `ERR no-baseline`. |
@@ -76,7 +77,7 @@ The other requests are listings, which need a pin. Each can end with `skip=N` an
 | `ASSUMED` | choice that has assumed votes |
 | `GUESSES` | guess, in the election file's order, with its votes and whether it's `used` |
 | `SOURCES region` | party, in ballot order, with its `counted`, `guessed`, `projected` and `assumed` votes, and their sum |
-| `PRECINCTS region` | precinct, with its version (0 if it hasn't reported) and votes |
+| `PRECINCTS region` | precinct, with its version (0 if it has no report) and votes |
 | `PRECINCT precinct` | choice in that precinct's report |
 
 A seat's `challenger` is from the other party that needs the fewest extra list votes in that region to reach both thresholds and leave the winner with no seat. `challenger-needs` is that number, and equal needs go by ballot order. A party that couldn't do it with 1,000,000,000 votes is left out. As its votes grow, a party takes any empty seats, and then other parties' seats from the last awarded upward. `challenger` names its candidate who would take this one, and `challenger-average` is its present votes over that candidate's divisor.
@@ -85,9 +86,20 @@ That margin has a limit: all other parties are taken to qualify, or not, as they
 
 A seat's `rival` is the first unelected candidate of the winner's own party, and `rival-needs` is the fewest extra personal votes that would rank them above the winner. A challenger or a rival can be `none`.
 
-A rejection is `ERR` and a word, sometimes with a detail, and changes nothing. src/rejection.stet lists them. `ERR stale N` means that version N is already in, and `ERR conflict` that this version is in with other numbers. `ERR version-jump N` means that the version is too far above N, the stored one or 0. `ERR unavailable` means that the store failed and saved nothing. After `ERR unconfirmed` or no reply, a report may have been saved. Sending it again is always safe.
+A rejection is `ERR` and a word, sometimes with a detail, and changes nothing. src/rejection.stet lists them. `ERR stale N` means that version N is already in or was withdrawn, and `ERR conflict` that this version is in with other numbers. `ERR version-jump N` means that the version is too far above N, the stored one or 0. `ERR unavailable` means that the store failed and saved nothing. After `ERR unconfirmed` or no reply, a report may have been saved. Sending it again is always safe.
 
 Versions end at 9223372036854775807, and a precinct that has that one can't be corrected. It takes 922,338 reports for one precinct to get there, but a data folder from before jumps were limited may be there already.
+
+## A report sent by mistake
+**Withdraw a mistaken report. Don't empty it.** An empty report says that nobody voted there, so it counts as reported, sets a pace and overrides any guess.
+
+After `WITHDRAW`, the precinct is as if it had never reported, even if its report had been corrected. Earlier counts don't change. A precinct with no report gets `ERR not-reported`, and any version but the present one gets `ERR wrong-version N`, where N is the present one.
+
+The precinct can report again, from version 1. The one exception is a report with both the version and the numbers of one from before a withdrawal, since it may be a late retry. Where that would have made a count, it gets `ERR stale N`, and N is the highest version that was withdrawn. To put a withdrawn report back, send it with a higher version.
+
+After `ERR unconfirmed` or no reply, a withdrawal may have been saved. Look at `PRECINCT` in the latest count before you send it again, since it would take back a new report that has the same version. Giving the next report a higher version avoids that.
+
+Each later report for that precinct is compared with all its withdrawn ones, while other loaders wait. By hand, on the longest ballot, that took 3 ms for a report with 100 corrections, and 2 s for one with 120,000. Reports in a data folder from before withdrawals can be withdrawn too. Once one is, older builds refuse the folder.
 
 ## Projections
 **A projection is an estimate, and it's unsteady while few precincts are in.** One unusual precinct can set a party's pace for the whole nation.
@@ -99,7 +111,7 @@ A scenario counts each precinct at most once: by its report, else by its guess, 
 
 `reported`, `ASSUMED` and `ASSUME`'s limit ignore guessed and projected votes.
 
-`PIN` does no work for any of this. A listing with a guess or a projection first reads which precincts have reported since anyone last asked for one, which takes about a second for each million reports, counting corrections. By hand, the rest took about 0.25 s with 500,000 precincts and 200 parties in each one's baseline. A data folder from before projections is indexed at its first start, which took about 25 s for 450,000 reports on the longest ballot.
+`PIN` does no work for any of this. A listing with a guess or a projection first reads which precincts have reported since anyone last asked for one, which takes about a second for each million reports, counting corrections and withdrawals. By hand, the rest took about 0.25 s with 500,000 precincts and 200 parties in each one's baseline. A data folder from before projections is indexed at its first start, which took about 25 s for 450,000 reports on the longest ballot.
 
 ## How sure it is
 ### Proved
@@ -107,11 +119,13 @@ The proofs cover these parts of the way from a parsed request to the numbers in 
 
 **Reports and totals** (src/state.stet, src/history.stet, src/loading.stet)
 - A loader's report reaches the store as it was sent, with each number under its own choice, and in the region that lists its precinct. It succeeds only if the store says that it saved a state with that report in it.
-- A report makes a new count exactly when its version is higher than the precinct's stored one, by no more than the limit. It's then that precinct's report, and no other precinct's changes. An exact repeat is confirmed, any other report is refused, and neither changes anything.
+- A report makes a new count exactly when its version is higher than the precinct's stored one, by no more than the limit, and it isn't a copy of one from before a withdrawal. It's then that precinct's report, and no other precinct's changes. An exact repeat of the present report is confirmed, any other report is refused, and neither changes anything. A report that's confirmed is `added` exactly when its precinct had none.
+- No report enters the count twice, even after a withdrawal.
+- A withdrawal makes a new count exactly when it names the version of the precinct's present report. That precinct then has no report, and no other's changes. Any other withdrawal is refused, and changes nothing. One succeeds only if the store says that it saved it.
 - A report leaves a higher version for its correction, unless the precinct's version was already above 9,223,000,000,000,000,000.
 - In every stored count, a region's votes for each choice are the sums of its precincts' reports, and its number of precincts reported is right. That's true of an empty store, and every change keeps it true.
 - No change alters an earlier count. Unless the store fails, `PIN` gets the sums of any existing count that it's asked for, and published listings read that count.
-- Only `REPORT` changes the store. It needs a loader, and a connection becomes one only when the library's check accepts its token.
+- Only `REPORT` and `WITHDRAW` change the store. They need a loader, and a connection becomes one only when the library's check accepts its token.
 
 **Seats and winners** (src/seats.stet, src/projection.stet, src/challengers.stet, src/recount.stet)
 - A party's votes are those for its list and its candidates. Each vote counts once, in its region and in the nation. A party competes exactly when it has votes and reaches both thresholds.
@@ -142,21 +156,22 @@ The proofs cover these parts of the way from a parsed request to the numbers in 
 ### Where the proofs stop
 - They don't rule out a panic, which would end that connection.
 - They take the libraries at their word: that the store runs changes one at a time, keeps what it confirms and returns the right rows, and that the token check is right.
-- The sums are proved for a store that began empty and has held one election. Nothing adds up a data folder again when it's opened.
+- The sums, that no report enters twice, and what a withdrawal leaves are proved for a store that began empty and has held one election. Nothing adds up a data folder again when it's opened.
 
 ### Checked as it runs
 - **At the start:** no loader's token is under 16 bytes, the election file's ids are unique, and it's the file that the data folder was made with.
-- **On every change,** which isn't saved otherwise: earlier counts never change, a new count has one new report with a higher version, and its region's totals move by exactly the difference from the report before. Those are proved too. That a correction is stored under the same region as the report before is also checked.
+- **On every change,** which isn't saved otherwise: earlier counts never change, a new count has one withdrawal or one new report with a higher version, and its region's totals move by exactly the difference from the report before. Those are proved too. That a correction or a withdrawal is stored under the same region as the report before is also checked.
 - **On every listing with a guess or a projection:** as many precincts are taken as reported as the pinned count has.
 
 ### Only tested
 - Parsing requests, `LOADERS`, the election file and the baseline, and the text of replies, including a page's rows and its `next`.
 - Which listing and region a request gets, and the rows of `PRECINCTS`, `PRECINCT`, `ASSUMED`, `GUESSES` and `SOURCES`.
-- That every guess in use and every region's projection are added, and that later reports don't change them while a count is pinned.
+- That every guess in use and every region's projection are added, and that later reports and withdrawals don't change them while a count is pinned.
 - That `AWARDS` and `CHANGES` go through every seat and region, and that `CHANGES` compares the totals without and with the scenario.
 - That `ASSUME` makes just the regional and national totals that the proof of a seat's margin supposes.
-- That a valid report, assumption or guess is never refused on its way to the rules above.
-- That no other connection sees a scenario, and that races, crashes, power failures and bad disks lose no confirmed report and count none twice.
+- That a valid report, withdrawal, assumption or guess is never refused on its way to the rules above, and which reason a refusal gives.
+- That a scenario takes a withdrawn precinct as unreported.
+- That no other connection sees a scenario, and that races, crashes, power failures and bad disks lose no confirmed report or withdrawal, and count none twice.
 - That a reply isn't held back by later requests, and that a crowd of readers neither shuts out a loader nor uses up the memory (test/crowd.stet).
 
-src/model.tests compares every page of every listing with a plain model, on generated elections, for two analysts who also report, and for one who guesses and projects. It also assumes the margins that `AWARDS` shows, and looks at who is then elected. Simulations race loaders and readers, and add the faults. test/largest.stet runs the built server with the most precincts and candidates, and test/projected.stet times its projections. By hand, the slowest listing without guesses or a projection took about 40 ms, which was `CHANGES` over 50,000 seats. A full page of `AWARDS` takes less.
+src/model.tests compares every page of every listing with a plain model, on generated elections, for two analysts who also report and withdraw, and for one who guesses and projects. It also assumes the margins that `AWARDS` shows, and looks at who is then elected. Simulations race loaders and readers, and add the faults. test/largest.stet runs the built server with the most precincts and candidates, and test/projected.stet times its projections. By hand, the slowest listing without guesses or a projection took about 40 ms, which was `CHANGES` over 50,000 seats. A full page of `AWARDS` takes less.
