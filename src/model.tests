@@ -491,9 +491,11 @@ fn District.report(self, loader: Str, precinct: Str, filed: Filed, edit history:
     history.push(filings)
   } else if version < earlier {
     expect reply == "ERR stale {earlier}"
+  } else if filings[precinct] != filed {
+    expect reply == "ERR conflict"
   } else {
-    first = history.find_where(each => each.get(precinct) == filed)
-    expect reply == (first.map(count => "OK count={count} report=repeated") else "ERR conflict")
+    first = history.find_where(each => each.get(precinct) == filed) else panic("it's in a count")
+    expect reply == "OK count={first} report=repeated"
   }
 }
 
