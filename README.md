@@ -118,10 +118,10 @@ A scenario counts each precinct at most once: by its report, else by its guess, 
 The proofs cover these parts of the way from a parsed request to the numbers in its reply. The other parts are under "Only tested".
 
 **Reports and totals** (src/state.stet, src/history.stet, src/loading.stet)
-- A loader's report reaches the store as it was sent, with each number under its own choice, and in the region that lists its precinct. It succeeds only if the store says that it saved a state with that report in it.
+- A loader's report reaches the store as it was sent, with each number under its own choice, and in the region that lists its precinct. It's confirmed only if the store says that it saved it.
 - A report makes a new count exactly when its version is higher than the precinct's stored one, by no more than the limit, and it isn't a copy of one from before a withdrawal. It's then that precinct's report, and no other precinct's changes. An exact repeat of the present report is confirmed, any other report is refused, and neither changes anything. A report that's confirmed is `added` exactly when its precinct had none.
-- No report enters the count twice, even after a withdrawal.
-- A withdrawal makes a new count exactly when it names the version of the precinct's present report. That precinct then has no report, and no other's changes. Any other withdrawal is refused, and changes nothing. One succeeds only if the store says that it saved it.
+- No report with the same precinct, version and numbers enters the count twice, even after a withdrawal.
+- A withdrawal makes a new count exactly when it names the version of the precinct's present report. That precinct then has no report, and no other's changes. Any other withdrawal is refused, and changes nothing. A withdrawal is confirmed only if the store says that it saved it.
 - A report leaves a higher version for its correction, unless the precinct's version was already above 9,223,000,000,000,000,000.
 - In every stored count, a region's votes for each choice are the sums of its precincts' reports, and its number of precincts reported is right. That's true of an empty store, and every change keeps it true.
 - No change alters an earlier count. Unless the store fails, `PIN` gets the sums of any existing count that it's asked for, and published listings read that count.
@@ -140,21 +140,23 @@ The proofs cover these parts of the way from a parsed request to the numbers in 
 - A region's votes and filled seats are the sums of its parties'. A party's votes there are its list votes plus its candidates', and its seats are as many as its elected candidates and its awards.
 - Every winner is among the candidates, and a candidate has a seat's number exactly when that award names them.
 - A party's national votes and seats are the sums of its regional ones.
-- Every listing is paged with the `skip` and `limit` that it was given.
 
 **Scenarios** (src/talk.stet, src/scenario.stet, src/handovers.stet)
-- The report that's committed, the count that's pinned, and a published listing or its refusal all come from code that's given no scenario.
-- Only `PIN` moves the pin, and only `ASSUME`, `GUESS`, `PROJECT` and `CLEAR` change the scenario. A refused request leaves it alone. An assumption that's accepted adds just its votes, and one that's over the limit adds none. `CLEAR` leaves none, no guesses and projection off. Applying a scenario to a count adds just the assumed votes and those worked out as guessed and projected, and leaves `reported` alone. `WHATIF` works from those totals.
+- A scenario can't affect a report, a pin or a published listing: the code for those is never given one.
+- Only `PIN` moves the pin, and only `ASSUME`, `GUESS`, `PROJECT` and `CLEAR` change the scenario. A refused request leaves it alone.
+- An accepted `ASSUME` adds just its votes, and one that's over the limit is refused. `CLEAR` drops the assumed votes and the guesses, and turns projection off.
+- `WHATIF` works from the pinned count plus the scenario's assumed, guessed and projected votes, and nothing else. It leaves `reported` alone.
 - A scenario's listings are given the heading `view=scenario`. The compiler also checks that the code that makes them can't save, log or send anything.
 - Given a region's winners with and without the scenario, `CHANGES` names exactly those who lose or gain a seat. Swaps within a party come first, and the rest are paired in the order of their awards.
 
 **Guesses and projections** (src/guesses.stet, src/forecast.stet, src/scenario.stet)
 - An accepted `GUESS` sets just that precinct's guess, to the votes that were sent. The limits refuse a guess exactly when it would exceed one. `PROJECT` is refused exactly when it's `on` with no baseline.
-- Given which precincts have reported, each has one source: its report, else its guess, else the projection. The sums of guesses and of baseline votes each take just the precincts with one source. Nothing is guessed or projected in a region where all have reported. Finding which have reported is only tested.
-- Given a party's published and baseline votes, its pace, its projected votes and its candidates' shares are exactly as above, and sharing them out neither loses a vote nor makes one up. That each party is given its own figures, and that the results reach its lines of the ballot, is only tested.
+- Given which precincts have reported, each is marked with one source: its report, else its guess, else the projection. Nothing is guessed or projected in a region where all have reported.
+- Given a party's published and baseline votes, its pace, its projected votes and its candidates' shares are worked out exactly as above. Sharing them out neither loses a vote nor makes one up.
+- The steps that join these up are only tested, so **it isn't proved that a scenario counts each precinct just once.** They're under "Only tested".
 
 ### Where the proofs stop
-- They don't rule out a panic, which would end that connection.
+- They don't rule out a panic, or running out of memory. Either would end that connection, and a panic in the data that connections share would end the server.
 - They take the libraries at their word: that the store runs changes one at a time, keeps what it confirms and returns the right rows, and that the token check is right.
 - The sums, that no report enters twice, and what a withdrawal leaves are proved for a store that began empty and has held one election. Nothing adds up a data folder again when it's opened.
 
@@ -164,14 +166,17 @@ The proofs cover these parts of the way from a parsed request to the numbers in 
 - **On every listing with a guess or a projection:** as many precincts are taken as reported as the pinned count has.
 
 ### Only tested
-- Parsing requests, `LOADERS`, the election file and the baseline, and the text of replies, including a page's rows and its `next`.
+- Parsing requests, `LOADERS`, the election file and the baseline, and the text of replies.
+- That a page has the rows that `skip` and `limit` ask for, and the right `next`.
 - Which listing and region a request gets, and the rows of `PRECINCTS`, `PRECINCT`, `ASSUMED`, `GUESSES` and `SOURCES`.
-- That every guess in use and every region's projection are added, and that later reports and withdrawals don't change them while a count is pinned.
+- That a scenario knows which precincts have reported, and takes a withdrawn one as unreported.
+- That it adds each guess in use, and projects just the precincts that are neither reported nor guessed.
+- That a party's pace comes from its own votes in the reported precincts alone, and that its projected votes go to it and its candidates.
+- That later reports and withdrawals don't change a scenario's pages while a count is pinned.
 - That `AWARDS` and `CHANGES` go through every seat and region, and that `CHANGES` compares the totals without and with the scenario.
 - That `ASSUME` makes just the regional and national totals that the proof of a seat's margin supposes.
 - That a valid report, withdrawal, assumption or guess is never refused on its way to the rules above, and which reason a refusal gives.
-- That a scenario takes a withdrawn precinct as unreported.
 - That no other connection sees a scenario, and that races, crashes, power failures and bad disks lose no confirmed report or withdrawal, and count none twice.
-- That a reply isn't held back by later requests, and that a crowd of readers neither shuts out a loader nor uses up the memory (test/crowd.stet).
+- That a reply isn't held back by later requests, and that a crowd of readers neither shuts out a loader nor uses up the memory (test/crowd.stet). That crowd doesn't project, and one that does can run out of memory (REVIEWS.md).
 
 src/model.tests compares every page of every listing with a plain model, on generated elections, for two analysts who also report and withdraw, and for one who guesses and projects. It also assumes the margins that `AWARDS` shows, and looks at who is then elected. Simulations race loaders and readers, and add the faults. test/largest.stet runs the built server with the most precincts and candidates, and test/projected.stet times its projections. By hand, the slowest listing without guesses or a projection took about 40 ms, which was `CHANGES` over 50,000 seats. A full page of `AWARDS` takes less.
