@@ -280,3 +280,50 @@ test "after a withdrawal, any new report is added, but no old one comes back" {
     }
   })
 }
+
+fn expect_replies(loader: Str, exchanges: [(Str, Str)]) {
+  for (request, reply) in exchanges { expect send(loader, request) == reply }
+}
+
+test "after a withdrawal, no late request undoes the real result" {
+  with_server(() => {
+    expect_replies("loader", [
+      ("REPORT n2 1 ada=5", "OK count=1 report=added"),
+      ("WITHDRAW n2 1", "OK count=2 report=withdrawn"),
+      ("REPORT n2 1 dev=600", "ERR withdrawn 1"),
+      ("REPORT n2 1 ada=5", "ERR withdrawn 1"),
+      ("REPORT n2 2 dev=600", "OK count=3 report=added"),
+      ("WITHDRAW n2 1", "ERR wrong-version 2"),
+      ("REPORT n2 1 ada=5", "ERR stale 2"),
+      ("REPORT n2 2 dev=600", "OK count=3 report=repeated"),
+      ("REPORT n3 1 dev=60", "OK count=4 report=added"),
+      ("REPORT n3 3 ada=900", "OK count=5 report=replaced"),
+      ("REPORT n3 2 ada=5", "ERR stale 3"),
+      ("WITHDRAW n3 3", "OK count=6 report=withdrawn"),
+    ])
+
+    kill()
+    start([])
+    sign_in("after")
+    expect_replies("after", [
+      ("REPORT n3 1 dev=60", "ERR withdrawn 3"),
+      ("REPORT n3 2 ada=5", "ERR withdrawn 3"),
+      ("PIN", "OK count=6"),
+    ])
+    expect rows("after", "PRECINCTS north")[2] == "precinct=n3 version=0 votes=0"
+    expect_replies("after", [
+      ("REPORT n3 4 dev=60", "OK count=7 report=added"),
+      ("PIN", "OK count=7"),
+    ])
+    expect rows("after", "REGIONS")[0]
+      == "region=north precincts=3 reported=2 seats=3 filled=2 votes=660"
+
+    expect_replies("after", [
+      ("REPORT n1 10000000000000 dev=2", "OK count=8 report=added"),
+      ("WITHDRAW n1 10000000000000", "OK count=9 report=withdrawn"),
+      ("REPORT n1 20000000000001 dev=2", "ERR version-jump 10000000000000"),
+      ("REPORT n1 1 dev=2", "ERR withdrawn 10000000000000"),
+      ("REPORT n1 20000000000000 dev=2", "OK count=10 report=added"),
+    ])
+  })
+}
