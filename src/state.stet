@@ -274,9 +274,12 @@ pub fn State.commit(
   claim succeeds == (is_new or (is_known and held?.version == version and held?.tally == tally))
   claim if succeeds { (result.effect is :added) == (held is none) }
 
-  // No report enters the count twice, however late it's sent again.
+  // A new report's version is higher than any that its precinct ever had. So no report enters the
+  // count twice, and no retry of an earlier report or withdrawal can touch this one.
   claim if (old self).knows_its_reports() and @latest != old @latest {
-    every count in 1..=old @latest { not (old self).entered(count, precinct, version, tally) }
+    every count in 1..=old @latest {
+      ((old self).reports.row((precinct, count))?.version else 0) < version
+    }
   }
 
   // A report leaves a higher version for its correction, unless they had all but run out before it.
