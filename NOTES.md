@@ -1,11 +1,10 @@
 # Notes
 
 ## Open questions
-- **May a withdrawn report be added again by sending it again?** The ticket says that the precinct is as if it had never reported, but then a late retry would undo a withdrawal, or apply a correction twice, against rule 1. So a report with the same version and numbers as one from before a withdrawal is refused. Every other report is treated as the ticket says.
-- **Should a report after a withdrawal need a higher version?** It doesn't, as the ticket says, so the precinct's real version 1 gets in. The price is that a late copy of `WITHDRAW` takes back a new report that reuses the version, and that a mistaken report that first arrives after the withdrawal is added. The server can't tell either from a request that's meant.
+None.
 
 ## Rules that must always hold
-1. A corrected precinct replaces its earlier report exactly once, however often, late or concurrently it's sent. No report enters the count twice, even after a withdrawal.
+1. A corrected precinct replaces its earlier report exactly once, however often, late or concurrently it's sent. Every new report has a higher version than any that its precinct ever had, so retrying an earlier request never takes it out or replaces it.
 2. A region's totals equal the sums of its precincts' reports.
 3. While I keep a count pinned, its vote totals, party seats and named winners agree on every page, and never change.
 4. Seats go to the highest averages, compared exactly and by the declared tie rule, and then to each party's candidates with the most personal votes.
@@ -30,6 +29,7 @@
 - A party wins no more seats than it has candidates. Its other seats go to the next averages, or stay empty if there are none.
 - A report's version is 1 or more, and may skip numbers. Any loader may report for any precinct.
 - A repeated report makes no new count, and its reply names the count that it first entered. Once it's been replaced, it's `stale`.
+- A refusal isn't remembered. A refused request that's sent again is tested against the precinct as it is by then.
 - A withdrawn report stays in the counts before its withdrawal, where anyone can still pin and read it. Withdrawing every report doesn't free the data folder for another election.
 - Count 0 has no reports. Every count is kept for good, so the data folder grows by a report or a withdrawal and its region's totals each time.
 - A report may have 1,000,000,000 votes in all, and a scenario that many in each region. Assumed votes can't be negative.

@@ -56,7 +56,7 @@ A request is one line. A *choice* is the id of a party or of a candidate, whose 
 | Request | What it does |
 |-|-|
 | `AUTH token` | Signs in as a loader. The token is the rest of the line. |
-| `REPORT precinct version choice=votes…` | Commits a precinct's whole report, in which a choice that's left out has no votes. A higher version replaces the earlier one. A version may be at most 10,000,000,000,000 above the precinct's stored one, or above 0 if it has none, so a time in milliseconds will do. The reply comes once it's on disk, and says `added`, `replaced` or `repeated`. |
+| `REPORT precinct version choice=votes…` | Commits a precinct's whole report, in which a choice that's left out has no votes. A higher version replaces the earlier one. A version may be at most 10,000,000,000,000 above the highest that the precinct has ever had, or above 0 if it has had none, so a time in milliseconds will do. The reply comes once it's on disk, and says `added`, `replaced` or `repeated`. |
 | `WITHDRAW precinct version` | Takes back the precinct's present report, which must have that version. The reply comes once that's on disk, and says `withdrawn`. It's for loaders, and needs no pin. |
 | `PIN [count]` | Pins the latest count, or any earlier one. Each new report or withdrawal makes a count. A site keeps its pages consistent by pinning the same number on each connection. |
 | `ASSUME region choice=votes…` | Adds votes to this connection's scenario. |
@@ -86,20 +86,22 @@ That margin has a limit: all other parties are taken to qualify, or not, as they
 
 A seat's `rival` is the first unelected candidate of the winner's own party, and `rival-needs` is the fewest extra personal votes that would rank them above the winner. A challenger or a rival can be `none`.
 
-A rejection is `ERR` and a word, sometimes with a detail, and changes nothing. src/rejection.stet lists them. `ERR stale N` means that version N is already in or was withdrawn, and `ERR conflict` that this version is in with other numbers. `ERR version-jump N` means that the version is too far above N, the stored one or 0. `ERR unavailable` means that the store failed and saved nothing. After `ERR unconfirmed` or no reply, a report may have been saved. Sending it again is always safe.
+A rejection is `ERR` and a word, sometimes with a detail, and changes nothing. src/rejection.stet lists them. `ERR stale N` means that a newer report is in, with version N, and `ERR conflict` that this version is in with other numbers. Failing those, `ERR withdrawn N` means that the version has to be above N, the highest that the precinct ever had withdrawn. `ERR version-jump N` means that it's too far above N, the higher of that one and the present one, or 0. `ERR unavailable` means that the store failed and saved nothing. After `ERR unconfirmed` or no reply, a report may have been saved. Sending it again is always safe.
 
-Versions end at 9223372036854775807, and a precinct that has that one can't be corrected. It takes 922,338 reports for one precinct to get there, but a data folder from before jumps were limited may be there already.
+Versions end at 9223372036854775807, and a precinct that has that one can't be corrected. Withdrawing it doesn't help: the precinct can then never report again. It takes 922,338 reports for one precinct to get there, but a data folder from before jumps were limited may be there already.
 
 ## A report sent by mistake
 **Withdraw a mistaken report. Don't empty it.** An empty report says that nobody voted there, so it counts as reported, sets a pace and overrides any guess.
 
-After `WITHDRAW`, the precinct is as if it had never reported, even if its report had been corrected. Earlier counts don't change. A precinct with no report gets `ERR not-reported`, and any version but the present one gets `ERR wrong-version N`, where N is the present one.
+After `WITHDRAW`, the precinct is listed and projected as unreported, with `version=0`, even if its report had been corrected. Earlier counts don't change. A precinct with no report gets `ERR not-reported`, and any version but the present one gets `ERR wrong-version N`, where N is the present one.
 
-The precinct can report again, from version 1. The one exception is a report with both the version and the numbers of one from before a withdrawal, since it may be a late retry. Where that would have made a count, it gets `ERR stale N`, and N is the highest version that was withdrawn. To put a withdrawn report back, send it with a higher version.
+The precinct's next report needs a higher version than the one that was withdrawn, whatever its numbers. Any other gets `ERR withdrawn N` and isn't counted, so to put the real result in, send it with a version above N.
 
-After `ERR unconfirmed` or no reply, a withdrawal may have been saved. Look at `PRECINCT` in the latest count before you send it again, since it would take back a new report that has the same version. Giving the next report a higher version avoids that.
+After `ERR unconfirmed` or no reply, a withdrawal may have been saved. Sending it again is safe, since no later report can have that version.
 
-Each later report for that precinct is compared with all its withdrawn ones, while other loaders wait. By hand, on the longest ballot, that took 3 ms for a report with 100 corrections, and 2 s for one with 120,000. Reports in a data folder from before withdrawals can be withdrawn too. Once one is, older builds refuse the folder.
+Older builds let a precinct start again from version 1. Their data folders open with every count unchanged, and new reports follow these rules. But where the present report already reuses a withdrawn version, a late `WITHDRAW` can still take it out, until it's replaced.
+
+Each later report for that precinct looks up its withdrawn versions, while other loaders wait. By hand, on the longest ballot, that took 30 ms for 1,000 withdrawals. Reports in a data folder from before withdrawals can be withdrawn too. Once one is, older builds refuse the folder.
 
 ## Projections
 **A projection is an estimate, and it's unsteady while few precincts are in.** One unusual precinct can set a party's pace for the whole nation.
@@ -119,10 +121,10 @@ The proofs cover these parts of the way from a parsed request to the numbers in 
 
 **Reports and totals** (src/state.stet, src/history.stet, src/loading.stet)
 - A loader's report reaches the store as it was sent, with each number under its own choice, and in the region that lists its precinct. It's confirmed only if the store says that it saved it.
-- A report makes a new count exactly when its version is higher than the precinct's stored one, by no more than the limit, and it isn't a copy of one from before a withdrawal. It's then that precinct's report, and no other precinct's changes. An exact repeat of the present report is confirmed, any other report is refused, and neither changes anything. A report that's confirmed is `added` exactly when its precinct had none.
-- No report with the same precinct, version and numbers enters the count twice, even after a withdrawal.
+- A report makes a new count exactly when its version is higher than the precinct's present one and any that it had withdrawn, by no more than the limit. It's then that precinct's report, and no other precinct's changes. An exact repeat of the present report is confirmed, any other report is refused, and neither changes anything. A report that's confirmed is `added` exactly when its precinct had none.
+- A new report has a higher version than any that its precinct ever had. So no report enters the count twice, and a retry of an earlier report or withdrawal never replaces it or takes it out.
 - A withdrawal makes a new count exactly when it names the version of the precinct's present report. That precinct then has no report, and no other's changes. Any other withdrawal is refused, and changes nothing. A withdrawal is confirmed only if the store says that it saved it.
-- A report leaves a higher version for its correction, unless the precinct's version was already above 9,223,000,000,000,000,000.
+- A report leaves a higher version for its correction, unless the precinct's present or withdrawn version was already above 9,223,000,000,000,000,000.
 - In every stored count, a region's votes for each choice are the sums of its precincts' reports, and its number of precincts reported is right. That's true of an empty store, and every change keeps it true.
 - No change alters an earlier count. Unless the store fails, `PIN` gets the sums of any existing count that it's asked for, and published listings read that count.
 - Only `REPORT` and `WITHDRAW` change the store. They need a loader, and a connection becomes one only when the library's check accepts its token.
@@ -158,7 +160,7 @@ The proofs cover these parts of the way from a parsed request to the numbers in 
 ### Where the proofs stop
 - They don't rule out a panic, or running out of memory. Either would end that connection, and a panic in the data that connections share would end the server.
 - They take the libraries at their word: that the store runs changes one at a time, keeps what it confirms and returns the right rows, and that the token check is right.
-- The sums, that no report enters twice, and what a withdrawal leaves are proved for a store that began empty and has held one election. Nothing adds up a data folder again when it's opened.
+- The sums, that a new version is above every earlier one, and what a withdrawal leaves are proved for a store that began empty and has held one election. Nothing adds up a data folder again when it's opened.
 
 ### Checked as it runs
 - **At the start:** no loader's token is under 16 bytes, the election file's ids are unique, and it's the file that the data folder was made with.

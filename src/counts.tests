@@ -183,7 +183,7 @@ test "whatever fails, a report stays out once either of two loaders is told that
     sign_in("retry")
     expect send("retry", "WITHDRAW n1 1")
       == if total == 300 { "ERR not-reported" } else { "OK count=3 report=withdrawn" }
-    expect send("retry", "REPORT n1 1 ada=1") == "ERR stale 1"
+    expect send("retry", "REPORT n1 1 ada=1") == "ERR withdrawn 1"
     expect checked_north_total("reader") == 300
   })
 }

@@ -10,19 +10,21 @@ pub spec fn State.report_in(self, precinct: Text, count: CountNumber) -> Report?
   @reports.row((precinct, count))  // This is none if the count was a withdrawal.
 }
 
-// Whether that count was made by a report for the precinct, with this version and these numbers.
-spec fn State.entered(self, count: Int, precinct: Text, version: Version, tally: Tally) -> Bool {
-  @reports.row((precinct, count)) is some(report)
-    and report.version == version
-    and report.tally == tally
+// The highest version that the precinct had had withdrawn by that count, or 0.
+spec fn State.withdrawn_by(self, precinct: Text, count: CountNumber) -> Int {
+  claim every at in 1..=count { @withdrawn_in(precinct, at) <= result }
+  claim result == 0 or any at in 1..=count { @withdrawn_in(precinct, at) == result }
+  claim result >= 0
+  decreases count
+
+  if count == 0 { return 0 }
+  max(@withdrawn_by(precinct, count - 1), @withdrawn_in(precinct, count))
 }
 
-// Whether such a report entered a count before one of the precinct's withdrawals.
-spec fn State.was_withdrawn(self, precinct: Text, version: Version, tally: Tally) -> Bool {
-  any withdrawn in 1..=@latest {
-    @withdrawals.row((precinct, withdrawn)) is not none
-      and any count in 1..=withdrawn { @entered(count, precinct, version, tally) }
-  }
+// The version that that count took out, or 0 if it wasn't a withdrawal for the precinct.
+spec fn State.withdrawn_in(self, precinct: Text, count: Int) -> Int {
+  if count < 1 or @withdrawals.row((precinct, count)) is none { return 0 }
+  @report_in(precinct, count - 1)?.version else 0
 }
 
 pub spec fn State.total_in(self, region: Text, count: CountNumber) -> RegionTotal? {
@@ -76,13 +78,13 @@ pub spec fn State.keeps_counts_of(self, before: State) -> Bool {
 
 pub proof fn empty_state_adds_up(election: Election) { claim State {}.adds_up(election) }
 
-// Every report that has ever entered a count would be known again: it was withdrawn, or its
-// precinct has that version or a higher one.
+// No report that has ever entered a count has a version above both its precinct's present one and
+// the highest that was withdrawn.
 pub spec fn State.knows_its_reports(self) -> Bool {
   @has_no_later_rows() and every precinct: Text, count: CountNumber {
     if count >= 1 and @reports.row((precinct, count)) is some(past) {
       past.version <= (@report_in(precinct, @latest)?.version else 0)
-        or any later in count..=@latest { @withdrawals.row((precinct, later)) is not none }
+        or past.version <= @withdrawn_by(precinct, @latest)
     }
   }
 }

@@ -256,33 +256,33 @@ test "a confirmed withdrawal survives a kill or a power failure" {
   })
 }
 
-test "after a withdrawal, any new report is added, but no old one comes back" {
+fn expect_replies(loader: Str, exchanges: [(Str, Str)]) {
+  for (request, reply) in exchanges { expect send(loader, request) == reply }
+}
+
+test "after a withdrawal, a report needs a higher version, whatever its numbers" {
   with_server(() => {
-    for (request, reply) in [
+    expect_replies("loader", [
       ("REPORT n2 1 ada=1", "OK count=1 report=added"),
       ("REPORT n2 5 ada=2", "OK count=2 report=replaced"),
       ("WITHDRAW n2 5", "OK count=3 report=withdrawn"),
-      ("REPORT n2 5 ada=2 dev=0", "ERR stale 5"),
-      ("REPORT n2 1 ada=1", "ERR stale 5"),
-      ("REPORT n2 10000000000001 ada=3", "ERR version-jump 0"),
-      ("REPORT n2 1 ada=3", "OK count=4 report=added"),
-      ("REPORT n2 1 ada=3", "OK count=4 report=repeated"),
-      ("REPORT n2 1 ada=1", "ERR conflict"),
-      ("REPORT n2 5 ada=2", "ERR stale 5"),
-      ("WITHDRAW n2 5", "ERR wrong-version 1"),
-      ("WITHDRAW n2 1", "OK count=5 report=withdrawn"),
-      ("REPORT n2 5 ada=2", "ERR stale 5"),
-      ("REPORT n2 1 ada=3", "ERR stale 5"),
-      ("REPORT n2 6 ada=2", "OK count=6 report=added"),
+      ("REPORT n2 5 ada=2 dev=0", "ERR withdrawn 5"),
+      ("REPORT n2 1 ada=1", "ERR withdrawn 5"),
+      ("REPORT n2 1 ada=3", "ERR withdrawn 5"),
+      ("REPORT n2 1 gus=3", "ERR no-such-choice gus"),
+      ("REPORT n2 10000000000006 ada=3", "ERR version-jump 5"),
+      ("REPORT n2 7 ada=3", "OK count=4 report=added"),
+      ("REPORT n2 7 ada=3", "OK count=4 report=repeated"),
+      ("REPORT n2 7 ada=1", "ERR conflict"),
+      ("REPORT n2 5 ada=2", "ERR stale 7"),
+      ("REPORT n2 10000000000008 ada=3", "ERR version-jump 7"),
+      ("WITHDRAW n2 5", "ERR wrong-version 7"),
+      ("WITHDRAW n2 7", "OK count=5 report=withdrawn"),
+      ("REPORT n2 6 ada=2", "ERR withdrawn 7"),
+      ("REPORT n2 8 ada=2", "OK count=6 report=added"),
       ("REPORT n3 5 ada=2", "OK count=7 report=added"),
-    ] {
-      expect send("loader", request) == reply
-    }
+    ])
   })
-}
-
-fn expect_replies(loader: Str, exchanges: [(Str, Str)]) {
-  for (request, reply) in exchanges { expect send(loader, request) == reply }
 }
 
 test "after a withdrawal, no late request undoes the real result" {

@@ -450,7 +450,7 @@ fn Law.expect_every_listing(self, reader: Reader, filings: Filings) {
 // report. `history` has the reports in each count so far.
 fn Law.report_at_random(self, loader: Str, edit history: List<Filings>) {
   district = @districts[Sim.below(2)]
-  filed = Filed { version: 1 + Sim.below(3), ballots: district.random_votes().0 }
+  filed = Filed { version: 1 + Sim.below(5), ballots: district.random_votes().0 }
   district.report(loader, sim.one_of(district.precincts()), filed, edit history)
 
   precinct = sim.one_of(district.precincts())
@@ -465,7 +465,7 @@ fn Law.report_at_random(self, loader: Str, edit history: List<Filings>) {
 fn withdraw_at_random(loader: Str, precinct: Str, edit history: List<Filings>) {
   var filings = copy history[history.size - 1]
   present = filings.swap_remove(precinct)?.version else 0
-  version = sim.one_of([max(present, 1), 1 + Sim.below(3)])
+  version = sim.one_of([max(present, 1), 1 + Sim.below(5)])
   reply = send(loader, "WITHDRAW {precinct} {version}")
   if version == present {
     expect reply == "OK count={history.size} report=withdrawn"
@@ -475,15 +475,27 @@ fn withdraw_at_random(loader: Str, precinct: Str, edit history: List<Filings>) {
   }
 }
 
+// A version was withdrawn if its precinct has no report in the next count.
+fn highest_withdrawn(precinct: Str, history: [Filings]) -> Int {
+  var highest = 0
+  for count in 1..history.size {
+    if history[count - 1].get(precinct) is some(filed) and not history[count].has(precinct) {
+      highest = max(highest, filed.version)
+    }
+  }
+
+  highest
+}
+
 fn District.report(self, loader: Str, precinct: Str, filed: Filed, edit history: List<Filings>) {
   words = @choices().map(choice => "{choice}={@votes_for(choice, filed.ballots)}")
   reply = send(loader, "REPORT {precinct} {filed.version} {words.join(" ")}")
 
   var filings = copy history[history.size - 1]
   (earlier, version) = (filings.get(precinct)?.version else 0, filed.version)
-  past = history.filter_map(each => each.get(precinct))
-  if version > earlier and past.has(filed) {
-    expect reply == "ERR stale {past.map(each => each.version).max() else 0}"
+  withdrawn = highest_withdrawn(precinct, history)
+  if earlier < version <= withdrawn {
+    expect reply == "ERR withdrawn {withdrawn}"
   } else if version > earlier {
     effect = if earlier == 0 { "added" } else { "replaced" }
     expect reply == "OK count={history.size} report={effect}"

@@ -18,7 +18,8 @@ pub type Rejection =
   | no_such_choice(Id)
   | repeated_choice(Id)
   | stale(current_version: Int)
-  | version_jump(current_version: Int)
+  | withdrawn(highest_version: Int)
+  | version_jump(highest_version: Int)
   | wrong_version(current_version: Int)
   | conflict
 
@@ -40,7 +41,8 @@ pub fn Rejection.reply(self) -> Text {
     :no_such_choice(id) => "ERR no-such-choice {id}"
     :repeated_choice(id) => "ERR repeated-choice {id}"
     :stale(current_version) => "ERR stale {current_version}"
-    :version_jump(current_version) => "ERR version-jump {current_version}"
+    :withdrawn(highest_version) => "ERR withdrawn {highest_version}"
+    :version_jump(highest_version) => "ERR version-jump {highest_version}"
     :wrong_version(current_version) => "ERR wrong-version {current_version}"
     :conflict => "ERR conflict"
   }

@@ -234,24 +234,27 @@ pub type Effect = added | replaced | repeated
 // `count` is the first count that includes the report.
 pub data Receipt { effect: Effect, count: Int }
 
-// What a report does to a precinct that has this earlier one.
-fn effect_of(report: Report, earlier: Report?) -> Effect {
-  // A report takes effect exactly when its version is higher, and not by too much.
+// What a report does to a precinct that has this earlier one, and that highest withdrawn version.
+fn effect_of(report: Report, earlier: Report?, withdrawn: Int) -> Effect {
+  // A report takes effect exactly when its version is higher than both, and not by too much.
   claim (succeeds and result is not :repeated)
-    == (1 <= report.version - (earlier?.version else 0) <= max_version_jump)
+    == (1 <= report.version - max(earlier?.version else 0, withdrawn) <= max_version_jump)
 
   // A report that's sent again is confirmed again, but only if every number is the same.
   claim (succeeds and result is :repeated)
     == (earlier is some(same) and same.version == report.version and same.tally == report.tally)
 
-  stored = earlier?.version else 0
-  if report.version - stored > max_version_jump { fail Rejection.version_jump(stored) }
+  if earlier is some(current) and report.version <= current.version {
+    if report.version < current.version { fail Rejection.stale(current.version) }
+    if report.tally != current.tally { fail Rejection.conflict }
+    return :repeated
+  }
 
-  current = earlier else return :added
-  if report.version > current.version { return :replaced }
-  if report.version < current.version { fail Rejection.stale(current.version) }
-  if report.tally != current.tally { fail Rejection.conflict }
-  :repeated
+  if report.version <= withdrawn { fail Rejection.withdrawn(withdrawn) }
+
+  highest = max(earlier?.version else 0, withdrawn)
+  if report.version - highest > max_version_jump { fail Rejection.version_jump(highest) }
+  if earlier is none { :added } else { :replaced }
 }
 
 pub fn State.commit(
@@ -264,11 +267,10 @@ pub fn State.commit(
   spec held = (old self).report_in(precinct, old @latest)
   spec is_known = any region in election.regions { region.precincts.has(precinct) }
 
-  // A report makes a count exactly when its version is higher, by no more than README.md allows,
-  // and it isn't a copy of a withdrawn one. Any other changes nothing.
-  spec is_new = is_known
-    and 1 <= version - (held?.version else 0) <= 10_000_000_000_000
-    and not (old self).was_withdrawn(precinct, version, tally)
+  // A report makes a count exactly when its version is higher than the present one and any
+  // withdrawn one, by no more than README.md allows. Any other changes nothing.
+  spec highest = max(held?.version else 0, (old self).withdrawn_by(precinct, old @latest))
+  spec is_new = is_known and 1 <= version - highest <= 10_000_000_000_000
   claim is_new == (succeeds and result.effect is not :repeated)
   claim if is_new { @latest == old @latest + 1 } else { identical(self, old self) }
   claim succeeds == (is_new or (is_known and held?.version == version and held?.tally == tally))
@@ -283,9 +285,7 @@ pub fn State.commit(
   }
 
   // A report leaves a higher version for its correction, unless they had all but run out before it.
-  claim if succeeds and (held?.version else 0) <= 9_223_000_000_000_000_000 {
-    version < Int.max_value()
-  }
+  claim if succeeds and highest <= 9_223_000_000_000_000_000 { version < Int.max_value() }
 
   // A report that's confirmed is the precinct's in the latest count, and in the receipt's.
   claim if succeeds {
@@ -309,12 +309,11 @@ pub fn State.commit(
   region = election.region_of(precinct).id
   report = Report { region, version, tally }
   earlier = @report_at(precinct, @latest)
-  effect = effect_of(report, earlier?.report)
+  effect = effect_of(report, earlier?.report, @highest_withdrawn(precinct))
   if effect is :repeated and earlier is some(first) {
     return Receipt { effect, count: first.count }
   }
 
-  @refuse_if_withdrawn(precinct, report)
   total = corrected(@total_at(region, @latest), earlier?.report, report)
   @election_fingerprint = election.fingerprint
   @latest += 1
@@ -325,24 +324,24 @@ pub fn State.commit(
   Receipt { effect, count: @latest }
 }
 
-// Otherwise a late retry would bring back a report that a withdrawal took out of the count.
-fn State.refuse_if_withdrawn(self, precinct: Text, report: Report) {
-  claim fails == @was_withdrawn(precinct, report.version, report.tally)
+// Returns the highest version that the precinct ever had withdrawn, or 0. In a data folder from
+// when versions could be used again, that may not be the last.
+fn State.highest_withdrawn(self, precinct: Text) -> Int {
+  claim result == @withdrawn_by(precinct, @latest)
 
-  withdrawn = @last_withdrawal(precinct, @latest) else return
-  var is_copy = false, highest = report.version
-  for row in @reports.all().from((precinct, 1)).through((precinct, withdrawn)) {
-    invariant is_copy == any count in 1..=withdrawn {
-      not _rest.rows_left().has((precinct, count))
-        and @entered(count, precinct, report.version, report.tally)
+  var highest = 0
+  if @withdrawals.size() == 0 { return highest }
+  for row in @withdrawals.all().from((precinct, 1)).through((precinct, @latest)) {
+    invariant 0 <= highest <= @withdrawn_by(precinct, @latest)
+    invariant every count in 1..=@latest {
+      _rest.rows_left().has((precinct, count)) or @withdrawn_in(precinct, count) <= highest
     }
 
-    past = row.value()
-    if past.version == report.version and past.tally == report.tally { is_copy = true }
-    highest = max(highest, past.version)
+    taken = @report_at(precinct, row.key().1 - 1) else panic("a withdrawal has no report")
+    highest = max(highest, taken.report.version)
   }
 
-  if is_copy { fail Rejection.stale(highest) }
+  highest
 }
 
 fn corrected(was: RegionTotal?, earlier: Report?, later: Report) -> RegionTotal {

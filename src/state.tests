@@ -74,7 +74,7 @@ test "a withdrawal takes a corrected precinct out of the new count alone" {
   commit_south(edit state, "s2", 1, [10, 20])
   commit_south(edit state, "s1", 2, [3, 4])
   expect state.withdraw(Election.parse(example_election), "s1", 2) == 4
-  commit_south(edit state, "s1", 1, [5, 6])
+  commit_south(edit state, "s1", 3, [5, 6])
 
   expect state.total_at("south", 3) == south(2, [13, 24])
   expect state.total_at("south", 4) == south(1, [10, 20])
@@ -130,6 +130,40 @@ test "a huge version from before jumps were limited can be repeated and correcte
   expect state.commit(election, "s1", 1, [7]) fails Rejection.stale(_)
   expect state.commit(election, "s1", largest - 1, [5]).effect == :repeated
   expect state.commit(election, "s1", largest, [7]).effect == :replaced
+
+  // There's no higher version, even after a withdrawal.
+  expect state.withdraw(election, "s1", largest) == 3
+  expect state.commit(election, "s1", each(1, largest), [8]) fails Rejection.withdrawn(version)
+    and version == largest
+}
+
+// Older builds let a precinct start again from version 1. Each of these reports has as many votes
+// as its version, and all but the last were withdrawn.
+fn with_reused_versions(versions: [Version]) -> State {
+  var state = State {}
+  for at, version in versions {
+    state.latest += 1
+    state.reports.put(("s1", state.latest), Report { region: "south", version, tally: [version] })
+    state.totals.put(("south", state.latest), south(1, [version]))
+    if at < versions.size - 1 {
+      _ = state.withdraw(Election.parse(example_election), "s1", version)
+    }
+  }
+
+  state
+}
+
+test "where versions were used again, a new one has to be above the highest that was withdrawn" {
+  election = Election.parse(example_election)
+  var state = with_reused_versions([5, 1, 2])
+  expect state.commit(election, "s1", 2, [2]) == Receipt { effect: :repeated, count: 5 }
+  expect state.commit(election, "s1", 2, [9]) fails Rejection.conflict
+  expect state.commit(election, "s1", 1, [1]) fails Rejection.stale(2)
+  expect state.commit(election, "s1", 3, [9]) fails Rejection.withdrawn(5)
+  expect state.commit(election, "s1", 5, [5]) fails Rejection.withdrawn(5)
+  expect state.commit(election, "s1", 10_000_000_000_006, [9]) fails Rejection.version_jump(5)
+  expect state.commit(election, "s1", 6, [9]) == Receipt { effect: :replaced, count: 6 }
+  expect state.report_at("s1", 3)?.report.version == 1
 }
 
 // Other modules' tests can't build one.
