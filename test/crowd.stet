@@ -5,18 +5,8 @@ import io
 import net
 import settings
 import tasks
-import server/listener
-import ./support/built_server { ask, start_server, token, with_client }
+import ./support/built_server { ask, Client, connect, start_server, token, with_client }
 import ./support/long_ballots { election_json, for_every_choice, party, precinct }
-
-// The connection stays open until this is dropped.
-type Client { socket: net.Conn, connection: listener.Connection }
-
-fn connect(port: net.Port) -> Client {
-  socket = net.connect("127.0.0.1", port)
-  connection = listener.wrap_outgoing(socket.id(), 60s)
-  Client { socket, connection }
-}
 
 fn full_report(version: Int) -> Text {
   "REPORT {precinct(0, 0)} {version} {for_every_choice(0, 7)}"

@@ -5,12 +5,26 @@ import server/listener
 
 pub const token = "made-up-token-for-tests"
 
-// Sends a request, and checks that the reply contains this text.
-pub fn ask(edit connection: listener.Connection, request: Str, expected: Str) {
+// The connection stays open until this is dropped.
+pub data Client { socket: net.Conn, connection: listener.Connection }
+
+pub fn connect(port: net.Port) -> Client {
+  socket = net.connect("127.0.0.1", port)
+  connection = listener.wrap_outgoing(socket.id(), 60s)
+  Client { socket, connection }
+}
+
+pub fn reply_to(edit connection: listener.Connection, request: Str) -> Text {
   connection.send("{request}\n")
   var reply = connection.read_line(4_096).utf8_lossy()
   rows = reply.cut_text(" rows=").1?.cut(' ').0.to_int() else 0
   for _ in 0..rows { reply.add("\n{connection.read_line(4_096).utf8_lossy()}") }
+  reply
+}
+
+// Sends a request, and checks that the reply contains this text.
+pub fn ask(edit connection: listener.Connection, request: Str, expected: Str) {
+  reply = reply_to(edit connection, request)
   if not reply.starts_with("OK") or not reply.contains(expected) {
     panic("{request.first_bytes(60)} got {reply.first_bytes(400)}, and not {expected}")
   }
