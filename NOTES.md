@@ -16,6 +16,7 @@ None.
 10. My scenario counts each precinct at most once: by its report, else my guess, else the projection. Once all have reported, only `ASSUME` adds anything.
 11. While I keep a count pinned, later reports and withdrawals never change my scenario's pages.
 12. A withdrawal takes out exactly that precinct's votes, and leaves it unreported, even if it had been corrected.
+13. However many readers there are, and whatever they ask, a loader can sign in and have valid reports saved.
 
 ## Other rules
 - The election file declares the method and the tie rule. There's no drawing of lots.

@@ -179,6 +179,6 @@ The proofs cover these parts of the way from a parsed request to the numbers in 
 - That `ASSUME` makes just the regional and national totals that the proof of a seat's margin supposes.
 - That a valid report, withdrawal, assumption or guess is never refused on its way to the rules above, and which reason a refusal gives.
 - That no other connection sees a scenario, and that races, crashes, power failures and bad disks lose no confirmed report or withdrawal, and count none twice.
-- That a reply isn't held back by later requests, and that a crowd of readers neither shuts out a loader nor uses up the memory (test/crowd.stet). That crowd doesn't project, and one that does can run out of memory (REVIEWS.md).
+- That a reply isn't held back by later requests, and that a crowd of readers neither shuts out a loader nor uses up the memory (test/crowd.stet, test/busy_readers.stet). That crowd doesn't project, and one that does can run out of memory (REVIEWS.md).
 
 src/model.tests compares every page of every listing with a plain model, on generated elections, for two analysts who also report and withdraw, and for one who guesses and projects. It also assumes the margins that `AWARDS` shows, and looks at who is then elected. Simulations race loaders and readers, and add the faults. test/largest.stet runs the built server with the most precincts and candidates, and test/projected.stet times its projections. By hand, the slowest listing without guesses or a projection took about 40 ms, which was `CHANGES` over 50,000 seats. A full page of `AWARDS` takes less.

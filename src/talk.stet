@@ -28,6 +28,11 @@ pub fn options(election: Election) -> listener.Options {
     idle_timeout: 15m,
     request_read_timeout: 30s,
     shutdown_timeout: 4s,
+    // A new client is served at once, however busy the readers are. It may be a loader, and until
+    // its first line is read it holds one of the loaders' places.
+    queues_new_callers: false,
+    // A loader may share its address with any number of readers.
+    behind_proxy: true,
     files_per_connection: 0,
     memory_per_connection: max(max_line_size, max_reply_size)
       + guesses.max_memory
@@ -38,7 +43,7 @@ pub fn options(election: Election) -> listener.Options {
 // An eighth of the connections are kept for loaders, so that readers can't stop the count.
 pub fn reader_limit(election: Election) -> slots.Limit {
   connections = options(election).effective_max_connections()
-  slots.Limit { name: "readers", max_per_key: connections - connections / 8 }
+  slots.Limit { name: "readers", max_per_key: connections - max(connections / 8, 1) }
 }
 
 // What all connections share. None of it changes.
@@ -59,7 +64,14 @@ pub fn handle_connection(edit connection: listener.Connection, context: Context)
   if protocol.is_sign_in(line) { return converse(edit connection, context, edit line) }
 
   slots.try_run(context.readers, "all", () => converse(edit connection, context, edit line))
-    else fail listener.EndReason.full
+    else turn_away(connection.socket)
+}
+
+// The listener would wait for the reader to stop sending, and it's in one of the loaders' places.
+fn turn_away(socket: net.Conn) {
+  send_goodbye(socket, :full)
+  Net.shutdown(socket)
+  Net.close(socket)
 }
 
 fn next_line(edit connection: listener.Connection) -> List<u8> {
