@@ -5,7 +5,9 @@ import io
 import net
 import settings
 import tasks
-import ./support/built_server { ask, Client, connect, start_server, token, with_client }
+import ./support/built_server {
+  ask, Client, connect, fill_server, start_server, token, with_client,
+}
 import ./support/long_ballots { election_json, for_every_choice, party, precinct }
 
 fn full_report(version: Int) -> Text {
@@ -42,19 +44,6 @@ fn outlast_stalled_readers(port: net.Port) {
 
     ask(edit client.connection, full_report(2), "count=2")
   })
-}
-
-// Returns clients that have each sent this request, as many as the server lets in.
-fn fill_server(port: net.Port, request: Str) -> List<Client> {
-  var crowd = List<Client>()
-  for _ in 0..100 {
-    var client = connect(port)
-    client.connection.send("{request}\n")
-    if client.connection.read_line(100) == "ERR full" { return crowd }
-    crowd.push(client)
-  }
-
-  panic("the server never filled up")
 }
 
 fn sign_in_and_report(port: net.Port) -> Client {

@@ -36,6 +36,19 @@ pub fn with_client<E>(port: net.Port, work: fn(edit listener.Connection) fails E
   work(edit connection)
 }
 
+// Returns clients that have each sent this request, as many as the server lets in.
+pub fn fill_server(port: net.Port, request: Str) -> List<Client> {
+  var crowd = List<Client>()
+  for _ in 0..400 {
+    var client = connect(port)
+    client.connection.send("{request}\n")
+    if client.connection.read_line(100) == "ERR full" { return crowd }
+    crowd.push(client)
+  }
+
+  panic("the server never filled up")
+}
+
 // The election has to be in big.json.
 pub fn start_server(
   port: net.Port,

@@ -36,6 +36,16 @@ pub fn Shape.election_json(self) -> Text {
     """
 }
 
+// Each precinct has votes for that many of the parties, which take turns.
+pub fn Shape.baseline_json(self, parties_each: Size) -> Text {
+  members = List.filled_by(regions * @precincts, at => {
+    votes = List.filled_by(parties_each, party => "\"p{(at * parties_each + party) % @lists}\":9")
+    "\"{precinct(at / @precincts, at % @precincts)}\":\{{votes.join(",")}}"
+  })
+
+  "\{{members.join(",")}}"
+}
+
 // Reports the first precincts of each region, with votes for every candidate.
 pub fn Shape.load(self, port: net.Port, reported_each: Size) {
   tasks.each_index(regions, max_tasks: 8, region => with_client(port, loader => {
