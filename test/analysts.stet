@@ -1,11 +1,17 @@
-// Fills the built server with analysts, who all ask at once. None may be cut off.
+// Fills the built server with analysts, who all ask at once. Whatever they ask, none may be cut
+// off, and a loader's reports have to be saved.
 import exec
 import io
 import net
 import settings
 import tasks
-import ./support/built_server { ask, Client, fill_server, reply_to, start_server }
-import ./support/many_regions { regions, Shape }
+import ./support/built_server {
+  ask, Client, fill_server, reply_to, start_server, token, with_client,
+}
+import ./support/many_regions { precinct, regions, Shape }
+
+// It has the most precincts, and the most lines on its ballots.
+const shape = Shape { seats: 1_000, precincts: 500, lists: 50, list_size: 1 }
 
 data Analyst { client: Client, pages: List<Text> = [] }
 
@@ -40,16 +46,58 @@ fn ask_at_once(edit crowd: [Analyst], request: Str, times: Size) {
   }
 }
 
+fn keep_reporting(port: net.Port, number: Int) {
+  with_client(port, loader => {
+    ask(edit loader, "AUTH {token}", "OK")
+    for region in 0..50 {
+      ask(edit loader, "REPORT {precinct(region, number)} 1 p0=1", "added")
+    }
+  })
+}
+
+fn with_crowd<E>(port: net.Port, memory: Setting, work: fn(edit List<Analyst>) fails E) {
+  flags: List<Text> = ["--baseline", "baseline.json", "--data", "data-{memory}"]
+  server = start_server(port, [exec.EnvVar { name: "STET_MEMORY", value: memory }], flags)
+  shape.load(port, reported_each: 1)
+  var crowd = gather_analysts(port)
+  work(edit crowd)
+  if exec.stop(server, :term, 10s) is not :exited(0) { panic("the server didn't stop cleanly") }
+}
+
+const requests: List<Text> = [
+  "WHATIF AWARDS",
+  "WHATIF AWARDS limit=1000",
+  "WHATIF REGIONS limit=1000",
+  "WHATIF PARTIES",
+  "WHATIF CANDIDATES r0",
+  "CHANGES limit=1000",
+  "SOURCES r0",
+  "AWARDS limit=1000",
+  "PARTIES",
+  "PRECINCTS r0 limit=1000",
+  "PIN 1000",
+]
+
 fn main() {
   port = settings.port("PORT") else panic("PORT isn't set")
-  shape = Shape { seats: 1_000, precincts: 500, lists: 50, list_size: 1 }
   io.save("big.json", shape.election_json())
   io.save("baseline.json", shape.baseline_json(parties_each: 10))
-  memory = exec.EnvVar { name: "STET_MEMORY", value: "352M" }
-  server = start_server(port, [memory], ["--baseline", "baseline.json"])
-  shape.load(port, reported_each: 1)
 
-  var crowd = gather_analysts(port)
-  ask_at_once(edit crowd, "WHATIF AWARDS", times: 3)
-  if exec.stop(server, :term, 10s) is not :exited(0) { panic("the server didn't stop cleanly") }
+  // The election and the baseline take two fifths of this.
+  with_crowd(port, "352M", crowd => {
+    for at, request in requests {
+      _ = tasks.all(
+        () => ask_at_once(edit crowd, request, times: 3),
+        () => keep_reporting(port, 1 + at),
+      )
+    }
+  })
+
+  with_crowd(port, "1G", crowd => {
+    if crowd.size < 120 {
+      panic("README.md promises about 125 readers, and {crowd.size} got in")
+    }
+
+    ask_at_once(edit crowd, "WHATIF AWARDS", times: 3)
+  })
 }
