@@ -17,6 +17,7 @@ None.
 11. While I keep a count pinned, later reports and withdrawals never change my scenario's pages.
 12. A withdrawal takes out exactly that precinct's votes, and leaves it unreported, even if it had been corrected.
 13. However many readers there are, and whatever they ask, a loader can sign in and have valid reports saved.
+14. A reader who has been answered is never cut off because of what other readers ask.
 
 ## Other rules
 - The election file declares the method and the tie rule. There's no drawing of lots.

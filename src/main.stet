@@ -12,6 +12,7 @@ import server/saved_state
 import server/saved_state_disk
 import ./arrivals { Arrivals, Timelines }
 import ./baseline { Baseline }
+import ./capacity { Capacity }
 import ./election { Election }
 import ./election_file
 import ./loading
@@ -47,7 +48,7 @@ fn serve(address: net.Address, context: talk.Context) {
   has_listened = listener.serve(
     address.host,
     address.port,
-    talk.options(context.election),
+    context.capacity.listening,
     port => Console.line("listening on {address.line_with_port(port)}"),
     connection => talk.handle_connection(edit connection, context),
     talk.send_goodbye,
@@ -69,9 +70,9 @@ fn main() {
       fail config.exit_error(2, "the data folder holds the count of a different election file")
     }
 
-    readers = talk.reader_limit(election)
-    context = talk.Context { election, baseline, loader_tokens, readers }
     with Arrivals = Timelines(election) {
+      capacity = Capacity(election)
+      context = talk.Context { election, baseline, loader_tokens, capacity }
       database.upkeep().run(() => serve(options.listen, context))
     }
   }

@@ -5,53 +5,20 @@ import server/config
 import server/listener
 import server/slots
 import ./baseline { Baseline }
+import ./capacity { Capacity, max_line_size }
 import ./counts { Count }
 import ./election { Election }
-import ./guesses
 import ./loading { Loader }
-import ./paging
 import ./protocol { Request }
 import ./rejection { Rejection }
 import ./scenario { Scenario }
-
-// This fits a report that names every choice on the longest ballot.
-const max_line_size = 256 << 10
-
-// The longest row is an award's, which names three candidates.
-const max_reply_size = paging.max_rows * 1_100
-
-// A connection holds a pinned count and a scenario, and works on a third copy of the votes. It also
-// holds either a line, or a reply until its client has read it.
-pub fn options(election: Election) -> listener.Options {
-  choice_count = election.regions.sum(region => region.choices.size)
-  listener.Options {
-    idle_timeout: 15m,
-    request_read_timeout: 30s,
-    shutdown_timeout: 4s,
-    // A new client is served at once, however busy the readers are. It may be a loader, and until
-    // its first line is read it holds one of the loaders' places.
-    queues_new_callers: false,
-    // A loader may share its address with any number of readers.
-    behind_proxy: true,
-    files_per_connection: 0,
-    memory_per_connection: max(max_line_size, max_reply_size)
-      + guesses.max_memory
-      + 3 * 8 * choice_count,
-  }
-}
-
-// An eighth of the connections are kept for loaders, so that readers can't stop the count.
-pub fn reader_limit(election: Election) -> slots.Limit {
-  connections = options(election).effective_max_connections()
-  slots.Limit { name: "readers", max_per_key: connections - max(connections / 8, 1) }
-}
 
 // What all connections share. None of it changes.
 pub data Context {
   election: Election,
   baseline: Frozen<Baseline>?,
   loader_tokens: config.Tokens,
-  readers: slots.Limit,
+  capacity: Capacity,
 }
 
 // What the server knows of one connection.
@@ -63,7 +30,8 @@ pub fn handle_connection(edit connection: listener.Connection, context: Context)
   // A client that tries to sign in either becomes a loader or is disconnected.
   if protocol.is_sign_in(line) { return converse(edit connection, context, edit line) }
 
-  slots.try_run(context.readers, "all", () => converse(edit connection, context, edit line))
+  readers = context.capacity.readers
+  slots.try_run(readers, "all", () => converse(edit connection, context, edit line))
     else turn_away(connection.socket)
 }
 
@@ -83,7 +51,7 @@ fn next_line(edit connection: listener.Connection) -> List<u8> {
 fn converse(edit connection: listener.Connection, context: Context, edit line: List<u8>) {
   var session = Session {}
   loop {
-    var reply = session.respond(context, connection.socket, take_request(edit line)) catch e {
+    var reply = session.take_turn(context, connection.socket, take_request(edit line)) catch e {
       match e {
         Rejection(reason) if reason.closes_connection() =>
           return connection.send("{reason.reply()}\n")
@@ -106,6 +74,23 @@ fn converse(edit connection: listener.Connection, context: Context, edit line: L
 
 // Frees the line, so that it isn't held along with the reply.
 fn take_request(edit line: List<u8>) -> Request { protocol.parse(replace(edit line, [])) }
+
+// Pins and listings take memory while they're worked out, so a crowd of them waits in line. Each
+// kind has a queue, so that analysts don't hold up other readers. Reports and withdrawals skip
+// them.
+table queue_of(request: Request) -> Str? {
+  :pin(_)               => "pins"
+  :list_published(_, _) => "published listings"
+  :list_scenario(_, _)  => "scenario listings"
+  else                  => none
+}
+
+fn Session.take_turn(edit self, context: Context, socket: net.Conn, request: Request) -> Text {
+  queue = queue_of(request) else return @respond(context, socket, request)
+  turns = context.capacity.turns
+  slots.run_when_free(queue, () => turns, forever, () => @respond(context, socket, request))
+    else fail Rejection.try_later
+}
 
 fn Session.respond(edit self, context: Context, socket: net.Conn, request: Request) -> Text {
   // Only REPORT and WITHDRAW reach the published count, only PIN moves the pin, and only ASSUME,

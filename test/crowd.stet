@@ -57,7 +57,7 @@ fn report_while_full(port: net.Port, crowd_request: Str) {
   var crowd = fill_server(port, crowd_request)
   _loader = sign_in_and_report(port)
 
-  // README.md promises readers about 330 connections for each GB.
+  // README.md promises a small election about 350 readers for each GB, and this one is larger.
   if crowd.size < 19 { panic("only {crowd.size} readers were let in") }
 
   // A reader who leaves makes room for another.
