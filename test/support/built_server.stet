@@ -54,6 +54,7 @@ pub fn start_server(
   port: net.Port,
   settings: List<exec.EnvVar> = [],
   flags: List<Text> = [],
+  open_files: Int? = none,
 ) -> exec.Child {
   program = Env.get("PROGRAM") else panic("PROGRAM isn't set")
   required: List<Text> = ["--listen", "127.0.0.1:{port}", "--election", "big.json"]
@@ -63,6 +64,7 @@ pub fn start_server(
     output: :pipe,
     error: :inherit,
     settings: [loaders] + settings,
+    limits: if open_files is some(most) { [exec.ResourceLimit { resource: :files, soft: most, hard: most }] } else { [] },
   }) else panic("the server didn't start")
 
   if Exec.stream(server, :output)?.next() is none { panic("the server didn't start") }

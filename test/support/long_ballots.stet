@@ -1,4 +1,5 @@
 // Elections whose regions have the most seats and the longest ballot, ids and names allowed.
+import random
 
 pub const parties = 200
 pub const list_size = 25
@@ -41,4 +42,10 @@ pub fn election_json(regions: Size, precincts_each: Size) -> Text {
 pub fn for_every_choice(region: Int, votes: Int) -> Text {
   lists = List.filled_by(parties, number => [party(number)] + candidates(region, number))
   lists.flat_map(ids => ids.map(each => "{each}={votes.zero_pad(10)}")).join(" ")
+}
+
+// These don't compress, so they fill the store quickly.
+pub fn with_random_votes(region: Int, edit rng: random.Rng) -> Text {
+  ids = List.filled_by(parties, number => candidates(region, number)).flatten()
+  ids.map(each => "{each}={1 + rng.below(99_999)}").join(" ")
 }

@@ -1,0 +1,36 @@
+// Runs the built server with a low limit on open files, and as many idle readers as it lets in. The
+// store needs more files as it grows, and every report has to be saved.
+import exec
+import io
+import random
+import settings
+import tasks
+import ./support/built_server { ask, connect, fill_server, start_server, token }
+import ./support/long_ballots { election_json, precinct, with_random_votes }
+
+const loaders = 4
+const reports_each = 3_000
+
+fn main() {
+  port = settings.port("PORT") else panic("PORT isn't set")
+  io.save("big.json", election_json(loaders, precincts_each: reports_each))
+  server = start_server(port, open_files: 128)
+  var clients = List.filled_by(loaders, _ => connect(port))
+  for edit loader in clients { ask(edit loader.connection, "AUTH {token}", "OK") }
+  var crowd = fill_server(port, "PIN")
+
+  tasks.each(edit clients, (region, loader) => {
+    var rng = random.new(u64(region))
+    tallies = List.filled_by(50, _ => with_random_votes(region, edit rng))
+    for number in 0..reports_each {
+      ask(
+        edit loader.connection,
+        "REPORT {precinct(region, number)} 1 {tallies[number % 50]}",
+        "added",
+      )
+    }
+  })
+
+  ask(edit crowd[0].connection, "PIN", "count={loaders * reports_each}")
+  if exec.stop(server, :term, 10s) is not :exited(0) { panic("the server didn't stop cleanly") }
+}
