@@ -64,7 +64,11 @@ pub fn start_server(
     output: :pipe,
     error: :inherit,
     settings: [loaders] + settings,
-    limits: if open_files is some(most) { [exec.ResourceLimit { resource: :files, soft: most, hard: most }] } else { [] },
+    limits: if open_files is some(most) {
+      [exec.ResourceLimit { resource: :files, soft: most, hard: most }]
+    } else {
+      []
+    },
   }) else panic("the server didn't start")
 
   if Exec.stream(server, :output)?.next() is none { panic("the server didn't start") }
