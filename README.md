@@ -32,15 +32,26 @@ A results server with a line-based protocol over TCP. Loaders commit precinct re
     region=north from=heron/ada from-name="Ada Quill" to=wren/fay to-name="Fay Thorn"
 
 ## How many readers fit
-The server takes as many connections as fit in its file descriptors and in half its memory, which is `STET_MEMORY` if that's set. It takes fewer if the election and the baseline fill more than about a seventh of the memory. An eighth of the connections are kept for loaders whose first line is `AUTH`, and any more readers get `ERR full`. One client may take all the readers' places, since a site's readers often share one address.
+The server takes as many connections as fit in a quarter of its limit on open files and in half its memory, which is `STET_MEMORY` if that's set. It takes fewer if the election and the baseline fill more than about a seventh of the memory. An eighth of the connections are kept for loaders whose first line is `AUTH`, and any more readers get `ERR full`. One client may take all the readers' places, since a site's readers often share one address.
 
-| With 1 GB | Readers | Kept for loaders |
+| With 1 GB, and enough open files | Readers | Kept for loaders |
 |-|-:|-:|
 | The example | about 350 | 49 |
 | The largest election: 500,000 precincts, and 50,000 lists of one candidate | about 125 | 17 |
 | The same, with a baseline of 50 parties in each precinct | about 90 | 13 |
 
 Under load, pins, published listings and scenarios' listings each wait their turn, in the order they came. Signing in, reports and withdrawals don't wait for them. A new connection takes a place until its first line is read, so a flood of thousands of connections a second can now and then get a loader `ERR full`. It should try again, and stay connected.
+
+## The limit on open files
+**A large count needs `ulimit -n` of at least 1,024, and 4,096 is safer.** It's the hard limit that matters. The store has three quarters of it, and by hand it needed about 120 files, and 20 more for each GB in the data folder. If it runs out, reports get `ERR unavailable`. On the longest ballot, each report, correction or withdrawal adds up to about 42 KB.
+
+| `ulimit -n` | Data folder | Reports on the longest ballot | Readers, at most |
+|-:|-:|-:|-:|
+| 256 | 3 GB | 70,000 | 42 |
+| 1,024 | 30 GB | 700,000 | 168 |
+| 4,096 | 140 GB | 3,000,000 | 840 |
+
+The last two rows' sizes are worked out from a run of 440,000 reports, which took 18 GB and 453 files.
 
 ## The election file
 [example/election.json](example/election.json) shows every field, and all are required.
@@ -188,6 +199,6 @@ The proofs cover these parts of the way from a parsed request to the numbers in 
 - That `ASSUME` makes just the regional and national totals that the proof of a seat's margin supposes.
 - That a valid report, withdrawal, assumption or guess is never refused on its way to the rules above, and which reason a refusal gives.
 - That no other connection sees a scenario, and that races, crashes, power failures and bad disks lose no confirmed report or withdrawal, and count none twice.
-- That a reply isn't held back by later requests, and that a crowd of readers neither shuts out a loader, nor uses up the memory, nor gets one of its own cut off (test/crowd.stet, test/busy_readers.stet, test/analysts.stet).
+- That a reply isn't held back by later requests, and that a crowd of readers neither shuts out a loader, nor uses up the memory or the store's files, nor gets one of its own cut off (test/crowd.stet, test/busy_readers.stet, test/analysts.stet, test/open_files.stet).
 
 src/model.tests compares every page of every listing with a plain model, on generated elections, for two analysts who also report and withdraw, and for one who guesses and projects. It also assumes the margins that `AWARDS` shows, and looks at who is then elected. Simulations race loaders and readers, and add the faults. test/largest.stet runs the built server with the most precincts and candidates, and test/projected.stet times its projections. By hand, the slowest listing without guesses or a projection took about 40 ms, which was `CHANGES` over 50,000 seats. A full page of `AWARDS` takes less.

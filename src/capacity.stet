@@ -61,7 +61,8 @@ fn listener_options(choice_count: Int) -> listener.Options {
     queues_new_callers: false,
     // A loader may share its address with any number of readers.
     behind_proxy: true,
-    files_per_connection: 0,
+    // A connection opens no files. These are left for the store, which needs more as it grows.
+    files_per_connection: 3,
     memory_per_connection: max(max_line_size, max_reply_size)
       + guesses.max_memory
       + 3 * 8 * choice_count,
