@@ -1,7 +1,7 @@
 import json
 import sim
 import server/scenarios { checkpoint, main_host, send_sigterm, start, wait, write_bytes }
-import ./helpers { example_election, loaders_setting, send, sign_in, with_server }
+import ./helpers { example_baseline, example_election, loaders_setting, send, sign_in, with_server }
 
 with scenarios
 
@@ -22,6 +22,46 @@ test "the election can be changed only until the first report" {
     expect since.exit_codes() == [2]
     expect since.was_logged("a different election file")
   })
+}
+
+// Returns what the server logs as it refuses these files.
+fn complaint_about(election: Str, baseline: Str) -> Text {
+  var complaint = ""
+  files = [("election.json", election.bytes), ("baseline.json", baseline.bytes)]
+  scenarios.run(main, autostart: false, settings: [loaders_setting], files: files, () => {
+    since = checkpoint()
+    start(helpers.flags + ["--baseline", "baseline.json"])
+    expect since.exit_codes() == [2]
+    complaint = since.log_lines().join("\n")
+  })
+
+  complaint
+}
+
+test "the operator is told a mistake's field and problem in plain words" {
+  (right, wrong, problem) = each(
+    (`"share": 10,`, `"share": 101,`, "national_threshold: must be a fraction from 0 to 1"),
+    (`"south"`, `"South"`, "regions[1].id: must be 1 to 32 lower-case letters, digits or hyphens"),
+    (`"seats": 2,`, "", "regions[1].seats: is needed"),
+    (`"seats": 2,`, `"seats": 2,,`, "must be JSON, but has a syntax error at line 31, column 18"),
+    (`"s2"`, `"n1"`, "n1 appears twice among the precincts"),
+  )
+  expect complaint_about(example_election.replace(right, wrong), example_baseline)
+    == "error: can't use the election file: {problem}"
+}
+
+test "a file's control characters are never printed raw" {
+  name = json.quote("a{each("\u{1b}", "\n", "\r", "\u{7f}", "\u{9b}", "\u{202e}")}z")
+  (election, baseline) = each(
+    (example_election.replace(`"seats"`, name), example_baseline),
+    (example_election.replace(`"seats"`, "{name}: 1, {name}"), example_baseline),
+    (example_election.replace(`"dhondt"`, name), example_baseline),
+    (example_election, example_baseline.replace(`"s1"`, name)),
+    (example_election, example_baseline.replace(`"otter"`, name)),
+  )
+  complaint = complaint_about(election, baseline)
+  expect complaint.contains("can't use the ")
+  expect not complaint.char_list().any(c => c.is_unsafe_to_print())
 }
 
 test "a shutdown doesn't wait for an idle client" {
