@@ -54,7 +54,7 @@ Under load, pins, published listings and scenarios' listings each wait their tur
 The last two rows' sizes are worked out from a run of 440,000 reports, which took 18 GB and 453 files.
 
 ## The election file
-[example/election.json](example/election.json) shows every field, and all are required.
+[example/election.json](example/election.json) shows every field, and all are required. If the file has a mistake, the server names it and exits with code 2.
 - `method` is `dhondt` (divisors 1, 2, 3…) or `sainte_lague` (1, 3, 5…).
 - `tie_rule` settles equal averages. `ballot_order` favors the list that comes first in the region. `most_votes` favors the party with more votes there, and then goes by ballot order. Candidates with equal votes go in their list's order.
 - A threshold is a fraction of all votes. To win seats in a region, a party has to reach both that region's `threshold` and the `national_threshold`.

@@ -10,7 +10,7 @@ const max_precinct_votes = 1_000_000_000
 pub type Baseline { pub readonly regions: List<List<SparseTally>> }
 
 pub fn Baseline.parse(source: [u8], election: Election) -> Baseline {
-  file = json.decode<json.RawJson>(source) catch e { fail Invalid { problem: "{e}" } }
+  file = json.decode<json.RawJson>(source) catch e { fail Invalid.from_json(e) }
   var written = Map<Text, Str>()
   var members = members_of("the file", file.text())
   while members.next_member() is some((precinct, named_votes)) {

@@ -2,6 +2,7 @@
 import codec
 import json { Json }
 import sha256
+import system
 import ./seats { Method, Seats, TieRule }
 import ./thresholds { Threshold }
 
@@ -42,8 +43,21 @@ pub data Candidate { id: Id, name: Name }
 
 pub data Invalid { problem: Text }
 
+// The library's own message puts the field in quotes.
+pub fn Invalid.from_json(error: json.Error) -> Invalid {
+  Invalid {
+    problem: if error.path.is_empty() { "{error.reason}" } else { "{error.path}: {error.reason}" },
+  }
+}
+
+// A problem may repeat any text from the file, so it's cut short and its control characters are
+// escaped.
+pub Invalid is Shown {
+  fn text(self) -> LogLine { system.unquoted_line(@problem.first_bytes(1_000)) }
+}
+
 pub fn parse(source: [u8]) -> ElectionFile {
-  file = json.decode_strict<ElectionFile>(source) catch e { fail Invalid { problem: "{e}" } }
+  file = json.decode_strict<ElectionFile>(source) catch e { fail Invalid.from_json(e) }
   check_sizes(file)
   check_ids(file)
   file

@@ -34,13 +34,13 @@ data Options is cli.Cli {
 
 fn read_election(path: Path) -> Election {
   Election.parse(io.read(path)) catch election_file.Invalid(invalid) {
-    fail config.exit_error(2, "can't use the election file: {invalid.problem}")
+    fail config.exit_error(2, "can't use the election file: {invalid}")
   }
 }
 
 fn read_baseline(path: Path, election: Election) -> Baseline {
   Baseline.parse(io.read(path), election) catch election_file.Invalid(invalid) {
-    fail config.exit_error(2, "can't use the baseline: {invalid.problem}")
+    fail config.exit_error(2, "can't use the baseline: {invalid}")
   }
 }
 
