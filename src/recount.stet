@@ -75,11 +75,8 @@ pub proof fn list_votes_make_a_recount(
     ranking_is_unique(before.rankings[other], after.rankings[other], votes, votes.size)
   }
 
-  prove after.rankings == before.rankings
-
   only_one_list_gains(region, tallies.0, tallies.1, party, extra, party)
   prove covers(0, after.shortfalls[party]) == covers(extra, before.shortfalls[party])
-  prove differs_only_at(before.contenders, after.contenders, party)
 }
 
 spec fn adds_list_votes(
@@ -356,7 +353,7 @@ proof fn recount_agrees(
   if won[holder] > kept {
     // The winner stays, and so do the other parties' earlier winners, which leaves too few seats.
     holder_gains(rules, before.contenders, without, after.contenders, won, party, holder)
-    prove won[party] <= rank
+    prove won[party] <= rank  // So the challenger isn't elected.
     bids_fall(
       rules,
       bid(after.contenders, holder, won[holder] - 1),
@@ -367,7 +364,7 @@ proof fn recount_agrees(
   } else {
     // The winner is out, and so are the other parties' later winners, so the party has their seats.
     holder_gains(rules, after.contenders, won, before.contenders, including, party, holder)
-    prove won[party] > rank
+    prove won[party] > rank  // So the challenger is elected.
     bids_fall(
       rules,
       bid(after.contenders, party, won[party] - 1),
