@@ -32,7 +32,7 @@ A results server with a line-based protocol over TCP. Loaders commit precinct re
     region=north from=heron/ada from-name="Ada Quill" to=wren/fay to-name="Fay Thorn"
 
 ## How many readers fit
-The server takes as many connections as fit in a quarter of its limit on open files and in half its memory, which is `STET_MEMORY` if that's set. It takes fewer if the election and the baseline fill more than about a seventh of the memory. An eighth of the connections are kept for loaders whose first line is `AUTH`, and any more readers get `ERR full`. One client may take all the readers' places, since a site's readers often share one address.
+The server takes as many connections as fit in a quarter of its limit on open files and in half its memory, which is `STET_MEMORY` if that's set. It takes fewer where they, the election and the baseline would together fill about two thirds of it. An eighth of the connections are kept for loaders whose first line is `AUTH`, and any more readers get `ERR full`. One client may take all the readers' places, since a site's readers often share one address.
 
 | With 1 GB, and enough open files | Readers | Kept for loaders |
 |-|-:|-:|
@@ -142,7 +142,7 @@ The proofs cover these parts of the way from a parsed request to the numbers in 
 **Reports and totals** (src/state.stet, src/history.stet, src/loading.stet)
 - A loader's report reaches the store as it was sent, with each number under its own choice, and in the region that lists its precinct. It's confirmed only if the store says that it saved it.
 - A report makes a new count exactly when its version is higher than the precinct's present one and any that it had withdrawn, by no more than the limit. It's then that precinct's report, and no other precinct's changes. An exact repeat of the present report is confirmed, any other report is refused, and neither changes anything. A report that's confirmed is `added` exactly when its precinct had none.
-- A new report has a higher version than any that its precinct ever had. So no report enters the count twice, and a retry of an earlier report or withdrawal never replaces it or takes it out.
+- A new report has a higher version than any that its precinct ever had. So no report enters the count twice, and a report or a withdrawal that names an earlier report's version never replaces it or takes it out.
 - A withdrawal makes a new count exactly when it names the version of the precinct's present report. That precinct then has no report, and no other's changes. Any other withdrawal is refused, and changes nothing. A withdrawal is confirmed only if the store says that it saved it.
 - A report leaves a higher version for its correction, unless the precinct's present or withdrawn version was already above 9,223,000,000,000,000,000.
 - In every stored count, a region's votes for each choice are the sums of its precincts' reports, and its number of precincts reported is right. That's true of an empty store, and every change keeps it true.
