@@ -1,7 +1,7 @@
 # Notes
 
 ## Open questions
-None.
+- **Should loaders have a port of their own?** On one port, a loader looks like a reader until its first line is read, so a flood of new connections can now and then get it `ERR full`, against rule 13. A second port would change how the server is run, so the loader has to try again.
 
 ## Rules that must always hold
 1. A corrected precinct replaces its earlier report exactly once, however often, late or concurrently it's sent. Every new report has a higher version than any that its precinct ever had, so retrying an earlier request never takes it out or replaces it.
