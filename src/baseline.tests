@@ -1,8 +1,5 @@
-import server/scenarios { checkpoint, main_host, start }
-import ./helpers { example_baseline, example_election, loaders_setting }
-import ./main
-
-with scenarios
+import server/scenarios
+import ./helpers { complaint_about, example_baseline, example_election }
 
 fn problem_with(source: Str) -> Text {
   election = Election.parse(example_election)
@@ -49,20 +46,12 @@ test "a precinct may have from no votes to 1,000,000,000" {
   expect problem_with(example_baseline.replace(`{"otter": 80}`, usual)) == "none"
 }
 
-test "a bad baseline stops the server before it listens or makes a data folder" {
+test "a bad baseline stops the server before it listens or makes a data folder" with scenarios {
   (right, wrong, problem) = each(
     (`"n3": {"heron": 103, "otter": 400, "wren": 50},`, "", "n3 is missing"),
     (`"otter": 80}`, `"otter": 80, "heron": 5}`, "heron has no list in s1"),
     (`, "wren": 200`, "", "wren has no votes in south"),
   )
   baseline = example_baseline.replace(right, wrong)
-  files = [("election.json", example_election.bytes), ("baseline.json", baseline.bytes)]
-  scenarios.run(main.main, autostart: false, settings: [loaders_setting], files: files, () => {
-    since = checkpoint()
-    start(helpers.flags + ["--baseline", "baseline.json", "--data", "new-folder"])
-    expect since.exit_codes() == [2]
-    expect since.was_logged(problem)
-    expect since.output() == ""
-    expect not main_host().edit_disk(disk => disk.is_folder("new-folder"))
-  })
+  expect complaint_about(example_election, baseline).contains(problem)
 }

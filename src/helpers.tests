@@ -1,40 +1,72 @@
 // Helpers for the tests that run the real main on a simulated network, disk and clock.
-import server/scenarios { write_bytes }
+import server/scenarios { checkpoint, main_host, start, write_bytes }
 import ./main
 
 pub const example_election: Str = embed "../example/election.json"
 pub const example_baseline: Str = embed "../example/baseline.json"
 
 const token = "made-up-token-for-tests"
-pub const loaders_setting = "LOADERS=desk:made-up-token-for-tests"
 pub const flags: List<Text> = ["--listen", "127.0.0.1:8090", "--election", "election.json"]
+const baseline_flags: List<Text> = ["--baseline", "baseline.json"]
+
+// ## Starting the server
+
+// Sets up the two files and LOADERS, and leaves it to the scene to start the server.
+pub fn with_machine(
+  election: Str = example_election,
+  baseline: Str = example_baseline,
+  loaders: Str = "desk:{token}",
+  scene: fn(),
+) {
+  files = [("election.json", election.bytes), ("baseline.json", baseline.bytes)]
+  scenarios.run(main.main, autostart: false, settings: ["LOADERS={loaders}"], files: files, scene)
+}
 
 // Starts the server, and signs in the connection called "loader".
-pub fn with_server(election: Str = example_election, scenario: fn()) {
-  scenarios.run(
-    main.main,
-    settings: [loaders_setting, "--listen", "127.0.0.1:8090", "--election", "election.json"],
-    files: [("election.json", election)],
-    () => {
-      sign_in("loader")
-      scenario()
-    },
-  )
+pub fn with_server(election: Str = example_election, scene: fn()) {
+  with_machine(election, () => {
+    start(flags)
+    sign_in("loader")
+    scene()
+  })
 }
 
 // Like `with_server`, but with a baseline.
 pub fn with_baseline(
   election: Str = example_election,
   baseline: Str = example_baseline,
-  scenario: fn(),
+  scene: fn(),
 ) {
-  files = [("election.json", election.bytes), ("baseline.json", baseline.bytes)]
-  scenarios.run(main.main, autostart: false, settings: [loaders_setting], files: files, () => {
-    scenarios.start(flags + ["--baseline", "baseline.json"])
+  with_machine(election, baseline, () => {
+    start(flags + baseline_flags)
     sign_in("loader")
-    scenario()
+    scene()
   })
 }
+
+// Starts the server, which has to exit with that code before it listens. Returns what it logged.
+pub fn refused_start(arguments: [Text], exit_code: Int) -> Text {
+  since = checkpoint()
+  start(arguments)
+  expect since.exit_codes() == [exit_code]
+  expect since.output() == ""
+  since.log_lines().join("\n")
+}
+
+// Returns what the server logs as it refuses these files, before it makes a data folder.
+pub fn complaint_about(election: Str, baseline: Str) -> Text {
+  var complaint = ""
+  with_machine(election, baseline, () => {
+    complaint = refused_start(flags + baseline_flags + ["--data", "new-folder"], exit_code: 2)
+    expect not has_folder("new-folder")
+  })
+
+  complaint
+}
+
+pub fn has_folder(name: Str) -> Bool { main_host().edit_disk(disk => disk.is_folder(name)) }
+
+// ## Talking to it
 
 // Sends a request on the named connection, which stays open. Returns the reply, which is empty if
 // there wasn't one.

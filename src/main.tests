@@ -1,41 +1,25 @@
 import json
 import sim
-import server/scenarios { checkpoint, main_host, send_sigterm, start, wait, write_bytes }
-import ./helpers { example_baseline, example_election, loaders_setting, send, sign_in, with_server }
+import server/scenarios { checkpoint, send_sigterm, start, wait, write_bytes, write_file }
+import ./helpers {
+  complaint_about, example_baseline, example_election, flags, has_folder, refused_start, send,
+  sign_in, with_machine, with_server,
+}
 
 with scenarios
 
-fn start_with(file: Str) { start(["--listen", "127.0.0.1:8090", "--election", file]) }
-
 test "the election can be changed only until the first report" {
-  other_election = example_election.replace(`"n1"`, `"n0"`)
-  files = [("first.json", example_election.bytes), ("second.json", other_election.bytes)]
-  scenarios.run(main, autostart: false, settings: [loaders_setting], files: files, () => {
-    start_with("first.json")
-    start_with("second.json")
+  with_machine(() => {
+    start(flags)
+    write_file("election.json", example_election.replace(`"n1"`, `"n0"`))
+    start(flags)
     sign_in("loader")
     expect send("loader", "REPORT n0 1 ada=7") == "OK count=1 report=added"
     send_sigterm()
 
-    since = checkpoint()
-    start_with("first.json")
-    expect since.exit_codes() == [2]
-    expect since.was_logged("a different election file")
+    write_file("election.json", example_election)
+    expect refused_start(flags, exit_code: 2).contains("a different election file")
   })
-}
-
-// Returns what the server logs as it refuses these files.
-fn complaint_about(election: Str, baseline: Str) -> Text {
-  var complaint = ""
-  files = [("election.json", election.bytes), ("baseline.json", baseline.bytes)]
-  scenarios.run(main, autostart: false, settings: [loaders_setting], files: files, () => {
-    since = checkpoint()
-    start(helpers.flags + ["--baseline", "baseline.json"])
-    expect since.exit_codes() == [2]
-    complaint = since.log_lines().join("\n")
-  })
-
-  complaint
 }
 
 test "the operator is told a mistake's field and problem in plain words" {
@@ -101,20 +85,18 @@ test "a connection keeps its pin for 15 idle minutes, and is then closed" {
 
 // Starts the server with this value of LOADERS, which lists those tokens.
 fn start_with_loaders(loaders: Str, tokens: [Text], is_refused: Bool) {
-  files = [("election.json", example_election.bytes)]
-  scenarios.run(main, autostart: false, settings: ["LOADERS={loaders}"], files: files, () => {
+  arguments = flags + ["--data", "new-folder"]
+  with_machine(loaders: loaders, () => {
     since = checkpoint()
-    start(["--listen", "127.0.0.1:8090", "--election", "election.json", "--data", "new-folder"])
-    for token in tokens { expect not since.was_logged(token) }
     if is_refused {
-      expect since.exit_codes() == [2]
-      expect since.was_logged("at least 16 bytes")
-      expect since.output() == ""
+      expect refused_start(arguments, exit_code: 2).contains("at least 16 bytes")
     } else {
+      start(arguments)
       for token in tokens { expect send("loader", "AUTH {token}") == "OK" }
     }
 
-    expect main_host().edit_disk(disk => disk.is_folder("new-folder")) == not is_refused
+    for token in tokens { expect not since.was_logged(token) }
+    expect has_folder("new-folder") == not is_refused
   })
 }
 
