@@ -1,15 +1,11 @@
 import server/scenarios
-import ./helpers { example_election, field, load_example, report, rows, send, with_server }
+import ./helpers { columns, example_election, load_example, report, send, with_server }
 
 with scenarios
 
 // Returns each seat's challenger, with their average and their need.
 fn challengers_in(listing: Str) -> List<Text> {
-  rows("reader", listing).map(row => {
-    ["challenger", "challenger-average", "challenger-needs"]
-      .filter_map(name => field(row, name))
-      .join(" ")
-  })
+  columns(listing, ["challenger", "challenger-average", "challenger-needs"], "reader")
 }
 
 fn pin_after(reports: [Str]) {

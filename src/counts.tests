@@ -1,6 +1,8 @@
 import tasks
 import server/scenarios { power_loss, start }
-import ./helpers { example_election, report, rows, send, sign_in, with_server }
+import ./helpers {
+  columns, example_election, expect_replies, report, rows, send, sign_in, with_server,
+}
 
 with scenarios
 
@@ -68,34 +70,29 @@ test "a bad request is told why, and leaves the pin alone" {
     expect send("reader", "REGIONS") == "ERR not-pinned"
     expect send("reader", "PIN") == "OK count=0"
     report("n1 1")
-    for (request, reply) in [
-      ("PIN 2", "no-such-count"),
-      ("PIN -1", "bad-arguments"),
-      ("PIN 1 1", "bad-arguments"),
-      ("PRECINCTS", "bad-arguments"),
-      ("PRECINCTS west", "no-such-region west"),
-      ("PRECINCT w1", "no-such-precinct w1"),
-      ("REGIONS north", "bad-arguments"),
-      ("REGIONS limit=0", "bad-arguments"),
-      ("REGIONS limit=1001", "bad-arguments"),
-      ("REGIONS page=2", "bad-arguments"),
-    ] {
-      expect send("reader", request) == "ERR {reply}"
-    }
+    expect_replies("reader", [
+      ("PIN 2", "ERR no-such-count"),
+      ("PIN -1", "ERR bad-arguments"),
+      ("PIN 1 1", "ERR bad-arguments"),
+      ("PRECINCTS", "ERR bad-arguments"),
+      ("PRECINCTS west", "ERR no-such-region west"),
+      ("PRECINCT w1", "ERR no-such-precinct w1"),
+      ("REGIONS north", "ERR bad-arguments"),
+      ("REGIONS limit=0", "ERR bad-arguments"),
+      ("REGIONS limit=1001", "ERR bad-arguments"),
+      ("REGIONS page=2", "ERR bad-arguments"),
+    ])
 
     expect send("reader", "REGIONS").starts_with("OK count=0 ")
   })
 }
 
-fn votes_in(row: Str) -> Int {
-  row.cut_last('=').1?.to_int() else panic("no votes in the row")
-}
-
 // Pins the latest count, and checks that the total is the sum of the precincts.
 fn checked_north_total(reader: Str) -> Int {
   expect send(reader, "PIN").starts_with("OK ")
-  total = votes_in(rows(reader, "REGIONS")[0])
-  expect rows(reader, "PRECINCTS north").sum(row => votes_in(row)) == total
+  total = columns("PRECINCTS north", ["votes"], reader)
+    .sum(votes => votes.to_int() else panic("no votes in the row"))
+  expect columns("REGIONS", ["votes"], reader)[0] == "{total}"
   total
 }
 

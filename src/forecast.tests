@@ -1,6 +1,8 @@
 import tasks
 import server/scenarios { close, main_host, start }
-import ./helpers { columns, load_example, report, rows, send, send_all, sources_of, with_baseline }
+import ./helpers {
+  columns, expect_replies, load_example, report, rows, send, send_all, sources_of, with_baseline,
+}
 
 with scenarios
 
@@ -108,9 +110,12 @@ test "PROJECT off, an empty guess and CLEAR each stop the projection" {
 
 test "a bad PROJECT changes nothing" {
   projecting_at(2, () => {
-    for request in ["PROJECT", "PROJECT yes", "PROJECT off now", "PROJECT off limit=1"] {
-      expect send("loader", request) == "ERR bad-arguments"
-    }
+    expect_replies("loader", [
+      ("PROJECT", "ERR bad-arguments"),
+      ("PROJECT yes", "ERR bad-arguments"),
+      ("PROJECT off now", "ERR bad-arguments"),
+      ("PROJECT off limit=1", "ERR bad-arguments"),
+    ])
 
     expect sources_of("north")[0] == "heron 500+0+378+0"
   })

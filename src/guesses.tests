@@ -1,5 +1,7 @@
 import server/scenarios
-import ./helpers { example_election, load_example, report, rows, send, send_all, with_server }
+import ./helpers {
+  example_election, expect_replies, load_example, report, rows, send, send_all, with_server,
+}
 
 with scenarios
 
@@ -55,20 +57,18 @@ test "a guess is checked like a report, and a rejected one changes nothing" {
   with_server(() => {
     load_example()
     expect send("reader", "GUESS n3 ada=1000000000") == "OK"
-    for (request, reply) in [
-      ("GUESS zz ada=1", "no-such-precinct zz"),
-      ("GUESS n3 gus=1", "no-such-choice gus"),
-      ("GUESS n3 gus=0", "no-such-choice gus"),
-      ("GUESS n3 ada=1000000001", "too-many-votes"),
-      ("GUESS n3 ada=1000000000 ben=1", "too-many-votes"),
-      ("GUESS n3 ada=1 ada=1", "repeated-choice ada"),
-      ("GUESS n3 ada=-1", "bad-arguments"),
-      ("GUESS n3 1 ada=1", "bad-arguments"),
-      ("GUESS", "bad-arguments"),
-      ("GUESSES north", "bad-arguments"),
-    ] {
-      expect send("reader", request) == "ERR {reply}"
-    }
+    expect_replies("reader", [
+      ("GUESS zz ada=1", "ERR no-such-precinct zz"),
+      ("GUESS n3 gus=1", "ERR no-such-choice gus"),
+      ("GUESS n3 gus=0", "ERR no-such-choice gus"),
+      ("GUESS n3 ada=1000000001", "ERR too-many-votes"),
+      ("GUESS n3 ada=1000000000 ben=1", "ERR too-many-votes"),
+      ("GUESS n3 ada=1 ada=1", "ERR repeated-choice ada"),
+      ("GUESS n3 ada=-1", "ERR bad-arguments"),
+      ("GUESS n3 1 ada=1", "ERR bad-arguments"),
+      ("GUESS", "ERR bad-arguments"),
+      ("GUESSES north", "ERR bad-arguments"),
+    ])
 
     expect rows("reader", "GUESSES") == ["precinct=n3 votes=1000000000 used=true"]
   })

@@ -74,6 +74,14 @@ pub fn send(connection: Str, request: Str) -> Text {
   write_bytes(connection, "{request}\n", 10s).bytes().utf8_lossy().trim_end()
 }
 
+// Each request has to get the reply beside it, and leave the connection open.
+pub fn expect_replies(connection: Str, exchanges: [(Str, Str)]) {
+  for (request, reply) in exchanges {
+    expect send(connection, request) == reply
+    expect not write_bytes(connection, "", 1s).is_closed()
+  }
+}
+
 // Each request has to get a plain OK.
 pub fn send_all(connection: Str, requests: [Text]) {
   for request in requests { expect send(connection, request) == "OK" }
@@ -107,8 +115,8 @@ pub fn sources_of(region: Str, connection: Str = "loader") -> List<Text> {
 }
 
 // Returns just those fields of each row.
-pub fn columns(request: Str, names: [Str]) -> List<Text> {
-  rows("loader", request).map(row => names.filter_map(name => field(row, name)).join(" "))
+pub fn columns(request: Str, names: [Str], connection: Str = "loader") -> List<Text> {
+  rows(connection, request).map(row => names.filter_map(name => field(row, name)).join(" "))
 }
 
 // Loads the reports from README.md, and pins them on the connection called "reader".

@@ -1,6 +1,8 @@
 import tasks
 import server/scenarios { DiskFault, kill, power_loss, set_disk_fault, start, write_bytes }
-import ./helpers { columns, report, rows, send, sign_in, sources_of, with_baseline, with_server }
+import ./helpers {
+  columns, expect_replies, report, rows, send, sign_in, sources_of, with_baseline, with_server,
+}
 
 with scenarios
 
@@ -20,7 +22,7 @@ test "a version that jumps too far is refused, and the precinct can still be cor
   with_server(() => {
     expect send("loader", "REPORT n1 9223372036854775807 ada=1") == "ERR version-jump 0"
     expect send("loader", "REPORT n1 1 ada=7") == "OK count=1 report=added"
-    for (request, reply) in [
+    expect_replies("loader", [
       ("REPORT n3 10000000000001 ada=1", "ERR version-jump 0"),
       ("REPORT n1 9223372036854775807 ada=1", "ERR version-jump 1"),
       ("REPORT n1 10000000000002 ada=1", "ERR version-jump 1"),
@@ -30,29 +32,25 @@ test "a version that jumps too far is refused, and the precinct can still be cor
       ("REPORT n1 10000000000002 ada=2", "OK count=3 report=replaced"),
       ("REPORT n1 10000000000002 ada=2", "OK count=3 report=repeated"),
       ("REPORT n3 10000000000000 ada=1", "OK count=4 report=added"),
-    ] {
-      expect send("loader", request) == reply
-    }
+    ])
   })
 }
 
 test "a bad report is told why, and makes no count" {
   with_server(() => {
-    for (request, reply) in [
-      ("REPORT n1", "bad-arguments"),
-      ("REPORT n1 0", "bad-arguments"),
-      ("REPORT N1 1", "bad-arguments"),
-      ("REPORT n1 1 ada", "bad-arguments"),
-      ("REPORT n1 1 ada=-1", "bad-arguments"),
-      ("REPORT n1 1 ada=99999999999999999999", "bad-arguments"),
-      ("REPORT n1 1 ada=1000000000 ben=1", "too-many-votes"),
-      ("REPORT n1 1 ada=1 ada=1", "repeated-choice ada"),
-      ("REPORT n9 1 ada=1", "no-such-precinct n9"),
-      ("REPORT s1 1 gus=1 ada=1", "no-such-choice ada"),
-      ("REPORT s1 1 heron=1", "no-such-choice heron"),
-    ] {
-      expect send("loader", request) == "ERR {reply}"
-    }
+    expect_replies("loader", [
+      ("REPORT n1", "ERR bad-arguments"),
+      ("REPORT n1 0", "ERR bad-arguments"),
+      ("REPORT N1 1", "ERR bad-arguments"),
+      ("REPORT n1 1 ada", "ERR bad-arguments"),
+      ("REPORT n1 1 ada=-1", "ERR bad-arguments"),
+      ("REPORT n1 1 ada=99999999999999999999", "ERR bad-arguments"),
+      ("REPORT n1 1 ada=1000000000 ben=1", "ERR too-many-votes"),
+      ("REPORT n1 1 ada=1 ada=1", "ERR repeated-choice ada"),
+      ("REPORT n9 1 ada=1", "ERR no-such-precinct n9"),
+      ("REPORT s1 1 gus=1 ada=1", "ERR no-such-choice ada"),
+      ("REPORT s1 1 heron=1", "ERR no-such-choice heron"),
+    ])
 
     expect send("loader", "REPORT n1 1 ada=1000000000") == "OK count=1 report=added"
   })
@@ -195,25 +193,24 @@ test "a withdrawn precinct is projected or guessed until it reports again" {
 test "a bad withdrawal is told the first reason, and makes no count" {
   with_server(() => {
     make_counts(1, 4)
-    for (connection, request, reply) in [
-      ("loader", "WITHDRAW n2 3", "wrong-version 2"),
-      ("loader", "WITHDRAW n2 1", "wrong-version 2"),
-      ("loader", "WITHDRAW n2 9223372036854775807", "wrong-version 2"),
-      ("loader", "WITHDRAW n3 1", "not-reported"),
-      ("loader", "WITHDRAW zz 1", "no-such-precinct zz"),
-      ("loader", "WITHDRAW", "bad-arguments"),
-      ("loader", "WITHDRAW n2", "bad-arguments"),
-      ("loader", "WITHDRAW n2 0", "bad-arguments"),
-      ("loader", "WITHDRAW N2 2", "bad-arguments"),
-      ("loader", "WITHDRAW n2 2 ada=40", "bad-arguments"),
-      ("loader", "WITHDRAW n2 2 limit=1", "bad-arguments"),
-      ("stranger", "WITHDRAW n2 2", "not-a-loader"),
-      ("stranger", "WITHDRAW zz 1", "not-a-loader"),
-      ("stranger", "WITHDRAW zz 0", "bad-arguments"),
-    ] {
-      expect send(connection, request) == "ERR {reply}"
-      expect not write_bytes(connection, "", 1s).is_closed()
-    }
+    expect_replies("loader", [
+      ("WITHDRAW n2 3", "ERR wrong-version 2"),
+      ("WITHDRAW n2 1", "ERR wrong-version 2"),
+      ("WITHDRAW n2 9223372036854775807", "ERR wrong-version 2"),
+      ("WITHDRAW n3 1", "ERR not-reported"),
+      ("WITHDRAW zz 1", "ERR no-such-precinct zz"),
+      ("WITHDRAW", "ERR bad-arguments"),
+      ("WITHDRAW n2", "ERR bad-arguments"),
+      ("WITHDRAW n2 0", "ERR bad-arguments"),
+      ("WITHDRAW N2 2", "ERR bad-arguments"),
+      ("WITHDRAW n2 2 ada=40", "ERR bad-arguments"),
+      ("WITHDRAW n2 2 limit=1", "ERR bad-arguments"),
+    ])
+    expect_replies("stranger", [
+      ("WITHDRAW n2 2", "ERR not-a-loader"),
+      ("WITHDRAW zz 1", "ERR not-a-loader"),
+      ("WITHDRAW zz 0", "ERR bad-arguments"),
+    ])
 
     expect send("loader", "PIN") == "OK count=4"
   })
@@ -254,10 +251,6 @@ test "a confirmed withdrawal survives a kill or a power failure" {
     expect send("after", "PROJECT on") == "OK"
     expect sources_of("south", "after") == ["otter 0+0+135+0", "wren 0+0+160+0"]
   })
-}
-
-fn expect_replies(loader: Str, exchanges: [(Str, Str)]) {
-  for (request, reply) in exchanges { expect send(loader, request) == reply }
 }
 
 test "after a withdrawal, a report needs a higher version, whatever its numbers" {

@@ -1,6 +1,8 @@
 import tasks
 import server/scenarios { close, kill, start }
-import ./helpers { load_example, report, rows, send, send_all, with_baseline, with_server }
+import ./helpers {
+  expect_replies, load_example, report, rows, send, send_all, with_baseline, with_server,
+}
 
 with scenarios
 
@@ -84,17 +86,15 @@ test "a rejected assumption leaves the scenario as it was" {
   with_server(() => {
     load_example()
     expect send("reader", "ASSUME north ada=999999999") == "OK"
-    for (request, reply) in [
-      ("ASSUME north ben=1 cleo=1", "too-many-votes"),
-      ("ASSUME north ben=1 gus=1", "no-such-choice gus"),
-      ("ASSUME north ada=-1", "bad-arguments"),
-      ("ASSUME west ada=1", "no-such-region west"),
-      ("WHATIF", "bad-arguments"),
-      ("WHATIF PRECINCTS north", "bad-arguments"),
-      ("WHATIF REPORT n1 2 ada=1", "bad-arguments"),
-    ] {
-      expect send("reader", request) == "ERR {reply}"
-    }
+    expect_replies("reader", [
+      ("ASSUME north ben=1 cleo=1", "ERR too-many-votes"),
+      ("ASSUME north ben=1 gus=1", "ERR no-such-choice gus"),
+      ("ASSUME north ada=-1", "ERR bad-arguments"),
+      ("ASSUME west ada=1", "ERR no-such-region west"),
+      ("WHATIF", "ERR bad-arguments"),
+      ("WHATIF PRECINCTS north", "ERR bad-arguments"),
+      ("WHATIF REPORT n1 2 ada=1", "ERR bad-arguments"),
+    ])
 
     expect rows("reader", "ASSUMED") == ["region=north choice=ada votes=999999999"]
   })
@@ -102,10 +102,7 @@ test "a rejected assumption leaves the scenario as it was" {
 
 test "an assumption with no votes changes nothing, and CLEAR needs no pin" {
   with_server(() => {
-    for request in ["ASSUME north ada=1", "CLEAR", "ASSUME south ivo=2", "ASSUME south"] {
-      expect send("reader", request) == "OK"
-    }
-
+    send_all("reader", ["ASSUME north ada=1", "CLEAR", "ASSUME south ivo=2", "ASSUME south"])
     expect send("reader", "PIN") == "OK count=0"
     expect rows("reader", "ASSUMED") == ["region=south choice=ivo votes=2"]
   })
