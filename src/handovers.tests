@@ -1,5 +1,5 @@
 import server/scenarios
-import ./helpers { load_example, report, rows, send, with_server }
+import ./helpers { columns, load_example, report, rows, send, with_server }
 
 with scenarios
 
@@ -31,6 +31,18 @@ test "votes in one region can cost a seat in another, through the national thres
     expect changes_after("north heron=401")[1]
       == `region=south from=wren/ivo from-name="Ivo Hedge" to=otter/hana to-name="Hana Ford"`
     expect rows("reader", "CHANGES south").size == 1
+  })
+}
+
+test "a seat with no challenger is lost once other votes put its party under a threshold" {
+  with_server(() => {
+    load_example()
+    expect columns("AWARDS south", ["winner", "challenger"], "reader")[0] == "otter/gus none"
+    expect send("reader", "ASSUME south wren=40") == "OK"
+    expect rows("reader", "CHANGES south") == []  // Otter has exactly 60 of 150 votes.
+    expect send("reader", "ASSUME south wren=1") == "OK"
+    expect rows("reader", "CHANGES south")
+      == [`region=south from=otter/gus from-name="Gus Holt" to=none`]
   })
 }
 

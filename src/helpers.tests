@@ -5,7 +5,7 @@ import ./main
 pub const example_election: Str = embed "../example/election.json"
 pub const example_baseline: Str = embed "../example/baseline.json"
 
-const token = "made-up-token-for-tests"
+pub const token = "made-up-token-for-tests"
 pub const flags: List<Text> = ["--listen", "127.0.0.1:8090", "--election", "election.json"]
 const baseline_flags: List<Text> = ["--baseline", "baseline.json"]
 

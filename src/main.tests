@@ -1,9 +1,11 @@
 import json
 import sim
-import server/scenarios { checkpoint, send_sigterm, start, wait, write_bytes, write_file }
+import server/scenarios {
+  checkpoint, run_command, send_sigterm, start, wait, write_bytes, write_file,
+}
 import ./helpers {
-  complaint_about, example_baseline, example_election, flags, has_folder, refused_start, send,
-  sign_in, with_machine, with_server,
+  complaint_about, example_baseline, example_election, expect_replies, flags, has_folder,
+  load_example, refused_start, send, sign_in, with_machine, with_server,
 }
 
 with scenarios
@@ -19,6 +21,50 @@ test "the election can be changed only until the first report" {
 
     write_file("election.json", example_election)
     expect refused_start(flags, exit_code: 2).contains("a different election file")
+  })
+}
+
+test "a refusal isn't remembered, and withdrawing everything doesn't free the data folder" {
+  with_server(() => {
+    expect_replies("loader", [
+      ("WITHDRAW n1 1", "ERR not-reported"),
+      ("REPORT n1 1 ada=7", "OK count=1 report=added"),
+      ("WITHDRAW n1 1", "OK count=2 report=withdrawn"),
+    ])
+    send_sigterm()
+
+    write_file("election.json", example_election.replace("Ivo Hedge", "Ivo Hedges"))
+    expect refused_start(flags, exit_code: 2).contains("a different election file")
+
+    write_file("election.json", example_election)
+    start(flags)
+    expect send("reader", "PIN") == "OK count=2"
+  })
+}
+
+test "a missing file is named, and the server doesn't listen or make a data folder" {
+  (election, baseline) = each(("missing.json", "baseline.json"), ("election.json", "missing.json"))
+  with_machine(() => {
+    arguments: List<Text> = [
+      "--listen",
+      "127.0.0.1:8090",
+      "--election",
+      election,
+      "--baseline",
+      baseline,
+      "--data",
+      "new-folder",
+    ]
+    expect refused_start(arguments, exit_code: 1).contains("missing.json")
+    expect not has_folder("new-folder")
+  })
+}
+
+test "a second server on the same data folder exits, and the first carries on" {
+  with_server(() => {
+    load_example()
+    expect run_command("--listen 127.0.0.1:8091 --election election.json").exit_code == 3
+    expect send("loader", "REPORT n2 1 dev=1") == "OK count=3 report=added"
   })
 }
 
@@ -55,6 +101,20 @@ test "a shutdown doesn't wait for an idle client" {
     send_sigterm()
     expect since.exit_codes() == [0]
     expect checkpoint().at - since.at < 1000
+  })
+}
+
+test "a line may end with a carriage return, but its command has to be in upper case" {
+  with_server(() => {
+    expect_replies("desk", [
+      ("AUTH {helpers.token}\r", "OK"),
+      ("REPORT n1 1 heron=100 ada=150 ben=250 dev=200 eli=100 fay=90\r", "OK count=1 report=added"),
+      ("REPORT s1 1 gus=40 hana=20 ivo=50\r", "OK count=2 report=added"),
+      ("PIN\r", "OK count=2"),
+    ])
+    reply = write_bytes("desk", "pin\r\n", 1s)
+    expect reply.bytes() == "ERR unknown-command\n"
+    expect reply.is_closed()
   })
 }
 

@@ -1,7 +1,7 @@
 import tasks
 import server/scenarios { close, kill, start }
 import ./helpers {
-  expect_replies, load_example, report, rows, send, send_all, with_baseline, with_server,
+  expect_replies, load_example, report, rows, send, send_all, token, with_baseline, with_server,
 }
 
 with scenarios
@@ -120,6 +120,22 @@ test "a scenario moves to a new pin, but ends with its connection" {
     close("reader")
     expect send("reader", "PIN") == "OK count=3"
     expect rows("reader", "ASSUMED") == []
+  })
+}
+
+test "signing in late keeps the pin and the scenario" {
+  with_server(() => {
+    expect_replies("late", [
+      ("PIN", "OK count=0"),
+      ("ASSUME south ivo=5", "OK"),
+      ("AUTH {token}", "OK"),
+      ("REPORT s1 1 ivo=7", "OK count=1 report=added"),
+    ])
+    expect rows("late", "SOURCES south")[1]
+      == "party=wren counted=0 guessed=0 projected=0 assumed=5 votes=5"
+    expect send("late", "PIN") == "OK count=1"
+    expect rows("late", "SOURCES south")[1]
+      == "party=wren counted=7 guessed=0 projected=0 assumed=5 votes=12"
   })
 }
 
