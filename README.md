@@ -149,7 +149,7 @@ The proofs cover these parts of the way from a parsed request to the numbers in 
 - No change alters an earlier count. Unless the store fails, `PIN` gets the sums of any existing count that it's asked for, and published listings read that count.
 - Only `REPORT` and `WITHDRAW` change the store. They need a loader, and a connection becomes one only when the library's check accepts its token.
 
-**Seats and winners** (src/seats.stet, src/projection.stet, src/challengers.stet, src/recount.stet)
+**Seats and winners** (src/seats.stet, src/outcomes.stet, src/challengers.stet, src/recount.stet)
 - A party's votes are those for its list and its candidates. Each vote counts once, in its region and in the nation. A party competes exactly when it has votes and reaches both thresholds.
 - Each seat in turn goes to the highest average, compared exactly and by the tie rule. No competing party with a candidate left has a next average that outranks another party's seat.
 - A region awards no more seats than it has, and leaves one empty only if no party can take it.

@@ -3,7 +3,7 @@ part recount
 
 import ./election { Election, Region, positions_match_ids }
 import ./election_file { Id }
-import ./projection { NationalVotes, RegionResult, project }
+import ./outcomes { NationalVotes, Outcome, outcome_of }
 import ./seats {
   Average, Contender, Rules, Seats, divisor_after, is_ahead, is_right_award, seats_of,
 }
@@ -23,7 +23,7 @@ pub data Rival { nominee: Nominee, needs: Int }
 
 // The rank in its party of the candidate who would take this seat. The party keeps its earlier
 // seats, and has to take every later or empty one first, or the winner would just move down to it.
-spec fn rank_to_take(seats: Seats, outcome: RegionResult, seat: Size, party: Int) -> Int {
+spec fn rank_to_take(seats: Seats, outcome: Outcome, seat: Size, party: Int) -> Int {
   require seat < outcome.winners.size
 
   seats_of(party, outcome.allocation.awards[..seat]) + seats - seat - 1
@@ -33,7 +33,7 @@ spec fn rank_to_take(seats: Seats, outcome: RegionResult, seat: Size, party: Int
 spec fn takes_seat(
   rules: Rules,
   seats: Seats,
-  outcome: RegionResult,
+  outcome: Outcome,
   seat: Size,
   party: Size,
   extra: Int,
@@ -50,12 +50,7 @@ spec fn takes_seat(
 }
 
 // The party that would take this seat, out of the region's `seats`, with the fewest extra votes.
-pub fn from_other_party(
-  rules: Rules,
-  seats: Seats,
-  outcome: RegionResult,
-  seat: Size,
-) -> Challenger? {
+pub fn from_other_party(rules: Rules, seats: Seats, outcome: Outcome, seat: Size) -> Challenger? {
   require seat < outcome.winners.size <= seats
   proved require outcome.has_highest_averages(rules)
 
@@ -93,7 +88,7 @@ pub fn from_other_party(
 fn challenge(
   rules: Rules,
   seats: Seats,
-  outcome: RegionResult,
+  outcome: Outcome,
   seat: Size,
   party: Size,
   kept: Int,
@@ -134,7 +129,7 @@ spec fn is_challenge(
   challenger: Challenger,
   rules: Rules,
   seats: Seats,
-  outcome: RegionResult,
+  outcome: Outcome,
   seat: Size,
 ) -> Bool {
   require seat < outcome.winners.size
@@ -154,7 +149,7 @@ spec fn is_nearest(
   challenger: Challenger?,
   rules: Rules,
   seats: Seats,
-  outcome: RegionResult,
+  outcome: Outcome,
   seat: Size,
   parties: Int,
 ) -> Bool {
@@ -170,7 +165,7 @@ spec fn is_nearest(
   }
 }
 
-pub fn from_same_party(region: Region, tally: Tally, outcome: RegionResult, seat: Size) -> Rival? {
+pub fn from_same_party(region: Region, tally: Tally, outcome: Outcome, seat: Size) -> Rival? {
   require seat < outcome.winners.size
   proved require outcome.has_rankings_of(region, tally)
 
@@ -200,12 +195,12 @@ pub fn from_same_party(region: Region, tally: Tally, outcome: RegionResult, seat
   Rival { nominee, needs: if wins_a_tie { gap } else { gap + 1 } }
 }
 
-fn first_unseated(outcome: RegionResult, party: Size) -> Nominee? {
+fn first_unseated(outcome: Outcome, party: Size) -> Nominee? {
   Nominee { party, place: try outcome.rankings[party].get(outcome.allocation.won[party]) }
 }
 
 // They won no seat, and everyone above them in their party's ranking did.
-spec fn is_first_unelected(nominee: Nominee, outcome: RegionResult) -> Bool {
+spec fn is_first_unelected(nominee: Nominee, outcome: Outcome) -> Bool {
   ranking = outcome.rankings.get(nominee.party) else return false
   not is_elected(nominee.party, nominee.place, outcome.winners) and any rank, place in ranking {
     place == nominee.place

@@ -18,7 +18,7 @@ pub fn regional_pages_agree(results: Results, region: Region) -> ProofOnly<Bool>
   summary = results.region_row(region)
   parties = results.party_rows(region)
   candidates = results.candidate_rows(region)
-  winners = results.project(region).winners
+  winners = results.outcome_in(region).winners
 
   spec totals_agree = summary.votes == parties.sum(row => row.votes)
     and summary.filled == parties.sum(row => row.seats)
@@ -52,40 +52,40 @@ spec fn shows_seat(row: CandidateRow, winners: [Nominee]) -> Bool {
 
 // ## The rows
 
-fn Results.project(self, region: Region) -> RegionResult {
+fn Results.outcome_in(self, region: Region) -> Outcome {
   // The other claims here call this, so a slip in it would otherwise change them too.
-  spec nation = projection.national_votes(@election, @totals)
+  spec nation = outcomes.national_votes(@election, @totals)
   claim identical(
     result,
-    projection.project(@election, nation, region, @totals[region.position].tally),
+    outcomes.outcome_of(@election, nation, region, @totals[region.position].tally),
   )
 
-  projection.project(@election, @nation, region, @totals[region.position].tally)
+  outcomes.outcome_of(@election, @nation, region, @totals[region.position].tally)
 }
 
 fn Results.region_row(self, region: Region) -> RegionRow {
   claim result.reported == @totals[region.position].precincts_reported
   claim result.votes == @totals[region.position].tally.sum()
-  claim result.filled == @project(region).winners.size
+  claim result.filled == @outcome_in(region).winners.size
 
   total = @totals[region.position]
-  filled = @project(region).allocation.awards.size
+  filled = @outcome_in(region).allocation.awards.size
   RegionRow { reported: total.precincts_reported, filled, votes: total.tally.sum() }
 }
 
 fn Results.party_rows(self, region: Region) -> List<PartyRow> {
   claim result.size == region.lists.size
   claim result.sum(row => row.votes) == @totals[region.position].tally.sum()
-  claim result.sum(row => row.seats) == @project(region).winners.size
+  claim result.sum(row => row.seats) == @outcome_in(region).winners.size
   claim every party, list in region.lists {
     result[party].party == list.party
       and result[party].list_votes == region.votes_for(list.party, @totals[region.position].tally)
-      and result[party].seats == @project(region).allocation.won[party]
-      and result[party].qualifies == (@project(region).contenders[party].seat_limit > 0)
+      and result[party].seats == @outcome_in(region).allocation.won[party]
+      and result[party].qualifies == (@outcome_in(region).contenders[party].seat_limit > 0)
       and result[party].votes == region.party_votes(list, @totals[region.position].tally)
   }
 
-  outcome = @project(region)
+  outcome = @outcome_in(region)
   List.filled_by(region.lists.size, party => PartyRow {
     party: region.lists[party].party,
     votes: outcome.contenders[party].votes,
@@ -101,10 +101,10 @@ fn Results.candidate_rows(self, region: Region) -> List<List<CandidateRow>> {
   claim every party, rows in result {
     rows.sum(row => row.votes)
         == region.candidate_votes(region.lists[party], @totals[region.position].tally).sum()
-      and lists_ranking(rows, @project(region), party)
+      and lists_ranking(rows, @outcome_in(region), party)
   }
 
-  outcome = @project(region)
+  outcome = @outcome_in(region)
   tally = @totals[region.position].tally
   List.filled_by(
     region.lists.size,
@@ -112,7 +112,7 @@ fn Results.candidate_rows(self, region: Region) -> List<List<CandidateRow>> {
   )
 }
 
-fn ranked_rows(outcome: RegionResult, party: Size, personal_votes: [Votes]) -> List<CandidateRow> {
+fn ranked_rows(outcome: Outcome, party: Size, personal_votes: [Votes]) -> List<CandidateRow> {
   proved require party < outcome.rankings.size
     and is_ranking(outcome.rankings[party], personal_votes)
 
@@ -134,7 +134,7 @@ fn ranked_rows(outcome: RegionResult, party: Size, personal_votes: [Votes]) -> L
   rows
 }
 
-spec fn lists_ranking(rows: [CandidateRow], outcome: RegionResult, party: Size) -> Bool {
+spec fn lists_ranking(rows: [CandidateRow], outcome: Outcome, party: Size) -> Bool {
   ranking = outcome.rankings.get(party) else return false
   rows.size == ranking.size
     and rows.count(row => row.seat is not none) == outcome.allocation.won[party]

@@ -2,7 +2,7 @@
 import ./baseline { Baseline }
 import ./election { Election, PartyList, Region }
 import ./guesses { Source, Sources }
-import ./projection { NationalVotes, national_votes }
+import ./outcomes { NationalVotes, national_votes }
 import ./sparse { SparseTally }
 import ./state { RegionTotal }
 import ./votes { Tally, Votes }

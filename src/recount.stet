@@ -6,8 +6,8 @@ part of challengers
 pub proof fn needs_are_the_margin(
   rules: Rules,
   seats: Seats,
-  before: RegionResult,
-  after: RegionResult,
+  before: Outcome,
+  after: Outcome,
   seat: Size,
   party: Size,
   extra: Votes,
@@ -42,16 +42,16 @@ pub proof fn list_votes_make_a_recount(
   region: Region,
   tallies: (Tally, Tally),
   nations: (NationalVotes, NationalVotes),
-  before: RegionResult,
-  after: RegionResult,
+  before: Outcome,
+  after: Outcome,
   party: Size,
   extra: Votes,
 ) {
   require tallies.0.size == region.choices.size
   require adds_list_votes(region, tallies.0, tallies.1, party, extra)
   require adds_national_votes(nations.0, nations.1, region.lists[party].party, extra)
-  require identical(before, project(election, nations.0, region, tallies.0))
-  require identical(after, project(election, nations.1, region, tallies.1))
+  require identical(before, outcome_of(election, nations.0, region, tallies.0))
+  require identical(after, outcome_of(election, nations.1, region, tallies.1))
   require every other, contender in before.contenders {
     other == party or after.contenders.get(other)?.seat_limit == contender.seat_limit
   }
@@ -60,8 +60,8 @@ pub proof fn list_votes_make_a_recount(
   claim is_awarded(election.rules, region.seats, after)
   claim is_recount(before, after, party, extra)
 
-  project_awards(election, nations.0, region, tallies.0, before)
-  project_awards(election, nations.1, region, tallies.1, after)
+  outcome_is_awarded(election, nations.0, region, tallies.0, before)
+  outcome_is_awarded(election, nations.1, region, tallies.1, after)
   prove every other in 0..region.lists.size {
     after.contenders[other].votes
       == before.contenders[other].votes + (if other == party { extra } else { 0 })
@@ -224,7 +224,7 @@ spec fn is_fair(rules: Rules, contenders: [Contender], won: [Int]) -> Bool {
   }
 }
 
-proof fn first_seats_are_fair(rules: Rules, outcome: RegionResult, done: Size) {
+proof fn first_seats_are_fair(rules: Rules, outcome: Outcome, done: Size) {
   spec contenders = outcome.contenders
   spec awards = outcome.allocation.awards
 
@@ -278,7 +278,7 @@ proof fn holder_gains(
 }
 
 // Whether its seats were awarded by these rules.
-spec fn is_awarded(rules: Rules, seats: Seats, outcome: RegionResult) -> Bool {
+spec fn is_awarded(rules: Rules, seats: Seats, outcome: Outcome) -> Bool {
   awards = outcome.allocation.awards
   are_in_order(rules, outcome.contenders, awards)
     and outcome.has_highest_averages(rules)
@@ -291,22 +291,22 @@ spec fn is_awarded(rules: Rules, seats: Seats, outcome: RegionResult) -> Bool {
     })
 }
 
-proof fn project_awards(
+proof fn outcome_is_awarded(
   election: Election,
   nation: NationalVotes,
   region: Region,
   tally: Tally,
-  outcome: RegionResult,
+  outcome: Outcome,
 ) {
   require tally.size == region.choices.size
-  require identical(outcome, project(election, nation, region, tally))
+  require identical(outcome, outcome_of(election, nation, region, tally))
 
   claim is_awarded(election.rules, region.seats, outcome)
 }
 
 // Whether `after` is the result with `extra` list votes for one party, while the others qualify or
 // not as they did `before`.
-spec fn is_recount(before: RegionResult, after: RegionResult, party: Size, extra: Int) -> Bool {
+spec fn is_recount(before: Outcome, after: Outcome, party: Size, extra: Int) -> Bool {
   differs_only_at(before.contenders, after.contenders, party)
     and after.rankings == before.rankings
     and after.contenders[party].votes == before.contenders[party].votes + extra
@@ -316,8 +316,8 @@ spec fn is_recount(before: RegionResult, after: RegionResult, party: Size, extra
 proof fn recount_agrees(
   rules: Rules,
   seats: Seats,
-  before: RegionResult,
-  after: RegionResult,
+  before: Outcome,
+  after: Outcome,
   seat: Size,
   party: Size,
   extra: Votes,

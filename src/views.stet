@@ -7,8 +7,8 @@ import ./challengers
 import ./election { Election, Region }
 import ./election_file { Id, Party }
 import ./handovers { Handover }
+import ./outcomes { NationalVotes, Outcome }
 import ./paging { Page }
-import ./projection { NationalVotes, RegionResult }
 import ./rejection { Rejection }
 import ./seats { Seats }
 import ./state { RegionTotal }
@@ -29,11 +29,11 @@ pub type Results {
   heading: Str,
   nation: NationalVotes,
 }
-  claim projection.fits(@election, @totals)
-  claim identical(@nation, projection.national_votes(@election, @totals))
+  claim outcomes.fits(@election, @totals)
+  claim identical(@nation, outcomes.national_votes(@election, @totals))
 
 pub fn Results.new(election: Election, totals: [RegionTotal], heading: Str) -> Results {
-  Results { election, totals, heading, nation: projection.national_votes(election, totals) }
+  Results { election, totals, heading, nation: outcomes.national_votes(election, totals) }
 }
 
 // Seats are worked out on a helper thread, so that busy readers don't hold up the loaders.
@@ -86,37 +86,37 @@ fn Results.list_candidates(self, region: Region, page: Page) -> Text {
 }
 
 fn Results.list_awards(self, regions: [Region], page: Page) -> Text {
-  results = regions.map(region => @project(region))
+  regional = regions.map(region => @outcome_in(region))
   var filled_seats = List<(Size, Size)>()
-  for at, result in results {
-    for seat in 0..result.winners.size { filled_seats.push((at, seat)) }
+  for at, outcome in regional {
+    for seat in 0..outcome.winners.size { filled_seats.push((at, seat)) }
   }
 
-  page.reply(@heading, filled_seats, ((at, seat)) => @award_row(regions[at], results[at], seat))
+  page.reply(@heading, filled_seats, ((at, seat)) => @award_row(regions[at], regional[at], seat))
 }
 
-fn Results.award_row(self, region: Region, projected: RegionResult, seat: Size) -> Text {
-  proved require projected.has_highest_averages(@election.rules)
+fn Results.award_row(self, region: Region, outcome: Outcome, seat: Size) -> Text {
+  proved require outcome.has_highest_averages(@election.rules)
   proved require region.position < @totals.size
-    and projected.has_rankings_of(region, @totals[region.position].tally)
+    and outcome.has_rankings_of(region, @totals[region.position].tally)
 
   // The challenger and the rival are this seat's.
-  claim before challengers.from_other_party(rules, seats, outcome, contested) {
+  claim before challengers.from_other_party(rules, seats, given, contested) {
     rules == @election.rules
       and seats == region.seats
-      and identical(outcome, projected)
+      and identical(given, outcome)
       and contested == seat
   }
 
-  claim before challengers.from_same_party(_, tally, outcome, contested) {
-    tally == @totals[region.position].tally and identical(outcome, projected) and contested == seat
+  claim before challengers.from_same_party(_, tally, given, contested) {
+    tally == @totals[region.position].tally and identical(given, outcome) and contested == seat
   }
 
   var row =
-    "region={region.id} seat={seat + 1} {describe("winner", region, projected.winners[seat])} "
-      + "average={projected.allocation.awards[seat]} "
+    "region={region.id} seat={seat + 1} {describe("winner", region, outcome.winners[seat])} "
+      + "average={outcome.allocation.awards[seat]} "
 
-  if challengers.from_other_party(@election.rules, region.seats, projected, seat)
+  if challengers.from_other_party(@election.rules, region.seats, outcome, seat)
       is some(challenger) {
     row.add("{describe("challenger", region, challenger.nominee)} ")
     row.add("challenger-average={challenger.average} challenger-needs={challenger.needs} ")
@@ -125,7 +125,7 @@ fn Results.award_row(self, region: Region, projected: RegionResult, seat: Size) 
   }
 
   tally = @totals[region.position].tally
-  if challengers.from_same_party(region, tally, projected, seat) is some(rival) {
+  if challengers.from_same_party(region, tally, outcome, seat) is some(rival) {
     row.add("{describe("rival", region, rival.nominee)} rival-needs={rival.needs}")
   } else {
     row.add("rival=none")
@@ -138,8 +138,8 @@ fn Results.award_row(self, region: Region, projected: RegionResult, seat: Size) 
 pub fn Results.list_changes(self, published: Results, region_id: Id?, page: Page) -> Text {
   var changes = List<(Size, Handover)>()
   for region in @regions_in(region_id) {
-    before = published.project(region).winners
-    for handover in handovers.between(before, @project(region).winners) {
+    before = published.outcome_in(region).winners
+    for handover in handovers.between(before, @outcome_in(region).winners) {
       changes.push((region.position, handover))
     }
   }

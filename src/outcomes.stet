@@ -1,4 +1,5 @@
-// Turns votes into seats. Every listing gets its seats from here, so they can't disagree.
+// Turns a region's votes into its outcome, which is its seats and their winners. Every listing gets
+// its seats from here, so they can't disagree.
 import ./election { Election, Region, parties_share_the_votes, positions_match_ids }
 import ./election_file { Id }
 import ./seats { Allocation, Contender, Rules, beats_next_bid, seats_of }
@@ -74,7 +75,7 @@ pub spec fn votes_across(regions: [Region], party: Id, totals: [RegionTotal]) ->
 
 // `winners` is in the order of the awards, and the other lists are in the order of the region's. A
 // party's shortfall is the fewest extra votes here with which it would qualify, if any would do.
-pub type RegionResult {
+pub type Outcome {
   pub readonly contenders: List<Contender>,
   pub readonly shortfalls: List<Votes?>,
   pub readonly allocation: Allocation,
@@ -102,7 +103,7 @@ pub type RegionResult {
   claim every winner in @winners { @rankings.get(winner.party)?.has(winner.place) == true }
   claim are_top_ranked(@winners, @rankings, @allocation.awards)
 
-pub spec fn RegionResult.has_rankings_of(self, region: Region, tally: Tally) -> Bool {
+pub spec fn Outcome.has_rankings_of(self, region: Region, tally: Tally) -> Bool {
   tally.size == region.choices.size
     and @rankings.size == region.lists.size
     and every party, list in region.lists {
@@ -110,7 +111,7 @@ pub spec fn RegionResult.has_rankings_of(self, region: Region, tally: Tally) -> 
     }
 }
 
-pub spec fn RegionResult.has_highest_averages(self, rules: Rules) -> Bool {
+pub spec fn Outcome.has_highest_averages(self, rules: Rules) -> Bool {
   every award in @allocation.awards {
     every party, contender in @contenders {
       beats_next_bid(rules, award, party, contender, @allocation.won[party])
@@ -118,12 +119,12 @@ pub spec fn RegionResult.has_highest_averages(self, rules: Rules) -> Bool {
   }
 }
 
-pub fn project(
+pub fn outcome_of(
   election: Election,
   nation: NationalVotes,
   region: Region,
   tally: Tally,
-) -> RegionResult {
+) -> Outcome {
   require tally.size == region.choices.size
 
   claim result.contenders.size == region.lists.size
@@ -183,7 +184,7 @@ pub fn project(
   allocation = seats.allocate(election.rules, contenders, region.seats)
   rankings = region.lists.map(list => winners.rank(list.personal_votes(tally)))
   elected = winners.fill_seats(allocation.awards, rankings)
-  RegionResult { contenders, shortfalls, allocation, rankings, winners: elected }
+  Outcome { contenders, shortfalls, allocation, rankings, winners: elected }
 }
 
 fn shortfall(
