@@ -171,7 +171,7 @@ The proofs cover these parts of the way from a parsed request to the numbers in 
 - A scenario's listings are given the heading `view=scenario`. The compiler also checks that the code that makes them can't save, log or send anything.
 - Given a region's winners with and without the scenario, `CHANGES` names exactly those who lose or gain a seat. Swaps within a party come first, and the rest are paired in the order of their awards.
 
-**Guesses and projections** (src/guesses.stet, src/forecast.stet, src/scenario.stet)
+**Guesses and projections** (src/guesses.stet, src/projection.stet, src/scenario.stet)
 - An accepted `GUESS` sets just that precinct's guess, to the votes that were sent. The limits refuse a guess exactly when it would exceed one. `PROJECT` is refused exactly when it's `on` with no baseline.
 - Given which precincts have reported, each is marked with one source: its report, else its guess, else the projection. Nothing is guessed or projected in a region where all have reported.
 - Given a party's published and baseline votes, its pace, its projected votes and its candidates' shares are worked out exactly as above. Sharing them out neither loses a vote nor makes one up.

@@ -5,9 +5,9 @@ import ./baseline { Baseline }
 import ./counts { Count, Reported }
 import ./election { Election, Region }
 import ./election_file { Id }
-import ./forecast
 import ./guesses { Guesses }
 import ./paging { Page }
+import ./projection
 import ./rejection { Rejection }
 import ./state { RegionTotal }
 import ./views { Results, View }
@@ -130,7 +130,7 @@ fn Scenario.estimate(self, election: Election, count: Count, reported: Reported)
   }
 
   if @baseline is some(baseline) {
-    for position, tally in take forecast.project(election, baseline, count.totals, sources) {
+    for position, tally in take projection.project(election, baseline, count.totals, sources) {
       projected[position] = tally
     }
   }

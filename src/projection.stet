@@ -1,4 +1,4 @@
-// Projects the votes of the precincts that are neither reported nor guessed.
+// What `PROJECT on` adds: the likely votes of the precincts that are neither reported nor guessed.
 import ./baseline { Baseline }
 import ./election { Election, PartyList, Region }
 import ./guesses { Source, Sources }
