@@ -143,6 +143,20 @@ test "whatever fails, a report that two loaders send at once is kept if either i
   })
 }
 
+// A refusal, too, may rest on a row that another loader's change is still saving.
+test "whatever fails, a report is kept if another loader is told that theirs conflicts with it" {
+  with_server(() => {
+    for i in 0..2 { sign_in("loader-{i}") }
+    replies = simulate(() => tasks.map_index(2, i => send("loader-{i}", "REPORT n1 1 ada=2{i}")))
+    power_loss()
+    start([])
+
+    total = checked_north_total("reader")
+    if replies[1] == "ERR conflict" { expect total == 20 }
+    if replies[0] == "ERR conflict" { expect total == 21 }
+  })
+}
+
 test "when a withdrawal races a correction and a retry, the correction is what stays" {
   with_server(() => {
     report("n1 1 ada=1")
