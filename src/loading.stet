@@ -1,4 +1,5 @@
-// The only code that changes the published count.
+// The only code that changes the published count. A change refuses a request by failing with a
+// Rejection, and then nothing is saved.
 import net
 import server/auth_throttle
 import server/config
@@ -27,9 +28,6 @@ pub fn authenticate(socket: net.Conn, token: Str, tokens: config.Tokens) -> Load
   }
 }
 
-// A change can't fail with a Rejection, so it returns one.
-type Outcome = accepted(Receipt) | rejected(Rejection)
-
 // Returns once the report is safely on disk.
 pub fn Loader.commit(
   self,
@@ -51,43 +49,32 @@ pub fn Loader.commit(
   // There's one change, and a receipt is one that the store has saved.
   claim saved_state.Database.change.calls.size <= 1
   claim if succeeds {
-    any saved_state.Database<State>.change<Outcome>(_, _) returned saved {
-      saved == :accepted(result)
-    }
+    any saved_state.Database<State>.change<Receipt>(_, _) returned saved { saved == result }
   }
 
   tally = election.region_of(precinct).tally_of(named_votes)
-  outcome = database.change(rules.no_caller(), (state, tx) => {
+  database.change(rules.no_caller(), (state, tx) => {
     claim if (old state).adds_up(election) { state.adds_up(election) }
     claim if (old state).knows_its_reports() { state.knows_its_reports() }
     claim state.keeps_counts_of(old state)
 
     // A report that's accepted is in the state that gets saved. Only `State.commit` refuses one.
-    claim (result is :accepted(_)) == (State.commit returned _)
+    claim succeeds == (State.commit returned _)
     claim State.commit.calls.size == 1
-    claim if result is :accepted(_) {
+    claim if succeeds {
       saved_state.Tx.rollback never called
         and state.report_in(precinct, state.latest) is some(stored)
         and stored.version == version
         and stored.tally == tally
     }
 
-    receipt = state.commit(election, precinct, version, tally) catch reason {
-      tx.rollback()
-      return Outcome.rejected(reason)
-    }
-
+    receipt = state.commit(election, precinct, version, tally)
     if receipt.effect is not :repeated {
       tx.log_after_commit("count {receipt.count}: {@name} reported {precinct}, version {version}")
     }
 
-    Outcome.accepted(receipt)
+    receipt
   })
-
-  match outcome {
-    :accepted(receipt) => receipt
-    :rejected(reason) => fail reason
-  }
 }
 
 // Returns the new count, once it's safely on disk.
