@@ -314,7 +314,7 @@ pub fn State.commit(
     return Receipt { effect, count: first.count }
   }
 
-  total = corrected(@total_at(region, @latest), earlier?.report, report)
+  total = updated_total(@total_at(region, @latest), earlier?.report, report)
   @election_fingerprint = election.fingerprint
   @latest += 1
   @reports.insert((precinct, @latest), report)
@@ -342,16 +342,6 @@ fn State.highest_withdrawn(self, precinct: Text) -> Int {
   }
 
   highest
-}
-
-fn corrected(was: RegionTotal?, earlier: Report?, later: Report) -> RegionTotal {
-  claim is_corrected(result, was, earlier, later)
-
-  zeros: Tally = List.filled(later.tally.size, 0)
-  RegionTotal {
-    precincts_reported: (was?.precincts_reported else 0) + if earlier is none { 1 } else { 0 },
-    tally: votes.replaced(was?.tally else zeros, earlier?.tally else zeros, later.tally),
-  }
 }
 
 // ## Withdrawing
@@ -390,7 +380,7 @@ pub fn State.withdraw(
   if version != report.version { fail Rejection.wrong_version(report.version) }
 
   was = @total_at(region, @latest) else panic("a region with a report has no totals")
-  total = without(was, report)
+  total = updated_total(was, report, later: none)
   @latest += 1
   @withdrawals.insert((precinct, @latest), Withdrawal { region })
   @totals.insert((region, @latest), total)
@@ -399,11 +389,22 @@ pub fn State.withdraw(
   @latest
 }
 
-fn without(was: RegionTotal, report: Report) -> RegionTotal {
-  claim is_corrected(result, was, report, none)
+// ## Updating the totals
 
+// Returns a region's totals after one precinct goes from its `earlier` report to its `later` one. A
+// first report has no earlier one, and a withdrawal has no later one.
+fn updated_total(was: RegionTotal?, earlier: Report?, later: Report?) -> RegionTotal {
+  claim is_corrected(result, was, earlier, later)
+
+  choices = later?.tally.size else earlier?.tally.size else panic("an update has no report")
+  zeros: Tally = List.filled(choices, 0)
+  change_in_reported = if earlier is none { 1 } else if later is none { -1 } else { 0 }
   RegionTotal {
-    precincts_reported: was.precincts_reported - 1,
-    tally: votes.replaced(was.tally, report.tally, List.filled(report.tally.size, 0)),
+    precincts_reported: (was?.precincts_reported else 0) + change_in_reported,
+    tally: votes.replaced(
+      was?.tally else zeros,
+      earlier?.tally else zeros,
+      later?.tally else zeros,
+    ),
   }
 }
