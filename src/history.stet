@@ -80,7 +80,7 @@ pub proof fn empty_state_adds_up(election: Election) { claim State {}.adds_up(el
 
 // No report that has ever entered a count has a version above both its precinct's present one and
 // the highest that was withdrawn.
-pub spec fn State.knows_its_reports(self) -> Bool {
+pub spec fn State.bounds_past_versions(self) -> Bool {
   @has_no_later_rows() and every precinct: Text, count: CountNumber {
     if count >= 1 and @reports.row((precinct, count)) is some(past) {
       past.version <= (@report_in(precinct, @latest)?.version else 0)
@@ -89,7 +89,7 @@ pub spec fn State.knows_its_reports(self) -> Bool {
   }
 }
 
-pub proof fn empty_state_knows_its_reports() { claim State {}.knows_its_reports() }
+pub proof fn empty_state_bounds_past_versions() { claim State {}.bounds_past_versions() }
 
 // ## Lemmas
 
@@ -123,8 +123,9 @@ proof fn new_count_changes_one_row(before: State, after: State, precinct: Text, 
   }
 }
 
-// Whether `total` is `was` with one precinct's `earlier` report replaced by `later`.
-spec fn is_corrected(
+// Whether `total` is `was` with one precinct's `earlier` report replaced by `later`, which is
+// none for a withdrawal.
+spec fn is_updated(
   total: RegionTotal?,
   was: RegionTotal?,
   earlier: Report?,
@@ -145,7 +146,7 @@ proof fn sum_is_kept(before: State, after: State, region: Region, count: CountNu
   claim after.is_sum(after.total_in(region.id, count), region, count)
 }
 
-proof fn sum_is_corrected(before: State, after: State, region: Region, precinct: Id) {
+proof fn sum_is_updated(before: State, after: State, region: Region, precinct: Id) {
   spec was = before.latest
   spec now = after.latest
 
@@ -156,7 +157,7 @@ proof fn sum_is_corrected(before: State, after: State, region: Region, precinct:
   }
 
   require if region.precincts.has(precinct) {
-    is_corrected(
+    is_updated(
       after.total_in(region.id, now),
       before.total_in(region.id, was),
       before.report_in(precinct, was),
@@ -174,7 +175,7 @@ proof fn sum_is_corrected(before: State, after: State, region: Region, precinct:
   }
 }
 
-proof fn correction_adds_up(
+proof fn new_count_adds_up(
   before: State,
   after: State,
   election: Election,
@@ -187,7 +188,7 @@ proof fn correction_adds_up(
   require after.follows(before, precinct, home)
   require every region in election.regions { region.precincts.has(precinct) == (region.id == home) }
   require not before.has_no_later_rows()
-    or is_corrected(
+    or is_updated(
       after.total_in(home, now),
       before.total_in(home, was),
       before.report_in(precinct, was),
@@ -204,7 +205,7 @@ proof fn correction_adds_up(
       }
     } by {
       if count == now {
-        sum_is_corrected(before, after, region, precinct)
+        sum_is_updated(before, after, region, precinct)
       } else {
         sum_is_kept(before, after, region, count)
       }
@@ -212,7 +213,7 @@ proof fn correction_adds_up(
   }
 }
 
-proof fn reports_stay_known(before: State, after: State, precinct: Text, region: Text) {
+proof fn new_count_bounds_past_versions(before: State, after: State, precinct: Text, region: Text) {
   spec now = after.latest
 
   require after.follows(before, precinct, region)
@@ -222,5 +223,5 @@ proof fn reports_stay_known(before: State, after: State, precinct: Text, region:
         > (before.report_in(precinct, before.latest)?.version else 0)
   }
 
-  claim if before.knows_its_reports() { after.knows_its_reports() }
+  claim if before.bounds_past_versions() { after.bounds_past_versions() }
 }

@@ -55,7 +55,7 @@ pub fn Loader.commit(
   tally = election.region_of(precinct).tally_of(named_votes)
   database.change(rules.no_caller(), (state, tx) => {
     claim if (old state).adds_up(election) { state.adds_up(election) }
-    claim if (old state).knows_its_reports() { state.knows_its_reports() }
+    claim if (old state).bounds_past_versions() { state.bounds_past_versions() }
     claim state.keeps_counts_of(old state)
 
     // A report that's accepted is in the state that gets saved. Only `State.commit` refuses one.
@@ -92,7 +92,7 @@ pub fn Loader.withdraw(self, election: Election, precinct: Id, version: Version)
   _ = election.region_of(precinct)  // As for a report, this is refused even if the store is down.
   database.change(rules.no_caller(), (state, tx) => {
     claim if (old state).adds_up(election) { state.adds_up(election) }
-    claim if (old state).knows_its_reports() { state.knows_its_reports() }
+    claim if (old state).bounds_past_versions() { state.bounds_past_versions() }
     claim state.keeps_counts_of(old state)
 
     // The state that gets saved has no report for the precinct. Only `State.withdraw` refuses.

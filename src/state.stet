@@ -278,7 +278,7 @@ pub fn State.commit(
 
   // A new report's version is higher than any that its precinct ever had. So no report enters the
   // count twice, and no retry of an earlier report or withdrawal can touch this one.
-  claim if (old self).knows_its_reports() and @latest != old @latest {
+  claim if (old self).bounds_past_versions() and @latest != old @latest {
     every count in 1..=old @latest {
       ((old self).reports.row((precinct, count))?.version else 0) < version
     }
@@ -304,7 +304,7 @@ pub fn State.commit(
 
   claim @keeps_counts_of(old self)
   claim if (old self).adds_up(election) { @adds_up(election) }
-  claim if (old self).knows_its_reports() { @knows_its_reports() }
+  claim if (old self).bounds_past_versions() { @bounds_past_versions() }
 
   region = election.region_of(precinct).id
   report = Report { region, version, tally }
@@ -319,8 +319,8 @@ pub fn State.commit(
   @latest += 1
   @reports.insert((precinct, @latest), report)
   @totals.insert((region, @latest), total)
-  proof correction_adds_up(old self, self, election, precinct, region)
-  proof reports_stay_known(old self, self, precinct, region)
+  proof new_count_adds_up(old self, self, election, precinct, region)
+  proof new_count_bounds_past_versions(old self, self, precinct, region)
   Receipt { effect, count: @latest }
 }
 
@@ -373,7 +373,7 @@ pub fn State.withdraw(
 
   claim @keeps_counts_of(old self)
   claim if (old self).adds_up(election) { @adds_up(election) }
-  claim if (old self).knows_its_reports() { @knows_its_reports() }
+  claim if (old self).bounds_past_versions() { @bounds_past_versions() }
 
   region = election.region_of(precinct).id
   report = @report_at(precinct, @latest)?.report else fail Rejection.not_reported
@@ -384,8 +384,8 @@ pub fn State.withdraw(
   @latest += 1
   @withdrawals.insert((precinct, @latest), Withdrawal { region })
   @totals.insert((region, @latest), total)
-  proof correction_adds_up(old self, self, election, precinct, region)
-  proof reports_stay_known(old self, self, precinct, region)
+  proof new_count_adds_up(old self, self, election, precinct, region)
+  proof new_count_bounds_past_versions(old self, self, precinct, region)
   @latest
 }
 
@@ -394,7 +394,7 @@ pub fn State.withdraw(
 // Returns a region's totals after one precinct goes from its `earlier` report to its `later` one. A
 // first report has no earlier one, and a withdrawal has no later one.
 fn updated_total(was: RegionTotal?, earlier: Report?, later: Report?) -> RegionTotal {
-  claim is_corrected(result, was, earlier, later)
+  claim is_updated(result, was, earlier, later)
 
   choices = later?.tally.size else earlier?.tally.size else panic("an update has no report")
   zeros: Tally = List.filled(choices, 0)
