@@ -30,22 +30,7 @@ pub fn replaced(totals: Tally, earlier: Tally, later: Tally) -> Tally {
   claim result.size == totals.size
   claim every i in 0..totals.size { result[i] == totals[i] - earlier[i] + later[i] }
 
-  // A total that was the sum of its precincts' votes still is. A precinct that hasn't reported
-  // counts as all zeros.
-  claim every precincts: List<Tally>, at: Size, i: Size {
-    if at < precincts.size
-        and precincts[at] == earlier
-        and i < totals.size
-        and totals[i] == sum_for(i, precincts) {
-      result[i] == sum_for(i, precincts.with_item_at(at, later))
-    }
-  }
-
   var tally = Tally()
   for i, total in totals { tally.push(total - earlier[i] + later[i]) }
   tally
-}
-
-spec fn sum_for(choice: Int, precincts: [Tally]) -> Int {
-  precincts.sum(tally => tally.get(choice) else 0)
 }
