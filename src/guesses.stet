@@ -1,7 +1,6 @@
 // One analyst's guesses at the results of single precincts.
 import ./counts { Reported }
-import ./election { Election, Location, Region }
-import ./paging { Page }
+import ./election { Location, Region }
 import ./rejection { Rejection }
 import ./sparse { SparseTally }
 import ./votes { Tally }
@@ -60,6 +59,16 @@ pub fn Guesses.set(edit self, location: Location, tally: Tally) {
   }
 
   @tallies[location] = entries
+}
+
+// The precincts that have a guess, in the election file's order.
+pub fn Guesses.locations(self) -> List<Location> {
+  @tallies.keys().sorted_by(at => (at.region, at.precinct))
+}
+
+// All the votes in that precinct's guess.
+pub fn Guesses.precinct_votes(self, location: Location) -> Int {
+  @tallies[location].sum(entry => Int(entry.votes))
 }
 
 // The positions of the regions that have a guess.
@@ -128,12 +137,4 @@ pub spec fn Guesses.used_votes(
   last = Location { region, precinct: precincts - 1 }
   @used_votes(region, sources, last.precinct, choice)
     + if sources.get(last.precinct) is some(:guess) { @votes_at(last, choice) } else { 0 }
-}
-
-pub fn Guesses.list(self, election: Election, sources: Sources, heading: Str, page: Page) -> Text {
-  page.reply(heading, @tallies.keys().sorted_by(at => (at.region, at.precinct)), at => {
-    "precinct={election.regions[at.region].precincts[at.precinct]} "
-      + "votes={@tallies[at].sum(entry => Int(entry.votes))} "
-      + "used={sources[at.region][at.precinct] is :guess}"
-  })
 }

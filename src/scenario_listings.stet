@@ -33,27 +33,64 @@ pub fn Scenario.list(
 
   heading = "count={count.number} view=scenario"
   match listing {
-    :assumed => @list_assumed(election, heading, page)
-    :guesses =>
-      views.compute(() => @guesses.list(election, @guesses.sources(reported), heading, page))
-    :sources(region) => views.compute(() => {
-      rows =
-        @source_rows(election.region(region), count.totals, @estimate(election, count, reported))
-      page.reply(heading, rows, row => {
-        "party={row.party} counted={row.counted} guessed={row.guessed} "
-          + "projected={row.projected} assumed={row.assumed} votes={row.votes()}"
-      })
-    })
     :results(view) => views.compute(() => {
-      totals = @applied_to(count.totals, @estimate(election, count, reported))
-      Results(election, totals, heading).list(view, page)
+      Results(election, @totals(election, count, reported), heading).list(view, page)
     })
     :changes(region) => views.compute(() => {
       published = Results(election, count.totals, count.heading())
-      totals = @applied_to(count.totals, @estimate(election, count, reported))
+      totals = @totals(election, count, reported)
       Results(election, totals, heading).list_changes(published, region, page)
     })
+    :assumed => @list_assumed(election, heading, page)
+    :guesses => views.compute(() => @list_guesses(election, reported, heading, page))
+    :sources(region) =>
+      views.compute(() => @list_sources(election, count, reported, region, heading, page))
   }
+}
+
+fn Scenario.list_assumed(self, election: Election, heading: Str, page: Page) -> Text {
+  var assumptions = List<(Size, Size)>()
+  for position in @assumed.keys().sorted() {
+    for choice, count in @assumed[position] {
+      if count > 0 { assumptions.push((position, choice)) }
+    }
+  }
+
+  page.reply(heading, assumptions, ((position, choice)) => {
+    region = election.regions[position]
+    "region={region.id} choice={region.choices.key_at(choice)} votes={@assumed[position][choice]}"
+  })
+}
+
+fn Scenario.list_guesses(
+  self,
+  election: Election,
+  reported: Reported,
+  heading: Str,
+  page: Page,
+) -> Text {
+  sources = @guesses.sources(reported)
+  page.reply(heading, @guesses.locations(), at => {
+    "precinct={election.regions[at.region].precincts[at.precinct]} "
+      + "votes={@guesses.precinct_votes(at)} used={sources[at.region][at.precinct] is :guess}"
+  })
+}
+
+fn Scenario.list_sources(
+  self,
+  election: Election,
+  count: Count,
+  reported: Reported,
+  region_id: Id,
+  heading: Str,
+  page: Page,
+) -> Text {
+  region = election.region(region_id)
+  rows = @source_rows(region, count.totals, @estimate(election, count, reported))
+  page.reply(heading, rows, row => {
+    "party={row.party} counted={row.counted} guessed={row.guessed} "
+      + "projected={row.projected} assumed={row.assumed} votes={row.votes()}"
+  })
 }
 
 data SourceRow { party: Id, counted: Votes, guessed: Votes, projected: Votes, assumed: Votes }
@@ -80,18 +117,4 @@ fn Scenario.source_rows(
 
 fn tally_in(tallies: Tallies, region: Region) -> Tally {
   tallies.get(region.position) else region.empty_tally()
-}
-
-fn Scenario.list_assumed(self, election: Election, heading: Str, page: Page) -> Text {
-  var assumptions = List<(Size, Size)>()
-  for position in @assumed.keys().sorted() {
-    for choice, count in @assumed[position] {
-      if count > 0 { assumptions.push((position, choice)) }
-    }
-  }
-
-  page.reply(heading, assumptions, ((position, choice)) => {
-    region = election.regions[position]
-    "region={region.id} choice={region.choices.key_at(choice)} votes={@assumed[position][choice]}"
-  })
 }

@@ -4,6 +4,16 @@ part of scenario
 // The votes that a scenario gives the precincts that one count lacks.
 data Estimate { guessed: Tallies, projected: Tallies }
 
+// The totals that WHATIF and CHANGES work from.
+fn Scenario.totals(
+  self,
+  election: Election,
+  count: Count,
+  reported: Reported,
+) -> List<RegionTotal> {
+  @applied_to(count.totals, @estimate(election, count, reported))
+}
+
 fn Scenario.estimate(self, election: Election, count: Count, reported: Reported) -> Estimate {
   // Once all of a region's precincts have reported, nothing is guessed or projected there.
   claim every region, precincts in reported {
