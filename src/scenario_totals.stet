@@ -91,6 +91,6 @@ spec fn Scenario.is_added(
         == count
           + votes_in(estimate.guessed, region, choice)
           + votes_in(estimate.projected, region, choice)
-          + @votes_at(region, choice)
+          + @assumed_votes(region, choice)
     }
 }

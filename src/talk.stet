@@ -172,21 +172,8 @@ fn Session.respond(edit self, context: Context, socket: net.Conn, request: Reque
 
   claim before Count.reported(count, _, _) { identical(old @pinned, some(count)) }
 
-  claim before Scenario.assume(_, region, tally) {
-    request is :assume(id, named_votes)
-      and region.id == id
-      and region.is_tally_of(tally, named_votes)
-  }
-
-  // ASSUME adds its votes once or not at all, and CLEAR leaves none.
-  claim if request is :assume(_, _) {
-    if succeeds {
-      any Scenario.assume(_, region, tally) returned _ {
-        @scenario.extends(old @scenario, region, tally)
-      }
-    } else {
-      identical(@scenario, old @scenario)
-    }
+  claim if request is :assume(region, named_votes) and succeeds {
+    @scenario.adds_assumption(old @scenario, region, named_votes)
   }
 
   claim if request is :guess(precinct, named_votes) and succeeds {
@@ -194,9 +181,7 @@ fn Session.respond(edit self, context: Context, socket: net.Conn, request: Reque
   }
 
   claim if request is :project(is_on) {
-    fails == (is_on and context.baseline is none)
-      and (fails
-        or @scenario.sets_baseline(old @scenario, if is_on { context.baseline } else { none }))
+    @scenario.sets_projection(old @scenario, is_on, context.baseline, is_refused: fails)
   }
 
   claim if fails { identical(@scenario, old @scenario) }
@@ -224,9 +209,8 @@ fn Session.respond(edit self, context: Context, socket: net.Conn, request: Reque
       @pinned = count
       reply
     }
-    :assume(region_id, named_votes) => {
-      region = election.region(region_id)
-      @scenario.assume(region, region.tally_of(named_votes))
+    :assume(region, named_votes) => {
+      @scenario.assume(election, region, named_votes)
       "OK"
     }
     :guess(precinct, named_votes) => {
@@ -234,8 +218,7 @@ fn Session.respond(edit self, context: Context, socket: net.Conn, request: Reque
       "OK"
     }
     :project(is_on) => {
-      if is_on and context.baseline is none { fail Rejection.no_baseline }
-      @scenario.project_from(if is_on { context.baseline } else { none })
+      @scenario.set_projection(is_on, context.baseline)
       "OK"
     }
     :clear => {
