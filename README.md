@@ -163,7 +163,7 @@ The proofs cover these parts of the way from a parsed request to the numbers in 
 - Every winner is among the candidates, and a candidate has a seat's number exactly when that award names them.
 - A party's national votes and seats are the sums of its regional ones.
 
-**Scenarios** (src/talk.stet, src/scenario.stet, src/handovers.stet)
+**Scenarios** (src/session.stet, src/scenario.stet, src/handovers.stet)
 - A scenario can't affect a report, a pin or a published listing: the code for those is never given one.
 - Only `PIN` moves the pin, and only `ASSUME`, `GUESS`, `PROJECT` and `CLEAR` change the scenario. A refused request leaves it alone.
 - An accepted `ASSUME` adds just its votes, and one that's over the limit is refused. `CLEAR` drops the assumed votes and the guesses, and turns projection off.

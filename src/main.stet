@@ -10,14 +10,15 @@ import server/config
 import server/listener
 import server/saved_state
 import server/saved_state_disk
+import ./admission
 import ./arrivals { Arrivals, Timelines }
 import ./baseline { Baseline }
 import ./capacity { Capacity }
 import ./election { Election }
 import ./election_file
 import ./loading
+import ./session { Context }
 import ./state { database }
-import ./talk
 import ./tokens
 
 // The count changes in only two places, which are proved to keep its sums and its history.
@@ -44,14 +45,14 @@ fn read_baseline(path: Path, election: Election) -> Baseline {
   }
 }
 
-fn serve(address: net.Address, context: talk.Context) {
+fn serve(address: net.Address, context: Context) {
   has_listened = listener.serve(
     address.host,
     address.port,
     context.capacity.listening,
     port => Console.line("listening on {address.line_with_port(port)}"),
-    connection => talk.handle_connection(edit connection, context),
-    talk.send_goodbye,
+    connection => admission.handle_connection(edit connection, context),
+    admission.send_goodbye,
   )
   if not has_listened { tasks.quit(1) }
 }
@@ -72,7 +73,7 @@ fn main() {
 
     with Arrivals = Timelines(election) {
       capacity = Capacity(election)
-      context = talk.Context { election, baseline, loader_tokens, capacity }
+      context = Context { election, baseline, loader_tokens, capacity }
       database.upkeep().run(() => serve(options.listen, context))
     }
   }
