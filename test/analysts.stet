@@ -5,9 +5,7 @@ import io
 import net
 import settings
 import tasks
-import ./support/built_server {
-  ask, Client, fill_server, reply_to, start_server, token, with_client,
-}
+import ./support/built_server { Client, connect_loader, fill_server, start_server }
 import ./support/many_regions { precinct, regions, Shape }
 
 // It has the most precincts, and the most lines on its ballots.
@@ -16,8 +14,8 @@ const shape = Shape { seats: 1_000, precincts: 500, lists: 50, list_size: 1 }
 data Analyst { client: Client, pages: List<Text> = [] }
 
 fn Analyst.make_scenario(edit self) {
-  ask(edit @client.connection, "PROJECT on", "OK")
-  for region in 0..regions { ask(edit @client.connection, "ASSUME r{region} p0=5", "OK") }
+  @client.ask("PROJECT on", "OK")
+  for region in 0..regions { @client.ask("ASSUME r{region} p0=5", "OK") }
 }
 
 fn gather_analysts(port: net.Port) -> List<Analyst> {
@@ -31,28 +29,24 @@ fn gather_analysts(port: net.Port) -> List<Analyst> {
 fn ask_at_once(edit crowd: [Analyst], request: Str, times: Size) {
   tasks.each(edit crowd, (_, analyst) => {
     analyst.pages.clear()
-    for _ in 0..times {
-      analyst.pages.push(reply_to(edit analyst.client.connection, request))
-    }
+    for _ in 0..times { analyst.pages.push(analyst.client.reply_to(request)) }
   })
 
-  alone = reply_to(edit crowd[0].client.connection, request)
+  alone = crowd[0].client.reply_to(request)
   for edit analyst in crowd {
     if not alone.starts_with("OK ") or analyst.pages.any(page => page != alone) {
       panic("one of the crowd got another page for {request}")
     }
 
-    ask(edit analyst.client.connection, "ASSUMED", "of={regions} ")
+    analyst.client.ask("ASSUMED", "of={regions} ")
   }
 }
 
 fn keep_reporting(port: net.Port, number: Int) {
-  with_client(port, loader => {
-    ask(edit loader, "AUTH {token}", "OK")
-    for region in 0..50 {
-      ask(edit loader, "REPORT {precinct(region, number)} 1 p0=1", "added")
-    }
-  })
+  var loader = connect_loader(port)
+  for region in 0..50 {
+    loader.ask("REPORT {precinct(region, number)} 1 p0=1", "added")
+  }
 }
 
 fn with_crowd<E>(port: net.Port, memory: Setting, work: fn(edit List<Analyst>) fails E) {

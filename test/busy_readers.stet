@@ -5,7 +5,7 @@ import io
 import net
 import settings
 import tasks
-import ./support/built_server { ask, Client, connect, reply_to, start_server, token, with_client }
+import ./support/built_server { Client, connect, connect_loader, start_server }
 import ./support/many_regions { precinct, Shape }
 
 const shape = Shape { seats: 5, precincts: 100, lists: 10, list_size: 5 }
@@ -42,7 +42,7 @@ fn keep_reading(port: net.Port, habit: Habit, request: Str) -> Int? {
 
   give_up = Clock.monotonic() + 2 * longest_wait
   while is_in and not Crowd.is_done() and Clock.monotonic() < give_up {
-    ask(edit reader.connection, request, "OK")
+    reader.ask(request, "OK")
     pages += 1
     if habit is :reconnects {
       Net.close(reader.socket)
@@ -65,7 +65,7 @@ fn send_until_closed(socket: net.Conn) {
 }
 
 fn is_let_in(edit reader: Client) -> Bool {
-  reply = promptly("PIN", () => reply_to(edit reader.connection, "PIN"))
+  reply = promptly("PIN", () => reader.reply_to("PIN"))
   if reply != "ERR full" and not reply.starts_with("OK count=") { panic("PIN got {reply}") }
   reply != "ERR full"
 }
@@ -75,10 +75,10 @@ fn keep_loading(port: net.Port) {
   for _ in 0..4 {
     _ = tasks.sleep(200ms)
     version = Clock.now().ms()
-    promptly("a report", () => with_client(port, loader => {
-      ask(edit loader, "AUTH {token}", "OK")
-      ask(edit loader, "REPORT {precinct(0, 99)} {version} p0=1", "count=")
-    }))
+    promptly("a report", () => {
+      var loader = connect_loader(port)
+      loader.ask("REPORT {precinct(0, 99)} {version} p0=1", "count=")
+    })
   }
 
   Crowd.finish_one()

@@ -5,9 +5,7 @@ import io
 import net
 import settings
 import tasks
-import ./support/built_server {
-  ask, Client, connect, fill_server, start_server, token, with_client,
-}
+import ./support/built_server { Client, connect, connect_loader, fill_server, start_server }
 import ./support/long_ballots { election_json, for_every_choice, party, precinct }
 
 fn full_report(version: Int) -> Text {
@@ -16,40 +14,34 @@ fn full_report(version: Int) -> Text {
 
 fn fill_with_guesses(edit reader: Client) {
   votes = List.filled_by(10, number => "{party(number)}=1").join(" ")
-  for number in 0..1_000 {
-    ask(edit reader.connection, "GUESS {precinct(0, number)} {votes}", "OK")
-  }
+  for number in 0..1_000 { reader.ask("GUESS {precinct(0, number)} {votes}", "OK") }
 }
 
 // If they were all let in, their guesses and the replies that they don't read would take all the
 // memory. They arrive once the other clients are connected.
 fn outlast_stalled_readers(port: net.Port) {
   var clients = List.filled_by(4, _ => sign_in_and_report(port))
-  for edit client in clients { ask(edit client.connection, "PIN", "count=1") }
+  for edit client in clients { client.ask("PIN", "count=1") }
 
   var stalled = List<Client>()
   for _ in 0..64 {
     var reader = connect(port)
-    reader.connection.send("PIN\n")
-    if reader.connection.read_line(100) == "ERR full" { break }
+    if reader.reply_to("PIN") == "ERR full" { break }
     fill_with_guesses(edit reader)
     reader.connection.send("AWARDS limit=1000\n".repeat(20))
     stalled.push(reader)
   }
 
   tasks.each(edit clients, (_, client) => {
-    for _ in 0..40 {
-      ask(edit client.connection, "AWARDS limit=1000", "rows=1000 ")
-    }
+    for _ in 0..40 { client.ask("AWARDS limit=1000", "rows=1000 ") }
 
-    ask(edit client.connection, full_report(2), "count=2")
+    client.ask(full_report(2), "count=2")
   })
 }
 
 fn sign_in_and_report(port: net.Port) -> Client {
-  var loader = connect(port)
-  ask(edit loader.connection, "AUTH {token}", "OK")
-  ask(edit loader.connection, full_report(1), "count=1")
+  var loader = connect_loader(port)
+  loader.ask(full_report(1), "count=1")
   loader
 }
 
@@ -66,7 +58,8 @@ fn report_while_full(port: net.Port, crowd_request: Str) {
     _ = crowd[0].connection.read_line(100) catch :closed { break }
   }
 
-  with_client(port, reader => ask(edit reader, "PIN", "count=1"))
+  var newcomer = connect(port)
+  newcomer.ask("PIN", "count=1")
 }
 
 // A client that has sent nothing for 5 s gives way to a new one.

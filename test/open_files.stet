@@ -6,7 +6,7 @@ import net
 import random
 import settings
 import tasks
-import ./support/built_server { ask, connect, fill_server, start_server, token }
+import ./support/built_server { connect_loader, fill_server, start_server, token }
 import ./support/long_ballots { election_json, precinct, with_random_votes }
 
 const loaders = 4
@@ -26,23 +26,18 @@ fn leave_files_for_the_store(port: net.Port, open_files: Int) {
 
 fn report_past_idle_readers(port: net.Port) {
   server = start_server(port, open_files: 128)
-  var clients = List.filled_by(loaders, _ => connect(port))
-  for edit loader in clients { ask(edit loader.connection, "AUTH {token}", "OK") }
+  var clients = List.filled_by(loaders, _ => connect_loader(port))
   var crowd = fill_server(port, "PIN")
 
   tasks.each(edit clients, (region, loader) => {
     var rng = random.new(u64(region))
     tallies = List.filled_by(50, _ => with_random_votes(region, edit rng))
     for number in 0..reports_each {
-      ask(
-        edit loader.connection,
-        "REPORT {precinct(region, number)} 1 {tallies[number % 50]}",
-        "added",
-      )
+      loader.ask("REPORT {precinct(region, number)} 1 {tallies[number % 50]}", "added")
     }
   })
 
-  ask(edit crowd[0].connection, "PIN", "count={loaders * reports_each}")
+  crowd[0].ask("PIN", "count={loaders * reports_each}")
   if exec.stop(server, :term, 10s) is not :exited(0) { panic("the server didn't stop cleanly") }
 }
 

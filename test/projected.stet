@@ -5,7 +5,7 @@ import io
 import net
 import settings
 import tasks
-import ./support/built_server { ask, start_server, token, with_client }
+import ./support/built_server { connect, connect_loader, start_server }
 import ./support/long_ballots { election_json, parties, party, precinct }
 
 const regions = 10
@@ -24,39 +24,36 @@ fn baseline_json(precincts_each: Size) -> Text {
 
 // Every party gets twice its usual votes. More precincts are then reported and withdrawn.
 fn load(port: net.Port, region: Int, first: Int) {
-  with_client(port, loader => {
-    ask(edit loader, "AUTH {token}", "OK")
-    for number in first..reported_each by loaders_each {
-      ask(edit loader, "REPORT {precinct(region, number)} 1 {party(number % parties)}=20", "added")
-    }
+  var loader = connect_loader(port)
+  for number in first..reported_each by loaders_each {
+    loader.ask("REPORT {precinct(region, number)} 1 {party(number % parties)}=20", "added")
+  }
 
-    for number in first..withdrawn_each by loaders_each {
-      mistaken = precinct(region, reported_each + number)
-      ask(edit loader, "REPORT {mistaken} 1 {party(1)}=999", "added")
-      ask(edit loader, "WITHDRAW {mistaken} 1", "withdrawn")
-    }
-  })
+  for number in first..withdrawn_each by loaders_each {
+    mistaken = precinct(region, reported_each + number)
+    loader.ask("REPORT {mistaken} 1 {party(1)}=999", "added")
+    loader.ask("WITHDRAW {mistaken} 1", "withdrawn")
+  }
 }
 
 fn check_projection(port: net.Port, precincts_each: Size, limit: Duration) {
   (counted, votes) = (20 * reported_each / parties, 20 * precincts_each / parties)
-  with_client(port, analyst => {
-    ask(edit analyst, "PROJECT on", "OK")
-    ask(edit analyst, "GUESS {precinct(0, reported_each)} {party(0)}=1000000", "OK")
-    for (request, expected) in [
-      ("SOURCES r9", "counted={counted} guessed=0 projected={votes - counted} "),
-      ("SOURCES r0", "guessed=1000000 projected={votes - counted - 20} "),
-      ("WHATIF PARTIES limit=1000", "votes={regions * votes} "),
-      ("WHATIF AWARDS limit=1000", "region=r0 seat=1 winner={party(0)}/"),
-      ("CHANGES limit=1000", "to={party(0)}/"),
-      ("GUESSES", "used=true"),
-    ] {
-      began = Clock.monotonic()
-      ask(edit analyst, "PIN", "count={regions * (reported_each + 2 * withdrawn_each)}")
-      ask(edit analyst, request, expected)
-      if Clock.monotonic() - began > limit { panic("{request} took over {limit}") }
-    }
-  })
+  var analyst = connect(port)
+  analyst.ask("PROJECT on", "OK")
+  analyst.ask("GUESS {precinct(0, reported_each)} {party(0)}=1000000", "OK")
+  for (request, expected) in [
+    ("SOURCES r9", "counted={counted} guessed=0 projected={votes - counted} "),
+    ("SOURCES r0", "guessed=1000000 projected={votes - counted - 20} "),
+    ("WHATIF PARTIES limit=1000", "votes={regions * votes} "),
+    ("WHATIF AWARDS limit=1000", "region=r0 seat=1 winner={party(0)}/"),
+    ("CHANGES limit=1000", "to={party(0)}/"),
+    ("GUESSES", "used=true"),
+  ] {
+    began = Clock.monotonic()
+    analyst.ask("PIN", "count={regions * (reported_each + 2 * withdrawn_each)}")
+    analyst.ask(request, expected)
+    if Clock.monotonic() - began > limit { panic("{request} took over {limit}") }
+  }
 }
 
 fn main() {

@@ -14,26 +14,26 @@ pub fn connect(port: net.Port) -> Client {
   Client { socket, connection }
 }
 
-pub fn reply_to(edit connection: listener.Connection, request: Str) -> Text {
-  connection.send("{request}\n")
-  var reply = connection.read_line(4_096).utf8_lossy()
+pub fn connect_loader(port: net.Port) -> Client {
+  var loader = connect(port)
+  loader.ask("AUTH {token}", "OK")
+  loader
+}
+
+pub fn Client.reply_to(edit self, request: Str) -> Text {
+  @connection.send("{request}\n")
+  var reply = @connection.read_line(4_096).utf8_lossy()
   rows = reply.cut_text(" rows=").1?.cut(' ').0.to_int() else 0
-  for _ in 0..rows { reply.add("\n{connection.read_line(4_096).utf8_lossy()}") }
+  for _ in 0..rows { reply.add("\n{@connection.read_line(4_096).utf8_lossy()}") }
   reply
 }
 
 // Sends a request, and checks that the reply contains this text.
-pub fn ask(edit connection: listener.Connection, request: Str, expected: Str) {
-  reply = reply_to(edit connection, request)
+pub fn Client.ask(edit self, request: Str, expected: Str) {
+  reply = @reply_to(request)
   if not reply.starts_with("OK") or not reply.contains(expected) {
     panic("{request.first_bytes(60)} got {reply.first_bytes(400)}, and not {expected}")
   }
-}
-
-pub fn with_client<E>(port: net.Port, work: fn(edit listener.Connection) fails E) {
-  socket = net.connect("127.0.0.1", port)
-  var connection = listener.wrap_outgoing(socket.id(), 60s)
-  work(edit connection)
 }
 
 // Returns clients that have each sent this request, as many as the server lets in.
@@ -41,8 +41,7 @@ pub fn fill_server(port: net.Port, request: Str) -> List<Client> {
   var crowd = List<Client>()
   for _ in 0..400 {
     var client = connect(port)
-    client.connection.send("{request}\n")
-    if client.connection.read_line(100) == "ERR full" { return crowd }
+    if client.reply_to(request) == "ERR full" { return crowd }
     crowd.push(client)
   }
 

@@ -1,7 +1,7 @@
 // Elections with the most regions allowed, and no thresholds.
 import net
 import tasks
-import ./built_server { ask, token, with_client }
+import ./built_server { connect_loader }
 
 pub const regions = 1_000
 
@@ -48,12 +48,12 @@ pub fn Shape.baseline_json(self, parties_each: Size) -> Text {
 
 // Reports the first precincts of each region, with votes for every candidate.
 pub fn Shape.load(self, port: net.Port, reported_each: Size) {
-  tasks.each_index(regions, max_tasks: 8, region => with_client(port, loader => {
-    ask(edit loader, "AUTH {token}", "OK")
+  tasks.each_index(regions, max_tasks: 8, region => {
+    var loader = connect_loader(port)
     candidates = List.filled_by(@lists, list => @candidates(region, list)).flatten()
     votes = List.filled_by(candidates.size, at => "{candidates[at]}={1 + at}").join(" ")
     for number in 0..reported_each {
-      ask(edit loader, "REPORT {precinct(region, number)} 1 {votes}", "added")
+      loader.ask("REPORT {precinct(region, number)} 1 {votes}", "added")
     }
-  }))
+  })
 }
