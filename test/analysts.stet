@@ -1,11 +1,9 @@
 // Fills the built server with analysts, who all ask at once. Whatever they ask, none may be cut
 // off, and a loader's reports have to be saved.
-import exec
-import io
 import net
 import settings
 import tasks
-import ./support/built_server { Client, connect_loader, fill_server, start_server }
+import ./support/built_server { Client, connect_loader, fill_server, start_server, stop_cleanly }
 import ./support/many_regions { precinct, regions, Shape }
 
 // It has the most precincts, and the most lines on its ballots.
@@ -50,12 +48,18 @@ fn keep_reporting(port: net.Port, number: Int) {
 }
 
 fn with_crowd<E>(port: net.Port, memory: Setting, work: fn(edit List<Analyst>) fails E) {
-  flags: List<Text> = ["--baseline", "baseline.json", "--data", "data-{memory}"]
-  server = start_server(port, [exec.EnvVar { name: "STET_MEMORY", value: memory }], flags)
+  baseline = shape.baseline_json(parties_each: 10)
+  server = start_server(
+    port,
+    shape.election_json(),
+    baseline,
+    data_folder: "data-{memory}",
+    memory: memory,
+  )
   shape.load(port, reported_each: 1)
   var crowd = gather_analysts(port)
   work(edit crowd)
-  if exec.stop(server, :term, 10s) is not :exited(0) { panic("the server didn't stop cleanly") }
+  stop_cleanly(server)
 }
 
 const requests: List<Text> = [
@@ -74,8 +78,6 @@ const requests: List<Text> = [
 
 fn main() {
   port = settings.port("PORT") else panic("PORT isn't set")
-  io.save("big.json", shape.election_json())
-  io.save("baseline.json", shape.baseline_json(parties_each: 10))
 
   // The election and the baseline take two fifths of this.
   with_crowd(port, "352M", crowd => {

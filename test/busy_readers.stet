@@ -1,11 +1,9 @@
 // Runs the built server with more readers than it has room for, who never pause. Whatever they
 // ask, a loader has to get in on every try, and the readers who are let in have to share the delay.
-import exec
-import io
 import net
 import settings
 import tasks
-import ./support/built_server { Client, connect, connect_loader, start_server }
+import ./support/built_server { Client, connect, connect_loader, start_server, stop_cleanly }
 import ./support/many_regions { precinct, Shape }
 
 const shape = Shape { seats: 5, precincts: 100, lists: 10, list_size: 5 }
@@ -103,13 +101,12 @@ fn outlast_crowd(port: net.Port, habit: Habit, request: Str) {
 
 fn main() {
   port = settings.port("PORT") else panic("PORT isn't set")
-  io.save("big.json", shape.election_json())
-  server = start_server(port, [exec.EnvVar { name: "STET_MEMORY", value: memory }])
+  server = start_server(port, shape.election_json(), memory: memory)
   shape.load(port, reported_each: 25)
   for habit in Habit.all { outlast_crowd(port, habit, "PARTIES") }
   for request in ["AWARDS limit=1000", "PRECINCTS r0", "CHANGES", "ASSUME r0 p0=1"] {
     outlast_crowd(port, :stays, request)
   }
 
-  if exec.stop(server, :term, 10s) is not :exited(0) { panic("the server didn't stop cleanly") }
+  stop_cleanly(server)
 }

@@ -1,11 +1,11 @@
 // Runs the built server with little memory, and checks that a crowd of readers can't spoil it for
 // everyone else.
-import exec
-import io
 import net
 import settings
 import tasks
-import ./support/built_server { Client, connect, connect_loader, fill_server, start_server }
+import ./support/built_server {
+  Client, connect, connect_loader, fill_server, start_server, stop_cleanly,
+}
 import ./support/long_ballots { election_json, for_every_choice, party, precinct }
 
 fn full_report(version: Int) -> Text {
@@ -71,15 +71,13 @@ fn report_past_silent_clients(port: net.Port) {
 }
 
 fn with_small_server<E>(port: net.Port, work: fn() fails E) {
-  server = start_server(port, [exec.EnvVar { name: "STET_MEMORY", value: "64M" }])
+  server = start_server(port, election_json(1, precincts_each: 1_000), memory: "64M")
   work()
-  if exec.stop(server, :term, 10s) is not :exited(0) { panic("the server didn't stop cleanly") }
+  stop_cleanly(server)
 }
 
 fn main() {
   port = settings.port("PORT") else panic("PORT isn't set")
-  io.save("big.json", election_json(1, precincts_each: 1_000))
-
   for request in ["PIN", "ASSUME r0", "CLEAR", "REGIONS", "CHANGES", "REPORT r0 1", "AUTH"] {
     with_small_server(port, () => report_while_full(port, request))
   }

@@ -2,11 +2,10 @@
 // candidates, and 1,000 seats in each region. Loaders and analysts work at once, and then the
 // server is killed and started again.
 import exec
-import io
 import net
 import settings
 import tasks
-import ./support/built_server { Client, connect, connect_loader, start_server }
+import ./support/built_server { Client, connect, connect_loader, start_server, stop_cleanly }
 import ./support/long_ballots {
   choices, election_json, for_every_choice, list_size, party, precinct,
 }
@@ -64,9 +63,9 @@ fn check_margins(edit reader: Client) {
 
 fn main() {
   port = settings.port("PORT") else panic("PORT isn't set")
-  io.save("big.json", election_json(regions, precincts_each: 50_000))
+  election = election_json(regions, precincts_each: 50_000)
 
-  first = start_server(port)
+  first = start_server(port, election)
   _ = tasks.all(
     () => tasks.map_index(regions, region => load(port, region)),
     () => tasks.map_index(50, analyst => analyze(port, analyst % regions)),
@@ -74,7 +73,7 @@ fn main() {
   check_results(port)
   _ = exec.stop(first, :kill, 10s)
 
-  second = start_server(port)
+  second = start_server(port, election)
   check_results(port)
-  if exec.stop(second, :term, 10s) is not :exited(0) { panic("the server didn't stop cleanly") }
+  stop_cleanly(second)
 }

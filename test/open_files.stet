@@ -1,31 +1,29 @@
 // Runs the built server with a low limit on open files, and as many idle readers as it lets in. The
 // store needs more files as it grows, and every report has to be saved.
-import exec
-import io
 import net
 import random
 import settings
 import tasks
-import ./support/built_server { connect_loader, fill_server, start_server, token }
+import ./support/built_server { connect_loader, fill_server, start_server, stop_cleanly, token }
 import ./support/long_ballots { election_json, precinct, with_random_votes }
 
 const loaders = 4
 const reports_each = 3_000
 
 // However large the count grows, README.md promises it three quarters of the files.
-fn leave_files_for_the_store(port: net.Port, open_files: Int) {
-  server = start_server(port, open_files: open_files)
+fn leave_files_for_the_store(port: net.Port, election: Str, open_files: Int) {
+  server = start_server(port, election, open_files: open_files)
   readers = fill_server(port, "PIN")
   signed_in = fill_server(port, "AUTH {token}")
   if readers.is_empty() or signed_in.is_empty() or readers.size + signed_in.size > open_files / 4 {
     panic("{open_files} files gave places to {readers.size} readers and {signed_in.size} loaders")
   }
 
-  if exec.stop(server, :term, 10s) is not :exited(0) { panic("the server didn't stop cleanly") }
+  stop_cleanly(server)
 }
 
-fn report_past_idle_readers(port: net.Port) {
-  server = start_server(port, open_files: 128)
+fn report_past_idle_readers(port: net.Port, election: Str) {
+  server = start_server(port, election, open_files: 128)
   var clients = List.filled_by(loaders, _ => connect_loader(port))
   var crowd = fill_server(port, "PIN")
 
@@ -38,12 +36,15 @@ fn report_past_idle_readers(port: net.Port) {
   })
 
   crowd[0].ask("PIN", "count={loaders * reports_each}")
-  if exec.stop(server, :term, 10s) is not :exited(0) { panic("the server didn't stop cleanly") }
+  stop_cleanly(server)
 }
 
 fn main() {
   port = settings.port("PORT") else panic("PORT isn't set")
-  io.save("big.json", election_json(loaders, precincts_each: reports_each))
-  for open_files in [64, 128, 256, 512, 1_024] { leave_files_for_the_store(port, open_files) }
-  report_past_idle_readers(port)
+  election = election_json(loaders, precincts_each: reports_each)
+  for open_files in [64, 128, 256, 512, 1_024] {
+    leave_files_for_the_store(port, election, open_files)
+  }
+
+  report_past_idle_readers(port, election)
 }

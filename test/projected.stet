@@ -1,11 +1,9 @@
 // Times the built server's projections on the longest ballots, with 10,000 precincts and with the
 // most that it allows.
-import exec
-import io
 import net
 import settings
 import tasks
-import ./support/built_server { connect, connect_loader, start_server }
+import ./support/built_server { connect, connect_loader, start_server, stop_cleanly }
 import ./support/long_ballots { election_json, parties, party, precinct }
 
 const regions = 10
@@ -59,12 +57,10 @@ fn check_projection(port: net.Port, precincts_each: Size, limit: Duration) {
 fn main() {
   port = settings.port("PORT") else panic("PORT isn't set")
   for (precincts_each, limit) in [(1_000, 500ms), (50_000, 3s)] {
-    io.save("big.json", election_json(regions, precincts_each))
-    io.save("baseline.json", baseline_json(precincts_each))
-    flags: List<Text> = ["--baseline", "baseline.json", "--data", "data-{precincts_each}"]
-    server = start_server(port, flags: flags)
+    (election, baseline) = (election_json(regions, precincts_each), baseline_json(precincts_each))
+    server = start_server(port, election, baseline, data_folder: "data-{precincts_each}")
     _ = tasks.map_index(regions * loaders_each, at => load(port, at % regions, at / regions))
     check_projection(port, precincts_each, limit)
-    if exec.stop(server, :term, 10s) is not :exited(0) { panic("the server didn't stop cleanly") }
+    stop_cleanly(server)
   }
 }

@@ -1,5 +1,6 @@
 // Starts the built server, and talks to it.
 import exec
+import io
 import net
 import server/listener
 
@@ -48,21 +49,40 @@ pub fn fill_server(port: net.Port, request: Str) -> List<Client> {
   panic("the server never filled up")
 }
 
-// The election has to be in big.json.
+// `election` and `baseline` are the contents of those files. `memory` and `open_files` are limits.
 pub fn start_server(
   port: net.Port,
-  settings: List<exec.EnvVar> = [],
-  flags: List<Text> = [],
+  election: Str,
+  baseline: Str? = none,
+  data_folder: Str = "data",
+  memory: Setting? = none,
   open_files: Int? = none,
 ) -> exec.Child {
+  io.save("election.json", election)
+  var flags: List<Text> = [
+    "--listen",
+    "127.0.0.1:{port}",
+    "--election",
+    "election.json",
+    "--data",
+    data_folder,
+  ]
+  if baseline is some(contents) {
+    io.save("baseline.json", contents)
+    flags.append(["--baseline", "baseline.json"])
+  }
+
+  var settings: List<exec.EnvVar> = [
+    exec.EnvVar { name: "LOADERS", value: "desk:made-up-token-for-tests" },
+  ]
+  if memory is some(value) { settings.push(exec.EnvVar { name: "STET_MEMORY", value }) }
+
   program = Env.get("PROGRAM") else panic("PROGRAM isn't set")
-  required: List<Text> = ["--listen", "127.0.0.1:{port}", "--election", "big.json"]
-  command = exec.any_program(program, required + flags)
-  loaders = exec.EnvVar { name: "LOADERS", value: "desk:made-up-token-for-tests" }
+  command = exec.any_program(program, flags)
   :started(server) = exec.start(command, exec.Start {
     output: :pipe,
     error: :inherit,
-    settings: [loaders] + settings,
+    settings,
     limits: if open_files is some(most) {
       [exec.ResourceLimit { resource: :files, soft: most, hard: most }]
     } else {
@@ -72,4 +92,8 @@ pub fn start_server(
 
   if Exec.stream(server, :output)?.next() is none { panic("the server didn't start") }
   server
+}
+
+pub fn stop_cleanly(server: exec.Child) {
+  if exec.stop(server, :term, 10s) is not :exited(0) { panic("the server didn't stop cleanly") }
 }
