@@ -4,10 +4,11 @@ import net
 import settings
 import tasks
 import ./support/built_server { Client, connect_loader, fill_server, start_server, stop_cleanly }
-import ./support/many_regions { precinct, regions, Shape }
+import ./support/election_files { Shape }
+import ./support/many_regions { regions }
 
 // It has the most precincts, and the most lines on its ballots.
-const shape = Shape { seats: 1_000, precincts: 500, lists: 50, list_size: 1 }
+const shape = Shape { regions, seats: 1_000, precincts: 500, lists: 50, list_size: 1 }
 
 data Analyst { client: Client, pages: List<Text> = [] }
 
@@ -43,12 +44,12 @@ fn ask_at_once(edit crowd: [Analyst], request: Str, times: Size) {
 fn keep_reporting(port: net.Port, number: Int) {
   var loader = connect_loader(port)
   for region in 0..50 {
-    loader.ask("REPORT {precinct(region, number)} 1 p0=1", "added")
+    loader.ask("REPORT {shape.precinct(region, number)} 1 p0=1", "added")
   }
 }
 
 fn with_crowd<E>(port: net.Port, memory: Setting, work: fn(edit List<Analyst>) fails E) {
-  baseline = shape.baseline_json(parties_each: 10)
+  baseline = shape.baseline_json(parties_each: 10, votes: 9)
   server = start_server(
     port,
     shape.election_json(),
@@ -56,7 +57,7 @@ fn with_crowd<E>(port: net.Port, memory: Setting, work: fn(edit List<Analyst>) f
     data_folder: "data-{memory}",
     memory: memory,
   )
-  shape.load(port, reported_each: 1)
+  many_regions.load(port, shape, reported_each: 1)
   var crowd = gather_analysts(port)
   work(edit crowd)
   stop_cleanly(server)

@@ -4,9 +4,10 @@ import net
 import settings
 import tasks
 import ./support/built_server { Client, connect, connect_loader, start_server, stop_cleanly }
-import ./support/many_regions { precinct, Shape }
+import ./support/election_files { Shape }
+import ./support/many_regions { regions }
 
-const shape = Shape { seats: 5, precincts: 100, lists: 10, list_size: 5 }
+const shape = Shape { regions, seats: 5, precincts: 100, lists: 10, list_size: 5 }
 
 // The server has about 48 places.
 const memory = "256M"
@@ -75,7 +76,7 @@ fn keep_loading(port: net.Port) {
     version = Clock.now().ms()
     promptly("a report", () => {
       var loader = connect_loader(port)
-      loader.ask("REPORT {precinct(0, 99)} {version} p0=1", "count=")
+      loader.ask("REPORT {shape.precinct(0, 99)} {version} p0=1", "count=")
     })
   }
 
@@ -102,7 +103,7 @@ fn outlast_crowd(port: net.Port, habit: Habit, request: Str) {
 fn main() {
   port = settings.port("PORT") else panic("PORT isn't set")
   server = start_server(port, shape.election_json(), memory: memory)
-  shape.load(port, reported_each: 25)
+  many_regions.load(port, shape, reported_each: 25)
   for habit in Habit.all { outlast_crowd(port, habit, "PARTIES") }
   for request in ["AWARDS limit=1000", "PRECINCTS r0", "CHANGES", "ASSUME r0 p0=1"] {
     outlast_crowd(port, :stays, request)

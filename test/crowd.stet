@@ -6,15 +6,19 @@ import tasks
 import ./support/built_server {
   Client, connect, connect_loader, fill_server, start_server, stop_cleanly,
 }
-import ./support/long_ballots { election_json, for_every_choice, party, precinct }
+import ./support/long_ballots { for_every_choice }
+
+const shape = long_ballots.shape_of(regions: 1, precincts_each: 1_000)
 
 fn full_report(version: Int) -> Text {
-  "REPORT {precinct(0, 0)} {version} {for_every_choice(0, 7)}"
+  "REPORT {shape.precinct(0, 0)} {version} {for_every_choice(shape, 0, 7)}"
 }
 
 fn fill_with_guesses(edit reader: Client) {
-  votes = List.filled_by(10, number => "{party(number)}=1").join(" ")
-  for number in 0..1_000 { reader.ask("GUESS {precinct(0, number)} {votes}", "OK") }
+  votes = List.filled_by(10, number => "{shape.party(number)}=1").join(" ")
+  for number in 0..1_000 {
+    reader.ask("GUESS {shape.precinct(0, number)} {votes}", "OK")
+  }
 }
 
 // If they were all let in, their guesses and the replies that they don't read would take all the
@@ -71,7 +75,7 @@ fn report_past_silent_clients(port: net.Port) {
 }
 
 fn with_small_server<E>(port: net.Port, work: fn() fails E) {
-  server = start_server(port, election_json(1, precincts_each: 1_000), memory: "64M")
+  server = start_server(port, shape.election_json(), memory: "64M")
   work()
   stop_cleanly(server)
 }
