@@ -7,7 +7,7 @@ pub const example_baseline: Str = embed "../example/baseline.json"
 
 pub const token = "made-up-token-for-tests"
 pub const flags: List<Text> = ["--listen", "127.0.0.1:8090", "--election", "election.json"]
-const baseline_flags: List<Text> = ["--baseline", "baseline.json"]
+pub const baseline_flags: List<Text> = ["--baseline", "baseline.json"]
 
 // ## Starting the server
 

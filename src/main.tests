@@ -4,11 +4,25 @@ import server/scenarios {
   checkpoint, run_command, send_sigterm, start, wait, write_bytes, write_file,
 }
 import ./helpers {
-  complaint_about, example_baseline, example_election, expect_replies, flags, has_folder,
-  load_example, refused_start, send, sign_in, with_machine, with_server,
+  baseline_flags, complaint_about, example_baseline, example_election, expect_replies, flags,
+  has_folder, load_example, refused_start, send, sign_in, with_machine, with_server,
 }
 
 with scenarios
+
+const readme: Str = embed "../README.md"
+
+test "the example in README.md runs as shown" {
+  with_machine(loaders: "desk:change-this-made-up-token", () => {
+    start(flags + baseline_flags)
+    exchanges = readme.split_text("\n    > ").list()
+    expect exchanges.size > 1
+    for exchange in exchanges[1..] {
+      lines = exchange.cut_text("\n\n").0.lines().map(line => line.trim())
+      expect send("newcomer", lines[0]) == lines[1..].join("\n")
+    }
+  })
+}
 
 test "the election can be changed only until the first report" {
   with_machine(() => {
