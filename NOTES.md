@@ -20,13 +20,11 @@
 - A short token, or an election file or a baseline that can't be used, stops the server before it listens or makes a data folder. If a file can't be read, the server names it and exits with code 1. The message about a short token gives the least length, and never a token.
 - A data folder holds one election. After its first report, any change to the election file but its layout stops the server from starting, even a corrected name. Withdrawing every report doesn't free the folder.
 - A candidate stands in one region, on one list. Parties and candidates can't share an id.
-- A baseline's votes are whole numbers, 0 or more. A precinct may have none at all, but can't name a party that has no list there, even with 0.
-- The baseline isn't saved. After a start with another one, the same count projects differently.
+- A baseline's votes are whole numbers, 0 or more, and a precinct may have none at all. A party with no list there is refused even with 0 votes.
 
 ### Connections
 - Only loaders sign in. Anyone who can connect may read and make a scenario.
-- A connection whose first line isn't `AUTH` and a token takes a reader's place until it ends, even if it signs in later. If there's none left, it gets `ERR full` and is closed.
-- Signing in late keeps the connection's pin and scenario.
+- A connection whose first line isn't `AUTH` and a token takes a reader's place until it ends, even if it signs in later. If there's none left, it gets `ERR full` and is closed. Signing in late keeps its pin and scenario.
 - A line may end with a carriage return and a line feed. Commands are in upper case.
 - The server closes a connection after an unknown command (a blank line is one), a wrong token, `ERR try-later`, a line over 256 KiB, or 15 idle minutes.
 
@@ -35,7 +33,7 @@
 - A report may have 1,000,000,000 votes in all.
 - A repeated report makes no new count, and its reply names the count that it first entered. Once it's been replaced, it's `stale`.
 - A refusal isn't remembered. A refused request that's sent again is tested against the precinct as it is by then.
-- Count 0 has no reports. Every count is kept for good, so anyone can still pin and read a withdrawn report, and the data folder grows by a report or a withdrawal and its region's totals each time.
+- Count 0 has no reports, and can be pinned like any other.
 
 ### Seats
 - Seats are awarded in each region. There are no national levelling seats, and there's no drawing of lots.

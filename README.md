@@ -137,7 +137,7 @@ A scenario counts each precinct at most once: by its report, else by its guess, 
 `PIN` does no work for any of this. A listing with a guess or a projection first reads which precincts have reported since anyone last asked for one, which takes about a second for each million reports, counting corrections and withdrawals. By hand, the rest took about 0.25 s with 500,000 precincts and 200 parties in each one's baseline.
 
 ### The baseline
-`--baseline FILE` is optional, and only `PROJECT on` needs it. It gives every precinct's usual votes by party, as [example/baseline.json](example/baseline.json) does. A party that's left out has none. The file may change between starts on the same data folder. The server names the problem and exits with code 2 if the file:
+`--baseline FILE` is optional, and only `PROJECT on` needs it. It gives every precinct's usual votes by party, as [example/baseline.json](example/baseline.json) does. A party that's left out has none. It isn't saved, so the file may change between starts on the same data folder, and the same count then projects differently. The server names the problem and exits with code 2 if the file:
 - is malformed, or lacks a precinct;
 - has an unknown or repeated precinct or party, or a party with no list there;
 - gives a precinct over 1,000,000,000 votes;
